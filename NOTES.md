@@ -1,0 +1,24 @@
+# Notes
+
+## Open questions
+- SPEC.md asks for "roughly seven bits per hazard" and "one or two" false alarms in a hundred. Seven
+  fingerprint bits would give fewer than one, and cost more than seven bits. So I took the seven as
+  the whole cost: six fingerprint bits (1 false alarm in 64), plus the room that solving needs.
+- SPEC.md doesn't say whether "damaged" includes deliberate tampering. I took it to mean accidents,
+  so a saved filter has a checksum and no signature.
+
+## Rules that must always hold
+1. A tile that I gave as a hazard is never reported safe, even if I listed it twice.
+2. The build never gives up and never drops a hazard. If it can't solve the equations, it tries
+   again with a new seed or more room.
+3. A saved filter gives the same answers when it's loaded, also in a later release.
+4. A damaged filter is refused, and no file can crash the rover, in loading it or in a query.
+5. The filter takes roughly seven bits per hazard, and flags one or two safe tiles in a hundred.
+6. Building for a few million hazards, and answering millions of queries, takes seconds at most.
+
+## Other rules
+- A tile is any 32-bit number. How the terrain is numbered is up to the caller.
+- A filter depends only on the set of hazards. Their order, repeats and the number of cores change
+  none of its bytes.
+- A filter of no hazards flags nothing.
+- A finished filter can't take more hazards. Build a new one.

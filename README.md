@@ -1,0 +1,3 @@
+# ribbon
+
+A compact filter that tells a rover which terrain tiles might be hazardous. See SPEC.md.

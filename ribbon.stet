@@ -1,0 +1,3 @@
+// A compact filter that tells a rover which terrain tiles might be hazardous.
+
+pub module
