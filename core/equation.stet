@@ -1,0 +1,39 @@
+// The equation that a key hashes to.
+//
+// The unknowns are a row of slots, each as wide as a fingerprint. An equation picks some of 64
+// neighboring slots, and says that their xor is the key's fingerprint. The slots are solved to make
+// that true for every hazard. For any other key it's true by chance, one time in 64.
+//
+// Saved filters depend on this hashing, so a change to it needs a new version of the format.
+
+import splitmix
+
+pub const fingerprint_bits = 6
+
+// A band is one machine word wide, and so is a block of slots.
+pub const band_width = 64
+
+// A query reads the block where its band starts, and the next one.
+pub const min_blocks = 2
+
+pub type BlockCount = Int where min_blocks <= it < 1 << 32
+
+// Bit i of the band picks slot `start + i`.
+pub data Equation { start: Size, band: u64, fingerprint: u8 }
+
+pub inline fn Equation.of(key: u32, seed: u32, blocks: BlockCount) -> Equation {
+  // No band starts in the last block, so there's always a next one to read.
+  claim result.start < (blocks - 1) * band_width
+
+  var state = (u64(seed) << 32) | u64(key)
+  placement = splitmix.next(edit state)
+  picks = splitmix.next(edit state)
+  Equation {
+    start: Int(placement.mul_high(u64((blocks - 1) * band_width))),
+    band: picks | 1,  // Elimination relies on a band picking its first slot.
+    fingerprint: u8(placement % (1 << fingerprint_bits)),
+  }
+}
+
+// Returns the xor of a word's bits.
+pub inline fn parity(word: u64) -> u64 { u64(word.count_ones() & 1) }

@@ -1,0 +1,34 @@
+test "a band picks its first slot, and ends inside the blocks" (
+  key: u32,
+  seed: u32,
+  blocks: BlockCount,
+) {
+  equation = Equation.of(key, seed, blocks)
+  expect equation.band & 1 == 1
+  expect equation.start + band_width < blocks * band_width
+  expect equation.fingerprint < 64
+}
+
+test "a new seed gives a new equation" (key: u32, seed: u16) {
+  expect Equation.of(key, seed, 100).band != Equation.of(key, u32(seed) + 1, 100).band
+}
+
+test "evenly spaced keys spread over every start and fingerprint" {
+  stride = each(1, 1 << 8, 1 << 16)
+  var starts = [0; 64], fingerprints = [0; 64]
+  for i in 0..6400 {
+    equation = Equation.of(u32(i * stride), 0, 2)
+    starts[equation.start] += 1
+    fingerprints[equation.fingerprint] += 1
+  }
+
+  // Each count is 100 on average, with a standard deviation of 10.
+  expect starts.all(count => 60 <= count <= 140)
+  expect fingerprints.all(count => 60 <= count <= 140)
+}
+
+test parity {
+  0                     => 0
+  0b1011                => 1
+  0x8000_0000_0000_0001 => 0
+}
