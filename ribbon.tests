@@ -1,0 +1,89 @@
+import random
+import ./core/equation { Equation }
+import ./core/plain
+import ./core/shards as sharding
+
+fn scattered(count: Size, seed: Int) -> List<Tile> {
+  var rng = random.new(seed)
+  List.filled_by(count, _ => u32(rng.below(1_000_000_000)))
+}
+
+// Follows the description of the format, one slot at a time.
+fn plain_may_be_hazard(saved: [u8], tile: Tile) -> Bool {
+  shard_count = Int(saved.load_le32(8))
+  if shard_count == 0 { return false }
+  key = u32.wrap(u64(tile) * 0x9e37_79b1)
+  entry = 12 + 8 * (Int(key) * shard_count / (1 << 32))
+  first = Int(saved.load_le32(entry))
+  end = Int(saved.load_le32(entry + 8))
+  blocks = saved[16 + 8 * shard_count..]
+  words = blocks[48 * first..48 * end].load_le64s(word => word)
+  plain.satisfies(words, Equation.of(key, saved.load_le32(entry + 4), end - first))
+}
+
+test "every hazard is flagged, even if it's listed twice" (hazards: List<Tile>) {
+  filter = Filter.build(hazards + hazards)
+  expect hazards.all(tile => filter.may_be_hazard(tile))
+}
+
+test "the first and last tiles can be hazards" {
+  filter = Filter.build([0, 0xffff_ffff])
+  expect filter.may_be_hazard(0) and filter.may_be_hazard(0xffff_ffff)
+}
+
+test "a filter of no hazards flags nothing" {
+  filter = Filter.build([])
+  for tile in 0..1000 { expect not filter.may_be_hazard(u32(tile)) }
+}
+
+test "order and repeats make no difference to a filter" (seed: u8) {
+  hazards = scattered(500, seed)
+  var shuffled = hazards + hazards + hazards[..100], rng = random.new(seed)
+  rng.shuffle(edit shuffled)
+  expect Filter.build(shuffled).saved() == Filter.build(hazards).saved()
+}
+
+test "a filter takes under seven bits per hazard, and flags one or two safe tiles in a hundred" {
+  // The hazards are scattered, in one solid run, or in one column. Each is an even number.
+  hazards = match each(0..3) {
+    0 => scattered(20_000, 1).map(tile => tile * 2)
+    1 => List.filled_by(20_000, i => u32(2 * i))
+    else => List.filled_by(20_000, i => u32(i * 32_768))
+  }
+
+  filter = Filter.build(hazards)
+  expect hazards.all(tile => filter.may_be_hazard(tile))
+  expect 6 * 20_000 < 8 * filter.saved().size < 7 * 20_000
+  expect 200 <= hazards.count(tile => filter.may_be_hazard(tile + 1)) <= 400
+}
+
+test "hazards that all fall in one shard are flagged" {
+  hazards = List.filled_by(30_000, i => u32(i)).filter(tile => sharding.key_of(tile) >= 0xaaaa_aaab)
+
+  expect Shards.of(hazards).count() == 2 and Shards.of(hazards).keys_in(0).is_empty()
+  filter = Filter.build(hazards)
+  expect hazards.all(tile => filter.may_be_hazard(tile))
+}
+
+// Under the first seed, their equations all start in the first 8 slots, so they can't be solved.
+fn crowded_hazards() -> List<Tile> {
+  List
+    .filled_by(3000, i => u32(i))
+    .filter(tile => Equation.of(sharding.key_of(tile), 0, 3).start < 8)[..100]
+    .list()
+}
+
+test "a build that has to try again drops no hazard" {
+  hazards = crowded_hazards()
+  filter = Filter.build(hazards)
+  expect layout.seed(filter.saved(), 0) == 1
+  expect hazards.all(tile => filter.may_be_hazard(tile))
+}
+
+test "queries agree with a plain version" {
+  hazards = scattered(each(0, 1, 100, 9000), 2)
+  filter = Filter.build(hazards)
+  for tile in hazards.first_items(100) + scattered(400, 3) {
+    expect filter.may_be_hazard(tile) == plain_may_be_hazard(filter.saved(), tile)
+  }
+}
