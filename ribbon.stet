@@ -16,6 +16,9 @@ import ./core/solver
 // A tile's number, such as `row * width + column`.
 pub type Tile = u32
 
+// Why saved bytes weren't loaded.
+pub type Refusal = layout.Refusal
+
 pub type Filter { bytes: List<u8> }
 
 // Builds a filter, on all cores. The order of the hazards and any repeats make no difference to it.
@@ -36,3 +39,9 @@ pub simd fn Filter.may_be_hazard(self, tile: Tile) -> Bool {
 
 // Returns the bytes to save. They're also all the memory that the filter uses.
 pub fn Filter.saved(self) -> [u8] { @bytes }
+
+// Checks saved bytes, and makes them the filter's own, without a copy.
+pub fn Filter.load(take saved: List<u8>) -> Filter fails Refusal {
+  layout.check(saved)
+  Filter { bytes: saved }
+}

@@ -10,13 +10,27 @@
 //   4 bytes              the CRC-32 of all the bytes before
 
 import crc
-import ./equation { fingerprint_bits }
+import ./equation { fingerprint_bits, min_blocks }
 import ./solver { Solution }
 
 const magic = "RHRF"
 const version = 1
 const table_at = 12
 pub const block_size = 8 * fingerprint_bits
+
+pub type Refusal = not_a_filter | unknown_version(u32) | wrong_size | bad_checksum | bad_shard(Size)
+
+Refusal is Shown {
+  fn text(self) -> Text {
+    match self {
+      :not_a_filter => "this isn't a saved hazard filter"
+      :unknown_version(found) => "the filter has version {found} of the format, and not {version}"
+      :wrong_size => "the filter is damaged: its size isn't what its header says"
+      :bad_checksum => "the filter is damaged: its checksum is wrong"
+      :bad_shard(shard) => "the filter is damaged: shard {shard} has impossible bounds"
+    }
+  }
+}
 
 pub fn encode(shards: [Solution]) -> List<u8> {
   var bytes = List<u8>(), blocks = 0
@@ -34,6 +48,26 @@ pub fn encode(shards: [Solution]) -> List<u8> {
   for shard in shards { bytes.put_le64s(shard.words, word => word) }
   bytes.put_le32(crc.crc32(0, bytes))
   bytes
+}
+
+pub fn check(bytes: [u8]) fails Refusal {
+  if not bytes.starts_with(magic) { fail :not_a_filter }
+  if bytes.size < table_at { fail :wrong_size }
+  if bytes.load_le32(4) != version { fail :unknown_version(bytes.load_le32(4)) }
+
+  shards = shard_count(bytes)
+  if bytes.size < total_size(shards, 0) { fail :wrong_size }
+  if bytes.size != total_size(shards, first_block(bytes, shards)) { fail :wrong_size }
+
+  end = bytes.size - 4
+  if bytes.load_le32(end) != crc.crc32(0, bytes[..end]) { fail :bad_checksum }
+
+  // Anyone can write a correct checksum, and a wrong table would send a query out of bounds.
+  for shard in 0..Int(shards) {
+    if first_block(bytes, shard + 1) - first_block(bytes, shard) < min_blocks {
+      fail :bad_shard(shard)
+    }
+  }
 }
 
 pub inline fn shard_count(bytes: [u8]) -> u32 { bytes.load_le32(8) }
