@@ -13,6 +13,9 @@ import ./core/probe { Probe }
 import ./core/shards { Shards }
 import ./core/solver
 
+// How many queries `screen` has waiting for memory at once.
+const batch_size = 32
+
 // A tile's number, such as `row * width + column`.
 pub type Tile = u32
 
@@ -35,6 +38,26 @@ pub fn Filter.build(hazards: [Tile]) -> Filter {
 // Returns true for every hazard, and for about 1 safe tile in 64. So false means that it's safe.
 pub simd fn Filter.may_be_hazard(self, tile: Tile) -> Bool {
   layout.shard_count(@bytes) > 0 and Probe.of(@bytes, tile).matches(@bytes)
+}
+
+// Returns `may_be_hazard` for each tile. With a large filter it's about twice as fast as asking one
+// at a time, since the waits for memory overlap.
+pub simd fn Filter.screen(self, tiles: [Tile]) -> List<Bool> {
+  var flags = List.filled(tiles.size, false)
+  if layout.shard_count(@bytes) == 0 { return flags }
+
+  var probes = [Probe { at: 0, first_mask: 0, second_mask: 0, fingerprint: 0 }; batch_size]
+  for start in 0..tiles.size by batch_size {
+    count = min(batch_size, tiles.size - start)
+    for i in 0..count {
+      probes[i] = Probe.of(@bytes, tiles[start + i])
+      probes[i].prefetch(@bytes)
+    }
+
+    for i in 0..count { flags[start + i] = probes[i].matches(@bytes) }
+  }
+
+  flags
 }
 
 // Returns the bytes to save. They're also all the memory that the filter uses.

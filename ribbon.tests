@@ -87,3 +87,18 @@ test "queries agree with a plain version" {
     expect filter.may_be_hazard(tile) == plain_may_be_hazard(filter.saved(), tile)
   }
 }
+
+test "screening agrees with single queries" (hazards: List<Tile>, others: List<Tile>) {
+  filter = Filter.build(hazards)
+  tiles = others + hazards
+  expect filter.screen(tiles) == tiles.map(tile => filter.may_be_hazard(tile))
+}
+
+test "screening agrees with single queries, at the edges of a batch" {
+  hazards = scattered(9000, 4)
+  filter = Filter.build(hazards)
+  mixed = List.filled_by(1000, i => if i % 3 == 0 { u32(i) } else { hazards[i] })
+  for count in [0, 1, 31, 32, 33, 64, 1000] {
+    expect filter.screen(mixed[..count]) == mixed[..count].map(tile => filter.may_be_hazard(tile))
+  }
+}

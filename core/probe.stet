@@ -26,6 +26,13 @@ pub inline fn Probe.of(bytes: [u8], tile: u32) -> Probe {
   }
 }
 
+// The two blocks are 96 bytes, which touch two or three cache lines.
+pub inline fn Probe.prefetch(self, bytes: [u8]) {
+  bytes.prefetch(@at)
+  bytes.prefetch(@at + block_size)
+  bytes.prefetch(@at + 2 * block_size - 1)
+}
+
 // This tests all the bits, since stopping at the first wrong one is a branch that can't be
 // predicted.
 pub inline fn Probe.matches(self, bytes: [u8]) -> Bool {
