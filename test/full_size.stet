@@ -1,0 +1,49 @@
+// Builds a filter of about four million hazards on the billion-tile terrain, and checks its
+// answers, its size and its speed.
+import random
+import ribbon { Filter, Tile }
+import ../demo/terrain
+
+const query_count = 10_000_000
+
+// Each stage takes well under a second, so this leaves room for a slow or busy machine.
+const time_allowed = 10s
+
+fn main() {
+  hazards = terrain.survey(10_500, seed: 7)
+  surveyed = Set.of(hazards)
+  var rng = random.new(8)
+  safe = List
+    .filled_by(query_count, _ => u32(rng.below(terrain.tile_count)))
+    .filter(tile => not surveyed.has(tile))
+
+  built = timed("build from {hazards.size.with_commas()} hazards", () => Filter.build(hazards))
+  loaded = timed("load", () => Filter.load(built.saved()))
+  flags = timed("screen {safe.size.with_commas()} safe tiles", () => loaded.screen(safe))
+  single_flags = timed("ask one at a time", () => safe.map(tile => built.may_be_hazard(tile)))
+
+  bits = F64(8 * built.saved().size) / F64(surveyed.size)
+  percent = F64(100 * flags.count(flag => flag)) / F64(safe.size)
+  Console.print("{bits.to_fixed(2)} bits per hazard, {percent.to_fixed(2)}% false alarms")
+
+  check(hazards.all(tile => loaded.may_be_hazard(tile)), "a hazard was reported safe")
+  check(flags == single_flags, "the loaded filter's answers differ from the built one's")
+  check(6.6 < bits < 6.8, "the size isn't about 6.7 bits per hazard")
+  check(1.5 < percent < 1.63, "false alarms aren't about 1 in 64")
+  check(Filter.build(hazards + hazards).saved() == built.saved(), "repeats changed the filter")
+}
+
+data CheckFailed { problem: Text }
+
+fn check(holds: Bool, problem: Str) {
+  if not holds { fail CheckFailed { problem } }
+}
+
+fn timed<R: Owned, E>(stage: Str, work: fn() -> R fails E) -> R {
+  start = Clock.monotonic()
+  outcome = work()
+  elapsed = Clock.monotonic() - start
+  Console.print("{stage}: {elapsed.ms()} ms")
+  check(elapsed < time_allowed, "too slow: {stage}")
+  outcome
+}
