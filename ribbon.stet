@@ -23,6 +23,7 @@ pub type Tile = u32
 pub type Refusal = layout.Refusal
 
 pub type Filter { bytes: List<u8> }
+  claim layout.is_intact(@bytes)
 
 // Builds a filter, on all cores. The order of the hazards and any repeats make no difference to it.
 pub fn Filter.build(hazards: [Tile]) -> Filter {
@@ -32,7 +33,7 @@ pub fn Filter.build(hazards: [Tile]) -> Filter {
     solver.solve(keys, solver.blocks_for(keys.size))
   })
 
-  Filter { bytes: layout.encode(solutions) }
+  Filter.load(layout.encode(solutions)) catch _ { panic("a new filter's bytes aren't intact") }
 }
 
 // Returns true for every hazard, and for about 1 safe tile in 64. So false means that it's safe.
@@ -65,6 +66,10 @@ pub fn Filter.saved(self) -> [u8] { @bytes }
 
 // Checks saved bytes, and makes them the filter's own, without a copy.
 pub fn Filter.load(take saved: List<u8>) -> Filter fails Refusal {
+  claim fails == not layout.is_intact(old saved)
+  claim if succeeds { result.saved() == old saved }
+  claim never panics
+
   layout.check(saved)
   Filter { bytes: saved }
 }

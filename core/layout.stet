@@ -50,7 +50,30 @@ pub fn encode(shards: [Solution]) -> List<u8> {
   bytes
 }
 
+// Whether the bytes follow the format above.
+pub spec fn is_intact(bytes: [u8]) -> Bool {
+  bytes.size >= table_at
+    and bytes.starts_with(magic)
+    and bytes.load_le32(4) == version
+    and has_sound_table(bytes)
+    and bytes.load_le32(bytes.size - 4) == crc.crc32_of(0, bytes[..bytes.size - 4])
+}
+
+// Whether the size is what the table says, and each shard has its own blocks, at least two.
+spec fn has_sound_table(bytes: [u8]) -> Bool {
+  if bytes.size < 12 { return false }
+  shards = Int(bytes.load_le32(8))
+  bytes.size >= 20 + 8 * shards
+    and bytes.size == 20 + 8 * shards + 48 * Int(bytes.load_le32(12 + 8 * shards))
+    and every shard in 0..shards {
+      Int(bytes.load_le32(12 + 8 * shard)) + 2 <= bytes.load_le32(20 + 8 * shard)
+    }
+}
+
 pub fn check(bytes: [u8]) fails Refusal {
+  claim fails == not is_intact(bytes)
+  claim never panics
+
   if not bytes.starts_with(magic) { fail :not_a_filter }
   if bytes.size < table_at { fail :wrong_size }
   if bytes.load_le32(4) != version { fail :unknown_version(bytes.load_le32(4)) }
