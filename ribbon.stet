@@ -38,12 +38,19 @@ pub fn Filter.build(hazards: [Tile]) -> Filter {
 
 // Returns true for every hazard, and for about 1 safe tile in 64. So false means that it's safe.
 pub simd fn Filter.may_be_hazard(self, tile: Tile) -> Bool {
+  claim never panics
+  claim never allocates
+
   layout.shard_count(@bytes) > 0 and Probe.of(@bytes, tile).matches(@bytes)
 }
 
 // Returns `may_be_hazard` for each tile. With a large filter it's about twice as fast as asking one
 // at a time, since the waits for memory overlap.
 pub simd fn Filter.screen(self, tiles: [Tile]) -> List<Bool> {
+  claim result.size == tiles.size
+  claim every i in 0..tiles.size { result[i] == @may_be_hazard(tiles[i]) }
+  claim never panics
+
   var flags = List.filled(tiles.size, false)
   if layout.shard_count(@bytes) == 0 { return flags }
 

@@ -70,6 +70,15 @@ spec fn has_sound_table(bytes: [u8]) -> Bool {
     }
 }
 
+// The table only compares neighbors, and this carries that along to its end.
+pub proof fn bound_is_within_blocks(bytes: [u8], shard: Size) {
+  require is_intact(bytes), shard <= shard_count(bytes)
+  claim first_block(bytes, shard) <= first_block(bytes, shard_count(bytes))
+  decreases shard_count(bytes) - shard
+
+  if shard < shard_count(bytes) { bound_is_within_blocks(bytes, shard + 1) }
+}
+
 pub fn check(bytes: [u8]) fails Refusal {
   claim fails == not is_intact(bytes)
   claim never panics

@@ -8,11 +8,15 @@ import ./shards
 // them starts at byte `at`.
 pub data Probe { at: Size, first_mask: u64, second_mask: u64, fingerprint: u8 }
 
-// The filter has to have a shard.
 pub inline fn Probe.of(bytes: [u8], tile: u32) -> Probe {
+  proved require layout.is_intact(bytes), layout.shard_count(bytes) > 0
+  claim result.at + 2 * block_size <= bytes.size
+  claim never panics
+
   shard_count = layout.shard_count(bytes)
   key = shards.key_of(tile)
   shard = shards.shard_of(key, shard_count)
+  proof layout.bound_is_within_blocks(bytes, shard + 1)
   first_block = layout.first_block(bytes, shard)
   blocks = layout.first_block(bytes, shard + 1) - first_block
   equation = Equation.of(key, layout.seed(bytes, shard), blocks)
