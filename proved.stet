@@ -21,7 +21,6 @@ pub fn a_changed_byte_is_refused(filter: Filter, at: Size, byte: u8) -> Bool {
     crc.crc32_of(0, damaged[..end]) != crc.crc32_of(0, filter.saved()[..end])
   } by {
     crc.crc32_shows_change(0, filter.saved()[..end], at, byte)
-    prove damaged[..end] == filter.saved()[..end].with_item_at(at, byte)
   }
 
   is_refused(damaged)

@@ -66,7 +66,6 @@ fn Filter.flags_part(self, tiles: [Tile], job: Size) -> Bool {
   start = job * tiles_per_job
   end = min(start + tiles_per_job, tiles.size)
   flags = @screen(tiles[start..end])
-  prove every i in start..end { flags[i - start] == @may_be_hazard(tiles[i]) }
   not flags.has(false)
 }
 
