@@ -1,6 +1,6 @@
 // A made-up terrain of a billion tiles. Its hazards are the rims of craters, and loose boulders.
 
-import random
+import random { Rng }
 import ribbon { Tile }
 
 pub const columns = 40_000
@@ -38,4 +38,24 @@ fn add_rim(edit hazards: List<Tile>, column: Int, row: Int, radius: Int) {
       }
     }
   }
+}
+
+pub fn scattered(count: Size, edit rng: Rng) -> List<Tile> {
+  List.filled_by(count, _ => u32(rng.below(tile_count)))
+}
+
+// A rover drives straight for a while, and then picks a new heading. It stays on the terrain.
+pub fn route(count: Size, edit rng: Rng) -> List<Tile> {
+  var column = rng.below(columns), row = rng.below(rows), tiles = List<Tile>()
+  while tiles.size < count {
+    (across, down) = (rng.between(-1, 1), rng.between(-1, 1))
+    if across == 0 and down == 0 { continue }
+    for _ in 0..min(rng.between(10, 100), count - tiles.size) {
+      column = (column + across).clamp(0, columns - 1)
+      row = (row + down).clamp(0, rows - 1)
+      tiles.push(tile_at(column, row))
+    }
+  }
+
+  tiles
 }
