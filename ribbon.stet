@@ -25,12 +25,12 @@ pub type Tile = u32
 // Why saved bytes weren't loaded.
 pub type Refusal = layout.Refusal
 
-pub type Filter { bytes: List<u8> }
+pub type Filter { bytes: List<u8>, entries: probe.Entries }
   claim layout.is_intact(@bytes)
 
 // Builds a filter, on all cores. The order of the hazards and any repeats make no difference to it.
 pub fn Filter.build(hazards: [Tile]) -> Filter {
-  claim every hazard in hazards { result.may_be_hazard(hazard) }
+  tested claim every hazard in hazards { result.may_be_hazard(hazard) }
 
   shards = Shards.of(hazards)
   solutions = parallel.filled_by(shards.count(), shard => {
@@ -45,7 +45,7 @@ pub fn Filter.build(hazards: [Tile]) -> Filter {
 }
 
 fn Filter.flags_all(self, tiles: [Tile]) -> Bool {
-  claim if result {
+  tested claim if result {
     every tile in tiles { @may_be_hazard(tile) }
   }
 
@@ -59,7 +59,7 @@ fn Filter.flags_all(self, tiles: [Tile]) -> Bool {
 
 fn Filter.flags_part(self, tiles: [Tile], job: Size) -> Bool {
   require job * tiles_per_job < tiles.size
-  claim every i in 0..tiles.size {
+  tested claim every i in 0..tiles.size {
     if result and i / tiles_per_job == job { @may_be_hazard(tiles[i]) }
   }
 
@@ -71,27 +71,27 @@ fn Filter.flags_part(self, tiles: [Tile], job: Size) -> Bool {
 
 // Returns true for every hazard, and for about 1 safe tile in 64. So false means that it's safe.
 pub simd fn Filter.may_be_hazard(self, tile: Tile) -> Bool {
-  claim never panics
+  tested claim never panics
   claim never allocates
 
-  layout.shard_count(@bytes) > 0 and Probe.of(@bytes, tile).matches(@bytes)
+  not @entries.is_empty() and Probe.of(@entries, tile).matches(@bytes)
 }
 
 // Returns `may_be_hazard` for each tile. With a large filter it's about twice as fast as asking one
 // at a time, since the waits for memory overlap.
 pub simd fn Filter.screen(self, tiles: [Tile]) -> List<Bool> {
-  claim result.size == tiles.size
-  claim every i in 0..tiles.size { result[i] == @may_be_hazard(tiles[i]) }
-  claim never panics
+  tested claim result.size == tiles.size
+  tested claim every i in 0..tiles.size { result[i] == @may_be_hazard(tiles[i]) }
+  tested claim never panics
 
   var flags = List.filled(tiles.size, false)
-  if layout.shard_count(@bytes) == 0 { return flags }
+  if @entries.is_empty() { return flags }
 
-  var probes = [Probe { at: 0, first_mask: 0, second_mask: 0, fingerprint: 0 }; batch_size]
+  var probes = [Probe { at: 0, start: 0, state: 0, placement: 0 }; batch_size]
   for start in 0..tiles.size by batch_size {
     count = min(batch_size, tiles.size - start)
     for i in 0..count {
-      probes[i] = Probe.of(@bytes, tiles[start + i])
+      probes[i] = Probe.of(@entries, tiles[start + i])
       probes[i].prefetch(@bytes)
     }
 
@@ -101,15 +101,15 @@ pub simd fn Filter.screen(self, tiles: [Tile]) -> List<Bool> {
   flags
 }
 
-// Returns the bytes to save. They're also all the memory that the filter uses.
+// Returns the bytes to save. They're also nearly all the memory that the filter uses.
 pub fn Filter.saved(self) -> [u8] { @bytes }
 
 // Checks saved bytes, and makes them the filter's own, without a copy.
 pub fn Filter.load(take saved: List<u8>) -> Filter fails Refusal {
-  claim fails == not layout.is_intact(old saved)
-  claim if succeeds { result.saved() == old saved }
-  claim never panics
+  tested claim fails == not layout.is_intact(old saved)
+  tested claim if succeeds { result.saved() == old saved }
+  tested claim never panics
 
   layout.check(saved)
-  Filter { bytes: saved }
+  Filter { entries: probe.entries_of(saved), bytes: saved }
 }

@@ -35,5 +35,23 @@ pub inline fn Equation.of(key: u32, seed: u32, blocks: BlockCount) -> Equation {
   }
 }
 
+// The same hashing in parts, so that a caller can do each where it's cheapest. This part depends
+// only on the shard. `starts` is the number of slots where a band can start.
+pub data Hasher { base: u64, starts: u64 } where 0 < starts < 1 << 38
+
+pub fn Hasher.new(seed: u32, blocks: BlockCount) -> Hasher {
+  Hasher { base: (u64(seed) << 32) +% splitmix.increment, starts: u64((blocks - 1) * band_width) }
+}
+
+pub inline fn Hasher.state_of(self, key: u32) -> u64 { @base +% u64(key) }
+
+pub inline fn Hasher.start_of(self, placement: u64) -> Size { Int(placement.mul_high(@starts)) }
+
+// Its high bits place the band, and its low bits are the fingerprint.
+pub inline fn placement_of(state: u64) -> u64 { splitmix.mix(state) }
+
+// Elimination relies on a band picking its first slot.
+pub inline fn band_of(state: u64) -> u64 { splitmix.mix(state +% splitmix.increment) | 1 }
+
 // Returns the xor of a word's bits.
 pub inline fn parity(word: u64) -> u64 { u64(word.count_ones() & 1) }

@@ -9,6 +9,16 @@ test "a band picks its first slot, and ends inside the blocks" (
   expect equation.fingerprint < 64
 }
 
+test "the hashing in parts gives the same equation" (key: u32, seed: u32, blocks: BlockCount) {
+  hasher = Hasher.new(seed, blocks)
+  state = hasher.state_of(key)
+  expect Equation.of(key, seed, blocks) == Equation {
+    start: hasher.start_of(placement_of(state)),
+    band: band_of(state),
+    fingerprint: u8(placement_of(state) % 64),
+  }
+}
+
 test "a new seed gives a new equation" (key: u32, seed: u16) {
   expect Equation.of(key, seed, 100).band != Equation.of(key, u32(seed) + 1, 100).band
 }

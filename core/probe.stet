@@ -1,33 +1,42 @@
 // Tests a tile's equation against a filter's bytes.
+//
+// A query mostly waits for memory, and the processor fills that wait by starting on later queries.
+// The fewer instructions each one has, the more of them it can start.
 
-import ./equation { Equation, band_width, fingerprint_bits, parity }
+import ./equation { Hasher, band_of, band_width, placement_of }
 import ./layout { block_size }
 import ./shards
 
-// A tile's equation, lined up with the two neighboring blocks that its band covers. The first of
-// them starts at byte `at`.
-pub data Probe { at: Size, first_mask: u64, second_mask: u64, fingerprint: u8 }
+// What a query needs to know about a shard. Its first block starts at byte `at`, and the format's
+// 32-bit counts keep that within its limit.
+pub data Entry { hasher: Hasher, at: Size } where at < 1 << 40
 
-pub inline fn Probe.of(bytes: [u8], tile: u32) -> Probe {
-  proved require layout.is_intact(bytes), layout.shard_count(bytes) > 0
-  claim result.at + 2 * block_size <= bytes.size
-  claim never panics
+pub type Entries = List<Entry> where it.size < 1 << 32
 
-  shard_count = layout.shard_count(bytes)
+pub fn entries_of(bytes: [u8]) -> Entries {
+  count = layout.shard_count(bytes)
+  List.filled_by(count, shard => {
+    first_block = layout.first_block(bytes, shard)
+    blocks = layout.first_block(bytes, shard + 1) - first_block
+    Entry {
+      hasher: Hasher.new(layout.seed(bytes, shard), blocks),
+      at: layout.block_at(count, first_block),
+    }
+  })
+}
+
+// A tile's band starts `start % 64` slots into the block at byte `at`.
+pub data Probe { at: Size, start: Size, state: u64, placement: u64 }
+
+pub inline fn Probe.of(entries: [Entry], tile: u32) -> Probe {
+  require 0 < entries.size < 1 << 32
+
   key = shards.key_of(tile)
-  shard = shards.shard_of(key, shard_count)
-  proof layout.bound_is_within_blocks(bytes, shard + 1)
-  first_block = layout.first_block(bytes, shard)
-  blocks = layout.first_block(bytes, shard + 1) - first_block
-  equation = Equation.of(key, layout.seed(bytes, shard), blocks)
-  offset = equation.start % band_width
-  Probe {
-    at: layout.block_at(shard_count, first_block + equation.start / band_width),
-    first_mask: equation.band <<% offset,
-    // A single shift would be by 64 when the offset is 0.
-    second_mask: (equation.band >> 1) >> (band_width - 1 - offset),
-    fingerprint: equation.fingerprint,
-  }
+  entry = entries[shards.shard_of(key, u32(entries.size))]
+  state = entry.hasher.state_of(key)
+  placement = placement_of(state)
+  start = entry.hasher.start_of(placement)
+  Probe { at: entry.at + start / band_width * block_size, start, state, placement }
 }
 
 // The two blocks are 96 bytes, which touch two or three cache lines.
@@ -37,16 +46,36 @@ pub inline fn Probe.prefetch(self, bytes: [u8]) {
   bytes.prefetch(@at + 2 * block_size - 1)
 }
 
+// Lane k works on bit k of the fingerprint, and the last two lanes are spare.
+const used: [u64; 8] = [1, 1, 1, 1, 1, 1, 0, 0]
+
 // This tests all the bits, since stopping at the first wrong one is a branch that can't be
 // predicted.
 pub inline fn Probe.matches(self, bytes: [u8]) -> Bool {
-  pair = bytes[@at..@at + 2 * block_size]
-  var found = u64(0)
-  for bit in 0..fingerprint_bits {
-    first = pair.load_le64(8 * bit) & @first_mask
-    second = pair.load_le64(block_size + 8 * bit) & @second_mask
-    found |= parity(first ^ second) << bit
+  // Every lane hashes the same band. That spares the integer registers, which otherwise run out
+  // first and limit how many queries are under way.
+  var bands = [@state; 8], starts = [u64(@start); 8]
+  for k in 0..8 {
+    bands[k] = band_of(bands[k]).rotate_left(Int(starts[k] & 63))
   }
 
-  found == @fingerprint
+  // The second load ends where the blocks do, so its first two words belong to the first block.
+  pair = bytes[@at..@at + 2 * block_size]
+  var firsts = [u64(0); 8], seconds = [u64(0); 8], picked = [u64(0); 8]
+  for k in 0..8 { firsts[k] = pair.load_le64(8 * k) }
+  for k in 0..8 { seconds[k] = pair.load_le64(32 + 8 * k) }
+
+  // The rotated band has the first block's slots in its high bits, and the second's in the rest.
+  high = ~u64(0) <<% (@start % band_width)
+  for k in 0..8 {
+    second = seconds[(k + 2) % 8]
+    picked[k] = (second ^ ((firsts[k] ^ second) & high)) & bands[k]
+  }
+
+  var wrong = false, placements = [@placement; 8]
+  for k in 0..8 {
+    wrong |= (u64(picked[k].count_ones()) ^ (placements[k] >> k)) & used[k] != 0
+  }
+
+  not wrong
 }
