@@ -9,12 +9,13 @@ pub module
 
 import parallel
 import ./core/layout
-import ./core/probe { Probe }
+import ./core/probe
+import ./core/screening
 import ./core/shards { Shards }
 import ./core/solver
 
-// How many queries `screen` has waiting for memory at once.
-const batch_size = 32
+// How many tiles a core takes at a time, in `screen`.
+const tiles_per_part = 128
 
 // How many hazards a core checks at a time, at the end of a build.
 const tiles_per_job = 4096
@@ -74,12 +75,12 @@ pub simd fn Filter.may_be_hazard(self, tile: Tile) -> Bool {
   tested claim never panics
   claim never allocates
 
-  not @entries.is_empty() and Probe.of(@entries, tile).matches(@bytes)
+  not @entries.is_empty() and probe.may_be_hazard(@bytes, @entries, tile)
 }
 
-// Returns `may_be_hazard` for each tile. With a large filter it's about twice as fast as asking one
-// at a time, since the waits for memory overlap.
-pub simd fn Filter.screen(self, tiles: [Tile]) -> List<Bool> {
+// Returns `may_be_hazard` for each tile. With a large filter it's several times as fast as asking
+// one at a time, since the waits for memory overlap and a long list is shared among the cores.
+pub fn Filter.screen(self, tiles: [Tile]) -> List<Bool> {
   tested claim result.size == tiles.size
   tested claim every i in 0..tiles.size { result[i] == @may_be_hazard(tiles[i]) }
   tested claim never panics
@@ -87,16 +88,9 @@ pub simd fn Filter.screen(self, tiles: [Tile]) -> List<Bool> {
   var flags = List.filled(tiles.size, false)
   if @entries.is_empty() { return flags }
 
-  var probes = [Probe { at: 0, start: 0, state: 0, placement: 0 }; batch_size]
-  for start in 0..tiles.size by batch_size {
-    count = min(batch_size, tiles.size - start)
-    for i in 0..count {
-      probes[i] = Probe.of(@entries, tiles[start + i])
-      probes[i].prefetch(@bytes)
-    }
-
-    for i in 0..count { flags[start + i] = probes[i].matches(@bytes) }
-  }
+  flags.parallel_chunks(tiles_per_part, (start, edit part) => {
+    screening.screen(@bytes, @entries, tiles[start..start + part.size], edit part)
+  })
 
   flags
 }

@@ -94,11 +94,11 @@ test "screening agrees with single queries" (hazards: List<Tile>, others: List<T
   expect filter.screen(tiles) == tiles.map(tile => filter.may_be_hazard(tile))
 }
 
-test "screening agrees with single queries, at the edges of a batch" {
+test "screening agrees with single queries, at the edges of a group or a part" {
   hazards = scattered(9000, 4)
   filter = Filter.build(hazards)
   mixed = List.filled_by(1000, i => if i % 3 == 0 { u32(i) } else { hazards[i] })
-  for count in [0, 1, 31, 32, 33, 64, 1000] {
+  for count in [0, 1, 7, 8, 9, 31, 32, 33, 40, 64, 127, 128, 129, 1000] {
     expect filter.screen(mixed[..count]) == mixed[..count].map(tile => filter.may_be_hazard(tile))
   }
 }

@@ -47,6 +47,12 @@ pub inline fn Hasher.state_of(self, key: u32) -> u64 { @base +% u64(key) }
 
 pub inline fn Hasher.start_of(self, placement: u64) -> Size { Int(placement.mul_high(@starts)) }
 
+// The same as `start_of`, from 32-bit products, since vectors have no `mul_high`.
+pub inline fn Hasher.start_by_halves(self, placement: u64) -> u64 {
+  blocks = u64(u32(@starts / band_width))
+  ((placement >> 32) * blocks + (((placement & 0xffff_ffff) * blocks) >> 32)) >> 26
+}
+
 // Its high bits place the band, and its low bits are the fingerprint.
 pub inline fn placement_of(state: u64) -> u64 { splitmix.mix(state) }
 

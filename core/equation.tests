@@ -19,6 +19,11 @@ test "the hashing in parts gives the same equation" (key: u32, seed: u32, blocks
   }
 }
 
+test "a start is the same by halves" (placement: u64, blocks: BlockCount) {
+  hasher = Hasher.new(0, blocks)
+  expect hasher.start_by_halves(placement) == u64(hasher.start_of(placement))
+}
+
 test "a new seed gives a new equation" (key: u32, seed: u16) {
   expect Equation.of(key, seed, 100).band != Equation.of(key, u32(seed) + 1, 100).band
 }

@@ -25,10 +25,7 @@ pub fn entries_of(bytes: [u8]) -> Entries {
   })
 }
 
-// A tile's band starts `start % 64` slots into the block at byte `at`.
-pub data Probe { at: Size, start: Size, state: u64, placement: u64 }
-
-pub inline fn Probe.of(entries: [Entry], tile: u32) -> Probe {
+pub inline fn may_be_hazard(bytes: [u8], entries: [Entry], tile: u32) -> Bool {
   require 0 < entries.size < 1 << 32
 
   key = shards.key_of(tile)
@@ -36,43 +33,49 @@ pub inline fn Probe.of(entries: [Entry], tile: u32) -> Probe {
   state = entry.hasher.state_of(key)
   placement = placement_of(state)
   start = entry.hasher.start_of(placement)
-  Probe { at: entry.at + start / band_width * block_size, start, state, placement }
+
+  // Every lane hashes the same band. That spares the integer registers, which otherwise run out
+  // first and limit how many queries are under way.
+  var bands = [state; 8], starts = [u64(start); 8]
+  for k in 0..8 { bands[k] = aligned_band(bands[k], starts[k]) }
+  holds(bytes, entry.block_at(u64(start)), bands, first_block_bits(u64(start)), placement)
 }
 
-// The two blocks are 96 bytes, which touch two or three cache lines.
-pub inline fn Probe.prefetch(self, bytes: [u8]) {
-  bytes.prefetch(@at)
-  bytes.prefetch(@at + block_size)
-  bytes.prefetch(@at + 2 * block_size - 1)
+// Returns the offset of the block that has slot `start`.
+pub inline fn Entry.block_at(self, start: u64) -> Int {
+  require start < 1 << 38
+
+  @at + Int(start / band_width) * block_size
 }
+
+// Rotates a band so that each bit is where its slot is in a block. A band covers parts of two
+// blocks.
+pub inline fn aligned_band(state: u64, start: u64) -> u64 {
+  band_of(state).rotate_left(Int(start % band_width))
+}
+
+// Returns which bits of an aligned band are for the first block. The others are for the second.
+pub inline fn first_block_bits(start: u64) -> u64 { ~u64(0) <<% Int(start % band_width) }
 
 // Lane k works on bit k of the fingerprint, and the last two lanes are spare.
 const used: [u64; 8] = [1, 1, 1, 1, 1, 1, 0, 0]
 
+// Whether an equation holds in the two blocks at byte `at`. Its aligned band is in every lane.
+//
 // This tests all the bits, since stopping at the first wrong one is a branch that can't be
 // predicted.
-pub inline fn Probe.matches(self, bytes: [u8]) -> Bool {
-  // Every lane hashes the same band. That spares the integer registers, which otherwise run out
-  // first and limit how many queries are under way.
-  var bands = [@state; 8], starts = [u64(@start); 8]
-  for k in 0..8 {
-    bands[k] = band_of(bands[k]).rotate_left(Int(starts[k] & 63))
-  }
-
+pub inline fn holds(bytes: [u8], at: Int, bands: [u64; 8], in_first: u64, placement: u64) -> Bool {
   // The second load ends where the blocks do, so its first two words belong to the first block.
-  pair = bytes[@at..@at + 2 * block_size]
+  pair = bytes[at..at + 2 * block_size]
   var firsts = [u64(0); 8], seconds = [u64(0); 8], picked = [u64(0); 8]
   for k in 0..8 { firsts[k] = pair.load_le64(8 * k) }
   for k in 0..8 { seconds[k] = pair.load_le64(32 + 8 * k) }
-
-  // The rotated band has the first block's slots in its high bits, and the second's in the rest.
-  high = ~u64(0) <<% (@start % band_width)
   for k in 0..8 {
     second = seconds[(k + 2) % 8]
-    picked[k] = (second ^ ((firsts[k] ^ second) & high)) & bands[k]
+    picked[k] = (second ^ ((firsts[k] ^ second) & in_first)) & bands[k]
   }
 
-  var wrong = false, placements = [@placement; 8]
+  var wrong = false, placements = [placement; 8]
   for k in 0..8 {
     wrong |= (u64(picked[k].count_ones()) ^ (placements[k] >> k)) & used[k] != 0
   }

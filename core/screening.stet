@@ -1,0 +1,69 @@
+// Tests a list of tiles against a filter's bytes. It hashes eight at a time, one in each lane, and
+// asks for their blocks well before it reads them.
+
+import cpu/simd
+import ./equation { placement_of }
+import ./layout { block_size }
+import ./probe { Entry }
+import ./shards
+
+// How many groups are waiting for memory at once.
+const depth = 4
+
+// The equations of eight tiles, in the form that `probe.holds` takes.
+type Group {
+  ats: [Int; 8] = [0; 8],
+  bands: [u64; 8] = [0; 8],
+  in_first: [u64; 8] = [0; 8],
+  placements: [u64; 8] = [0; 8],
+}
+
+pub simd fn screen(bytes: [u8], entries: [Entry], tiles: [u32], edit flags: [Bool]) {
+  require 0 < entries.size < 1 << 32, flags.size == tiles.size
+
+  simd.enable_gathers()
+  groups = tiles.size / 8
+  var waiting = [Group {}; depth]
+  for step in 0..groups + depth {
+    edit group = waiting[step % depth]
+    if step >= depth { group.test(bytes, edit flags.chunk(step - depth, 8)) }
+    if step < groups {
+      group.hash(entries, tiles.chunk(step, 8))
+      group.prefetch(bytes)
+    }
+  }
+
+  for i in groups * 8..tiles.size { flags[i] = probe.may_be_hazard(bytes, entries, tiles[i]) }
+}
+
+inline fn Group.hash(edit self, entries: [Entry], tiles: [u32]) {
+  require 0 < entries.size < 1 << 32, tiles.size == 8
+
+  for k in 0..8 {
+    key = shards.key_of(tiles[k])
+    entry = entries[shards.shard_of(key, u32(entries.size))]
+    state = entry.hasher.state_of(key)
+    @placements[k] = placement_of(state)
+    start = entry.hasher.start_by_halves(@placements[k])
+    @ats[k] = entry.block_at(start)
+    @bands[k] = probe.aligned_band(state, start)
+    @in_first[k] = probe.first_block_bits(start)
+  }
+}
+
+// Two blocks are 96 bytes, which touch two or three cache lines.
+inline fn Group.prefetch(self, bytes: [u8]) {
+  for at in @ats {
+    bytes.prefetch(at)
+    bytes.prefetch(at + block_size)
+    bytes.prefetch(at + 2 * block_size - 1)
+  }
+}
+
+inline fn Group.test(self, bytes: [u8], edit flags: [Bool]) {
+  require flags.size == 8
+
+  for i in 0..8 {
+    flags[i] = probe.holds(bytes, @ats[i], [@bands[i]; 8], @in_first[i], @placements[i])
+  }
+}
