@@ -1,5 +1,4 @@
 import random
-import ./core/equation { Equation }
 import ./core/plain
 import ./core/shards as sharding
 
@@ -18,7 +17,7 @@ fn plain_may_be_hazard(saved: [u8], tile: Tile) -> Bool {
   end = Int(saved.load_le32(entry + 8))
   blocks = saved[16 + 8 * shard_count..]
   words = blocks[48 * first..48 * end].load_le64s(word => word)
-  plain.satisfies(words, Equation.of(key, saved.load_le32(entry + 4), end - first))
+  plain.satisfies(words, plain.equation_of(key, saved.load_le32(entry + 4), end - first))
 }
 
 test "every hazard is flagged, even if it's listed twice" (hazards: List<Tile>) {
@@ -69,7 +68,7 @@ test "hazards that all fall in one shard are flagged" {
 fn crowded_hazards() -> List<Tile> {
   List
     .filled_by(3000, i => u32(i))
-    .filter(tile => Equation.of(sharding.key_of(tile), 0, 3).start < 8)[..100]
+    .filter(tile => plain.equation_of(sharding.key_of(tile), 0, 3).start < 8)[..100]
     .list()
 }
 
@@ -78,6 +77,20 @@ test "a build that has to try again drops no hazard" {
   filter = Filter.build(hazards)
   expect layout.seed(filter.saved(), 0) == 1
   expect hazards.all(tile => filter.may_be_hazard(tile))
+}
+
+test "a build gives the same bytes as a plain version" (hazards: List<Tile>) {
+  expect Filter.build(hazards).saved() == plain.build(hazards)
+}
+
+test "a build gives the same bytes as a plain version, with a retry or several shards" {
+  hazards = match each(0..3) {
+    0 => crowded_hazards()
+    1 => scattered(8192, 7)
+    else => scattered(30_000, 8) + scattered(5000, 8)
+  }
+
+  expect Filter.build(hazards).saved() == plain.build(hazards)
 }
 
 test "queries agree with a plain version" {

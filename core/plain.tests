@@ -1,5 +1,8 @@
-// Slow and obvious versions, for tests to compare with. They work on one slot at a time.
+// Slow and obvious versions, for tests to compare with. They work on one slot or one equation at a
+// time, and share no code with the package.
 
+import crc
+import splitmix
 import ./equation { Equation }
 
 // Reads one slot's value from interleaved words.
@@ -19,4 +22,83 @@ pub fn satisfies(words: [u64], equation: Equation) -> Bool {
   }
 
   total == equation.fingerprint
+}
+
+// The hashing, as the first release wrote it.
+pub fn equation_of(key: u32, seed: u32, blocks: Int) -> Equation {
+  var state = (u64(seed) << 32) | u64(key)
+  placement = splitmix.next(edit state)
+  picks = splitmix.next(edit state)
+  Equation {
+    start: Int(placement.mul_high(u64((blocks - 1) * 64))),
+    band: picks | 1,
+    fingerprint: u8(placement % 64),
+  }
+}
+
+// Eliminates the equations one at a time, and returns the interleaved words of their solution. It
+// returns none if they contradict each other.
+pub fn solution(equations: [Equation], blocks: Int) -> List<u64>? {
+  var bands = List.filled(blocks * 64, u64(0)), fingerprints = List.filled(blocks * 64, u8(0))
+  for equation in equations {
+    var row = equation.start, band = equation.band, fingerprint = equation.fingerprint
+    while band != 0 and bands[row] != 0 {
+      band ^= bands[row]
+      fingerprint ^= fingerprints[row]
+      if band != 0 {
+        (row, band) = (row + band.trailing_zeros(), band >> band.trailing_zeros())
+      }
+    }
+
+    if band == 0 and fingerprint != 0 { return none }
+    if band != 0 { (bands[row], fingerprints[row]) = (band, fingerprint) }
+  }
+
+  var words = List.filled(blocks * 6, u64(0))
+  for bit in 0..6 {
+    var window = u64(0)
+    for row in reverse 0..blocks * 64 {
+      window <<%= 1
+      window |= u64((window & bands[row]).count_ones() % 2) ^ u64((fingerprints[row] >> bit) & 1)
+      if row % 64 == 0 { words[row / 64 * 6 + bit] = window }
+    }
+  }
+
+  words
+}
+
+// Returns each shard's keys, in order and without repeats.
+pub fn shards_of(tiles: [u32]) -> List<List<u32>> {
+  var keys = tiles.map(tile => tile *% 0x9e37_79b1).sorted()
+  keys.dedup()
+  var shards = List.filled(keys.size.ceil_div(8192), List<u32>())
+  for key in keys { shards[Int(key) * shards.size / (1 << 32)].push(key) }
+  shards
+}
+
+// Returns the bytes of the filter for these hazards.
+pub fn build(hazards: [u32]) -> List<u8> {
+  shards = shards_of(hazards)
+  var bytes = copy "RHRF".bytes, words = List<u64>()
+  bytes.put_le32(1)
+  bytes.put_le32(u32(shards.size))
+  for keys in shards {
+    var seed = u32(0), blocks = max((keys.size * 110).ceil_div(6400) + 1, 2)
+    loop {
+      if solution(keys.map(key => equation_of(key, seed, blocks)), blocks) is some(solved) {
+        bytes.put_le32(u32(words.size / 6))
+        bytes.put_le32(seed)
+        words.extend(solved)
+        break
+      }
+
+      seed += 1
+      if seed % 2 == 0 { blocks += blocks.ceil_div(32) }
+    }
+  }
+
+  bytes.put_le32(u32(words.size / 6))
+  for word in words { bytes.put_le64(word) }
+  bytes.put_le32(crc.crc32(0, bytes))
+  bytes
 }

@@ -1,5 +1,6 @@
 // Builds a filter of about four million hazards on the billion-tile terrain, and checks its
 // answers, its size and its speed.
+import crc
 import random
 import ribbon { Filter, Tile }
 import ../demo/terrain
@@ -8,6 +9,9 @@ const query_count = 10_000_000
 
 // Each stage takes well under a second, so this leaves room for a slow or busy machine.
 const time_allowed = 10s
+
+// The CRC-64 of the filter that the first release built from the same survey.
+const first_release: u64 = 0x70b9_af9d_7ae2_9f2c
 
 fn main() {
   hazards = terrain.survey(10_500, seed: 7)
@@ -30,6 +34,7 @@ fn main() {
   check(flags == single_flags, "the loaded filter's answers differ from the built one's")
   check(6.6 < bits < 6.8, "the size isn't about 6.7 bits per hazard")
   check(1.5 < percent < 1.63, "false alarms aren't about 1 in 64")
+  check(crc.crc64(0, built.saved()) == first_release, "the bytes differ from the first release's")
   check(Filter.build(hazards + hazards).saved() == built.saved(), "repeats changed the filter")
 }
 
