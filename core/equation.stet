@@ -21,28 +21,28 @@ pub type BlockCount = Int where min_blocks <= it < 1 << 32
 // Bit i of the band picks slot `start + i`.
 pub data Equation { start: Size, band: u64, fingerprint: u8 }
 
-pub inline fn Equation.of(key: u32, seed: u32, blocks: BlockCount) -> Equation {
-  // No band starts in the last block, so there's always a next one to read.
-  claim result.start < (blocks - 1) * band_width
-
-  var state = (u64(seed) << 32) | u64(key)
-  placement = splitmix.next(edit state)
-  picks = splitmix.next(edit state)
-  Equation {
-    start: Int(placement.mul_high(u64((blocks - 1) * band_width))),
-    band: picks | 1,  // Elimination relies on a band picking its first slot.
-    fingerprint: u8(placement % (1 << fingerprint_bits)),
-  }
-}
-
-// The same hashing in parts, so that a caller can do each where it's cheapest. This part depends
-// only on the shard. `starts` is the number of slots where a band can start.
+// The part of the hashing that's the same for all of a shard's keys. `starts` is the number of
+// slots where a band can start. None starts in the last block, so there's always a next one to
+// read.
 pub data Hasher { base: u64, starts: u64 } where 0 < starts < 1 << 38
 
 pub fn Hasher.new(seed: u32, blocks: BlockCount) -> Hasher {
   Hasher { base: (u64(seed) << 32) +% splitmix.increment, starts: u64((blocks - 1) * band_width) }
 }
 
+pub inline fn Hasher.equation(self, key: u32) -> Equation {
+  tested claim result.start < @starts
+
+  state = @state_of(key)
+  placement = placement_of(state)
+  Equation {
+    start: Int(@start_by_halves(placement)),
+    band: band_of(state),
+    fingerprint: u8(placement % (1 << fingerprint_bits)),
+  }
+}
+
+// A query takes the steps of `equation` separately, so that it can do each where it's cheapest.
 pub inline fn Hasher.state_of(self, key: u32) -> u64 { @base +% u64(key) }
 
 pub inline fn Hasher.start_of(self, placement: u64) -> Size { Int(placement.mul_high(@starts)) }

@@ -1,6 +1,6 @@
 // Solves the equations of a set of keys, trying again until it has a solution for all of them.
 
-import ./equation { BlockCount, Equation, band_width, min_blocks }
+import ./equation { BlockCount, Hasher, band_width, min_blocks }
 import ./system { System }
 
 // With this many more slots than keys, about 1 attempt in 500 fails for 8,192 keys. Less room would
@@ -27,9 +27,7 @@ pub fn solve(keys: [u32], first_blocks: BlockCount) -> Solution {
 
 simd fn attempt(keys: [u32], seed: u32, blocks: BlockCount) -> List<u64>? {
   var system = System.new(blocks)
-  for key in keys {
-    if not system.add(Equation.of(key, seed, blocks)) { return none }
-  }
-
+  hasher = Hasher.new(seed, blocks)
+  if not system.add(keys.size, i => hasher.equation(keys[i])) { return none }
   system.solution()
 }

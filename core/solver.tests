@@ -2,7 +2,7 @@ import ./plain
 
 fn Solution.covers(self, keys: [u32]) -> Bool {
   @words.size == @blocks * 6
-    and keys.all(key => plain.satisfies(@words, Equation.of(key, @seed, @blocks)))
+    and keys.all(key => plain.satisfies(@words, plain.equation_of(key, @seed, @blocks)))
 }
 
 test blocks_for {
@@ -25,7 +25,7 @@ test "repeated keys need no second attempt" {
 
 test "keys that crowd one spot under the first seed get a new seed, and no more room" {
   // The first 100 of these can only use 71 slots.
-  crowded = List.filled_by(3000, i => u32(i)).filter(key => Equation.of(key, 0, 3).start < 8)
+  crowded = List.filled_by(3000, i => u32(i)).filter(key => plain.equation_of(key, 0, 3).start < 8)
   keys = crowded[..100]
   solution = solve(keys, 3)
   expect solution.seed == 1 and solution.blocks == 3

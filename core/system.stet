@@ -1,6 +1,10 @@
 // A system of equations, kept in echelon form as they arrive, and its solution.
 
+import hint
 import ./equation { BlockCount, Equation, band_width, fingerprint_bits, parity }
+
+// How many equations are being eliminated at once.
+const queue_size = 256
 
 // Row i is the one equation whose band starts at slot i. A band of 0 means that there's none yet.
 pub type System { bands: List<u64>, fingerprints: List<u8> } where bands.size == fingerprints.size
@@ -10,26 +14,61 @@ pub fn System.new(blocks: BlockCount) -> System {
   System { bands: List.filled(slots, u64(0)), fingerprints: List.filled(slots, u8(0)) }
 }
 
-// Eliminates an equation against the earlier ones, and stores what's left of it. Returns false, and
-// changes nothing, if it contradicts them.
-pub inline fn System.add(edit self, equation: Equation) -> Bool {
-  var row = equation.start, band = equation.band, fingerprint = equation.fingerprint
-  while @bands[row] != 0 {
-    band ^= @bands[row]
-    fingerprint ^= @fingerprints[row]
+// Eliminates `count` equations against the earlier ones. Returns false if they have no solution,
+// and the system is then of no more use.
+//
+// One equation takes an unpredictable number of steps, each waiting for the last. So many take a
+// step in turn. The order makes no difference to the solution.
+pub inline fn System.add(edit self, count: Size, equation_at: fn(Size) -> Equation) -> Bool {
+  // A tag has an equation's row above its fingerprint's byte.
+  var bands = [u64(0); queue_size], tags = [u64(0); queue_size], queued: Size = 0, taken: Size = 0
+  while queued > 0 or taken < count {
+    arriving = min(queue_size - queued, count - taken)
+    edit new_bands = bands[queued..queued + arriving]
+    edit new_tags = tags[queued..queued + arriving]
+    for i in 0..arriving {
+      equation = equation_at(taken + i)
+      new_bands[i] = equation.band
+      new_tags[i] = (u64(equation.start) << 8) | u64(equation.fingerprint)
+    }
 
-    // The earlier equations already decide this one, either the same way or the other.
-    if band == 0 { return fingerprint == 0 }
-
-    // Both bands picked their first slot, so this moves on by at least one.
-    skipped = band.trailing_zeros()
-    band >>= skipped
-    row += skipped
+    taken += arriving
+    total = queued + arriving
+    queued = @step(edit bands[..total], edit tags[..total]) else return false
   }
 
-  @bands[row] = band
-  @fingerprints[row] = fingerprint
   true
+}
+
+// Each queued equation takes over its row. If the row had another, the xor of the two stays in the
+// queue, and needs a later row. Swapping them every time avoids a branch that can't be predicted.
+//
+// Returns how many are left at the front of the queue, or none at a contradiction.
+inline fn System.step(edit self, edit bands: [u64], edit tags: [u64]) -> Size? {
+  require bands.size == tags.size
+
+  var kept: Size = 0
+  for i in 0..bands.size {
+    (band, tag) = (bands[i], tags[i])
+    row = Int(tag >> 8)
+    displaced = replace(edit @bands[row], band)
+    rest_tag = tag ^ u64(replace(edit @fingerprints[row], u8.wrap(tag)))
+    rest = band ^ displaced
+
+    // The other equations already decide this one, either the same way or the other.
+    if rest == 0 {
+      hint.cold_path()
+      if u8.wrap(rest_tag) != 0 { return none }
+      continue
+    }
+
+    skipped = rest.trailing_zeros()
+    bands[kept] = rest >> skipped
+    tags[kept] = rest_tag + (u64(skipped) << 8)
+    kept += Int(displaced & 1)  // Every band picks its first slot, so this is 0 for an empty row.
+  }
+
+  kept
 }
 
 // Finds each slot's value by back substitution. A slot that no equation decides gets 0.
