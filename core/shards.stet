@@ -6,12 +6,15 @@
 // Saved filters depend on `key_of` and `shard_of`, so a change to them needs a new version of the
 // format.
 
-import parallel
+import ./buckets { Buckets }
 
 const keys_per_shard = 8192
 
-// Shard s has `keys[bounds[s]..bounds[s + 1]]`.
-pub type Shards { keys: List<u32>, bounds: List<Int> }
+// Up to this many tiles, sorting them is quicker than setting up buckets.
+const max_sorted = 20_000
+
+// The hazards' keys, without their repeats, which mustn't take up room.
+pub type Shards = sorted(List<u32>) | bucketed(Buckets)
 
 // Scrambles a tile's number, so that the tiles of one crater spread evenly over the shards. The
 // factor is odd, so no two tiles have the same key.
@@ -25,19 +28,33 @@ pub inline fn shard_of(key: u32, shard_count: u32) -> Size {
 }
 
 pub fn Shards.of(tiles: [u32]) -> Shards {
-  // Sorting puts each shard's keys together. It also finds the repeats, which mustn't take up room.
-  var keys = parallel.map(tiles, tile => key_of(tile))
-  parallel.sort_by_int(edit keys, key => Int(key))
+  // A shard reads all of any bucket that it overlaps, so they're at most half its size.
+  if tiles.size > max_sorted {
+    return :bucketed(Buckets.of(tiles, key_of, keys_per_shard / 2))
+  }
+
+  var keys = tiles.map(key_of).sorted()
   keys.dedup()
-
-  count = u32(keys.size.ceil_div(keys_per_shard))
-  bounds = List.filled_by(Int(count) + 1, shard => {
-    keys.partition_point(key => shard_of(key, count) < shard)
-  })
-
-  Shards { keys, bounds }
+  :sorted(keys)
 }
 
-pub fn Shards.count(self) -> Size { @bounds.size - 1 }
+pub fn Shards.count(self) -> Size {
+  key_count = match self {
+    :sorted(keys) => keys.size
+    :bucketed(buckets) => buckets.key_count
+  }
 
-pub fn Shards.keys_in(self, shard: Size) -> [u32] { @keys[@bounds[shard]..@bounds[shard + 1]] }
+  key_count.ceil_div(keys_per_shard)
+}
+
+// Returns a shard's keys, in no particular order.
+pub fn Shards.keys_in(self, shard: Size) -> List<u32> {
+  require shard < @count()
+
+  first = u32((shard << 32).ceil_div(@count()))
+  last = u32(((shard + 1) << 32).ceil_div(@count()) - 1)
+  match self {
+    :sorted(keys) => keys.filter(key => first <= key <= last)
+    :bucketed(buckets) => buckets.keys_between(first, last)
+  }
+}

@@ -1,3 +1,5 @@
+import ./plain
+
 fn Shards.holds_just(self, tiles: [u32]) -> Bool {
   var found = List<u32>()
   for shard in 0..@count() {
@@ -19,6 +21,24 @@ test "there's a shard for every 8,192 different tiles" {
   shards = Shards.of(tiles + tiles)
   expect shards.count() == shard_count
   expect shards.holds_just(tiles)
+}
+
+test "a shard has the plain version's keys, whether they were sorted or put in buckets" {
+  count = each(max_sorted, max_sorted + 1, 40_000)
+  tiles = List.filled_by(count, i => u32(i % 30_000).pow(2))
+  shards = Shards.of(tiles)
+  expect (shards is :sorted(_)) == (count == max_sorted)
+  expect List.filled_by(shards.count(), i => shards.keys_in(i).sorted()) == plain.shards_of(tiles)
+}
+
+test "the keys on both sides of a shard's edge go to the right shards" {
+  inverse: u32 = 0x0e8b_2f51
+  expect key_of(inverse) == 1
+
+  edges: List<u32> = [0, 0x5555_5555, 0x5555_5556, 0xaaaa_aaaa, 0xaaaa_aaab, 0xffff_ffff]
+  tiles = edges.map(key => key *% inverse) + List.filled_by(each(17_000, 24_000), i => u32(i))
+  shards = Shards.of(tiles)
+  expect shards.count() == 3 and shards.holds_just(tiles)
 }
 
 test "a row or a column of the terrain spreads evenly" {
