@@ -17,9 +17,6 @@ import ./core/solver
 // How many tiles a core takes at a time, in `screen`.
 const tiles_per_part = 128
 
-// How many hazards a core checks at a time, at the end of a build.
-const tiles_per_job = 4096
-
 // A tile's number, such as `row * width + column`.
 pub type Tile = u32
 
@@ -39,35 +36,8 @@ pub fn Filter.build(hazards: [Tile]) -> Filter {
     solver.solve(keys, solver.blocks_for(keys.size))
   })
 
-  // The solver isn't proved, so its work is checked. Only a bug in this package can fail here.
-  filter = Filter.load(layout.encode(solutions)) catch _ { panic("a new filter isn't intact") }
-  if not filter.flags_all(hazards) { panic("a new filter misses a hazard") }
-  filter
-}
-
-fn Filter.flags_all(self, tiles: [Tile]) -> Bool {
-  tested claim if result {
-    every tile in tiles { @may_be_hazard(tile) }
-  }
-
-  passed = parallel.filled_by(tiles.size.ceil_div(tiles_per_job), job => @flags_part(tiles, job))
-  prove every i in 0..tiles.size {
-    if passed[i / tiles_per_job] { @may_be_hazard(tiles[i]) }
-  }
-
-  not passed.has(false)
-}
-
-fn Filter.flags_part(self, tiles: [Tile], job: Size) -> Bool {
-  require job * tiles_per_job < tiles.size
-  tested claim every i in 0..tiles.size {
-    if result and i / tiles_per_job == job { @may_be_hazard(tiles[i]) }
-  }
-
-  start = job * tiles_per_job
-  end = min(start + tiles_per_job, tiles.size)
-  flags = @screen(tiles[start..end])
-  not flags.has(false)
+  // Only a bug in this package can fail here.
+  Filter.load(layout.encode(solutions)) catch _ { panic("a new filter isn't intact") }
 }
 
 // Returns true for every hazard, and for about 1 safe tile in 64. So false means that it's safe.

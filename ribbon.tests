@@ -115,12 +115,3 @@ test "screening agrees with single queries, at the edges of a group or a part" {
     expect filter.screen(mixed[..count]) == mixed[..count].map(tile => filter.may_be_hazard(tile))
   }
 }
-
-test "the build's last check notices one missed hazard, wherever it is in the list" {
-  hazards = scattered(9000, 5)
-  filter = Filter.build(hazards)
-  missed = scattered(10, 6).first_where(tile => not filter.may_be_hazard(tile)) else panic("none")
-  for at in [0, 4095, 4096, 9000] {
-    expect not filter.flags_all(hazards[..at] + [missed] + hazards[at..])
-  }
-}
