@@ -30,14 +30,17 @@ pub type Filter { bytes: List<u8>, entries: probe.Entries }
 pub fn Filter.build(hazards: [Tile]) -> Filter {
   tested claim every hazard in hazards { result.may_be_hazard(hazard) }
 
+  // Only a bug in this package can fail here.
+  Filter.load(layout.encode(solve_shards(hazards))) catch _ { panic("a new filter isn't intact") }
+}
+
+// The keys are freed when this returns, so the filter's bytes can take their place.
+fn solve_shards(hazards: [Tile]) -> List<solver.Solution> {
   shards = Shards.of(hazards)
-  solutions = parallel.filled_by(shards.count(), shard => {
+  parallel.filled_by(shards.count(), shard => {
     keys = shards.keys_in(shard)
     solver.solve(keys, solver.blocks_for(keys.size))
   })
-
-  // Only a bug in this package can fail here.
-  Filter.load(layout.encode(solutions)) catch _ { panic("a new filter isn't intact") }
 }
 
 // Returns true for every hazard, and for about 1 safe tile in 64. So false means that it's safe.

@@ -31,7 +31,7 @@ test "repeats are dropped within a batch and across batches, for any number of b
   keys = List.filled_by(2 * min_batch_size + 1, _ => pool[rng.below(pool.size)])
 
   buckets = Buckets.of(keys, itself, keys_per_bucket)
-  expect buckets.low_bits == low_bits and buckets.regions[0].size == 3
+  expect buckets.low_bits == low_bits and buckets.batches == 3
   expect buckets.agrees_with(keys, 0, 0xffff_ffff)
   expect buckets.agrees_with(keys, min(keys[0], keys[1]), max(keys[0], keys[1]))
 }
