@@ -58,8 +58,11 @@ pub fn Filter.screen(self, tiles: [Tile]) -> List<Bool> {
   tested claim every i in 0..tiles.size { result[i] == @may_be_hazard(tiles[i]) }
   tested claim never panics
 
+  if @entries.is_empty() or tiles.size < screening.group_size {
+    return tiles.map(tile => @may_be_hazard(tile))
+  }
+
   var flags = List.filled(tiles.size, false)
-  if @entries.is_empty() { return flags }
 
   flags.parallel_chunks(tiles_per_part, (start, edit part) => {
     screening.screen(@bytes, @entries, tiles[start..start + part.size], edit part)

@@ -7,39 +7,46 @@ import ./layout { block_size }
 import ./probe { Entry }
 import ./shards
 
+pub const group_size = 8
+
 // How many groups are waiting for memory at once.
 const depth = 4
 
 // The equations of eight tiles, in the form that `probe.holds` takes.
 type Group {
-  ats: [Int; 8] = [0; 8],
-  bands: [u64; 8] = [0; 8],
-  in_first: [u64; 8] = [0; 8],
-  placements: [u64; 8] = [0; 8],
+  ats: [Int; group_size] = [0; group_size],
+  bands: [u64; group_size] = [0; group_size],
+  in_first: [u64; group_size] = [0; group_size],
+  placements: [u64; group_size] = [0; group_size],
 }
 
 pub simd fn screen(bytes: [u8], entries: [Entry], tiles: [u32], edit flags: [Bool]) {
   require 0 < entries.size < 1 << 32, flags.size == tiles.size
 
   simd.enable_gathers()
-  groups = tiles.size / 8
+  groups = tiles.size / group_size
   var waiting = [Group {}; depth]
   for step in 0..groups + depth {
     edit group = waiting[step % depth]
-    if step >= depth { group.test(bytes, edit flags.chunk(step - depth, 8)) }
+    if step >= depth {
+      group.test(bytes, edit flags.chunk(step - depth, group_size))
+    }
+
     if step < groups {
-      group.hash(entries, tiles.chunk(step, 8))
+      group.hash(entries, tiles.chunk(step, group_size))
       group.prefetch(bytes)
     }
   }
 
-  for i in groups * 8..tiles.size { flags[i] = probe.may_be_hazard(bytes, entries, tiles[i]) }
+  for i in groups * group_size..tiles.size {
+    flags[i] = probe.may_be_hazard(bytes, entries, tiles[i])
+  }
 }
 
 inline fn Group.hash(edit self, entries: [Entry], tiles: [u32]) {
-  require 0 < entries.size < 1 << 32, tiles.size == 8
+  require 0 < entries.size < 1 << 32, tiles.size == group_size
 
-  for k in 0..8 {
+  for k in 0..group_size {
     key = shards.key_of(tiles[k])
     entry = entries[shards.shard_of(key, u32(entries.size))]
     state = entry.hasher.state_of(key)
@@ -61,9 +68,9 @@ inline fn Group.prefetch(self, bytes: [u8]) {
 }
 
 inline fn Group.test(self, bytes: [u8], edit flags: [Bool]) {
-  require flags.size == 8
+  require flags.size == group_size
 
-  for i in 0..8 {
+  for i in 0..group_size {
     flags[i] = probe.holds(bytes, @ats[i], [@bands[i]; 8], @in_first[i], @placements[i])
   }
 }
