@@ -32,13 +32,17 @@ pub inline fn may_be_hazard(bytes: [u8], entries: [Entry], tile: u32) -> Bool {
   entry = entries[shards.shard_of(key, u32(entries.size))]
   state = entry.hasher.state_of(key)
   placement = placement_of(state)
-  start = entry.hasher.start_of(placement)
+  start = u64(entry.hasher.start_of(placement))
+
+  // The loads below straddle cache lines, and finish sooner if each line has been asked for.
+  at = entry.block_at(start)
+  prefetch(bytes, at)
 
   // Every lane hashes the same band. That spares the integer registers, which otherwise run out
   // first and limit how many queries are under way.
-  var bands = [state; 8], starts = [u64(start); 8]
+  var bands = [state; 8], starts = [start; 8]
   for k in 0..8 { bands[k] = aligned_band(bands[k], starts[k]) }
-  holds(bytes, entry.block_at(u64(start)), bands, first_block_bits(u64(start)), placement)
+  holds(bytes, at, bands, first_block_bits(start), placement)
 }
 
 // Returns the offset of the block that has slot `start`.
@@ -46,6 +50,13 @@ pub inline fn Entry.block_at(self, start: u64) -> Int {
   require start < 1 << 38
 
   @at + Int(start / band_width) * block_size
+}
+
+// Two blocks are 96 bytes, which touch two or three cache lines.
+pub inline fn prefetch(bytes: [u8], at: Int) {
+  bytes.prefetch(at)
+  bytes.prefetch(at + block_size)
+  bytes.prefetch(at + 2 * block_size - 1)
 }
 
 // Rotates a band so that each bit is where its slot is in a block. A band covers parts of two

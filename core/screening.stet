@@ -3,7 +3,6 @@
 
 import cpu/simd
 import ./equation { placement_of }
-import ./layout { block_size }
 import ./probe { Entry }
 import ./shards
 
@@ -34,7 +33,7 @@ pub simd fn screen(bytes: [u8], entries: [Entry], tiles: [u32], edit flags: [Boo
 
     if step < groups {
       group.hash(entries, tiles.chunk(step, group_size))
-      group.prefetch(bytes)
+      for at in group.ats { probe.prefetch(bytes, at) }
     }
   }
 
@@ -55,15 +54,6 @@ inline fn Group.hash(edit self, entries: [Entry], tiles: [u32]) {
     @ats[k] = entry.block_at(start)
     @bands[k] = probe.aligned_band(state, start)
     @in_first[k] = probe.first_block_bits(start)
-  }
-}
-
-// Two blocks are 96 bytes, which touch two or three cache lines.
-inline fn Group.prefetch(self, bytes: [u8]) {
-  for at in @ats {
-    bytes.prefetch(at)
-    bytes.prefetch(at + block_size)
-    bytes.prefetch(at + 2 * block_size - 1)
   }
 }
 
