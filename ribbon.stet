@@ -24,7 +24,7 @@ pub type Tile = u32
 pub type Refusal = layout.Refusal
 
 pub type Filter { bytes: List<u8>, entries: probe.Entries }
-  claim layout.is_intact(@bytes)
+  claim probe.describes(@entries, @bytes)
 
 // Builds a filter, on all cores. The order of the hazards and any repeats make no difference to it.
 pub fn Filter.build(hazards: [Tile]) -> Filter {
@@ -45,7 +45,7 @@ fn solve_shards(hazards: [Tile]) -> List<solver.Solution> {
 
 // Returns true for every hazard, and for about 1 safe tile in 64. So false means that it's safe.
 pub simd fn Filter.may_be_hazard(self, tile: Tile) -> Bool {
-  tested claim never panics
+  claim never panics
   claim never allocates
 
   not @entries.is_empty() and probe.may_be_hazard(@bytes, @entries, tile)
@@ -54,7 +54,7 @@ pub simd fn Filter.may_be_hazard(self, tile: Tile) -> Bool {
 // Returns `may_be_hazard` for each tile. With a large filter it's several times as fast as asking
 // one at a time, since the waits for memory overlap and a long list is shared among the cores.
 pub fn Filter.screen(self, tiles: [Tile]) -> List<Bool> {
-  tested claim result.size == tiles.size
+  claim result.size == tiles.size
   tested claim every i in 0..tiles.size { result[i] == @may_be_hazard(tiles[i]) }
   tested claim never panics
 
@@ -63,7 +63,6 @@ pub fn Filter.screen(self, tiles: [Tile]) -> List<Bool> {
   }
 
   var flags = List.filled(tiles.size, false)
-
   flags.parallel_chunks(tiles_per_part, (start, edit part) => {
     screening.screen(@bytes, @entries, tiles[start..start + part.size], edit part)
   })
@@ -76,9 +75,9 @@ pub fn Filter.saved(self) -> [u8] { @bytes }
 
 // Checks saved bytes, and makes them the filter's own, without a copy.
 pub fn Filter.load(take saved: List<u8>) -> Filter fails Refusal {
-  tested claim fails == not layout.is_intact(old saved)
-  tested claim if succeeds { result.saved() == old saved }
-  tested claim never panics
+  claim fails == not layout.is_intact(old saved)
+  claim if succeeds { result.saved() == old saved }
+  claim never panics
 
   layout.check(saved)
   Filter { entries: probe.entries_of(saved), bytes: saved }

@@ -1,3 +1,4 @@
+import crc
 import random
 import ./core/plain
 import ./core/shards as sharding
@@ -114,4 +115,33 @@ test "screening agrees with single queries, at the edges of a group or a part" {
   for count in [0, 1, 7, 8, 9, 31, 32, 33, 40, 64, 127, 128, 129, 1000] {
     expect filter.screen(mixed[..count]) == mixed[..count].map(tile => filter.may_be_hazard(tile))
   }
+}
+
+// A filter that loads, though no build would make it. Its table and its slots are random.
+fn forged(seed: Int) -> List<u8> {
+  var rng = random.new(seed), bytes = copy "RHRF".bytes
+  shard_count = rng.between(1, 20)
+  bytes.put_le32(1)
+  bytes.put_le32(u32(shard_count))
+
+  var blocks = rng.below(3)
+  for _ in 0..shard_count {
+    bytes.put_le32(u32(blocks))
+    bytes.put_le32(u32.wrap(rng.next()))
+    blocks += rng.between(2, 5)
+  }
+
+  bytes.put_le32(u32(blocks))
+  bytes.extend(rng.bytes(48 * blocks))
+  bytes.put_le32(crc.crc32(0, bytes))
+  bytes
+}
+
+test "queries and screening agree with a plain version, on any filter that loads" (seed: u32) {
+  filter = Filter.load(forged(seed))
+  var rng = random.new(seed)
+  tiles = List.filled_by(150, _ => u32.wrap(rng.next()))
+  expected = tiles.map(tile => plain_may_be_hazard(filter.saved(), tile))
+  expect tiles.map(tile => filter.may_be_hazard(tile)) == expected
+  expect filter.screen(tiles) == expected
 }

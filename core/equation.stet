@@ -31,7 +31,7 @@ pub fn Hasher.new(seed: u32, blocks: BlockCount) -> Hasher {
 }
 
 pub inline fn Hasher.equation(self, key: u32) -> Equation {
-  tested claim result.start < @starts
+  claim result.start < @starts
 
   state = @state_of(key)
   placement = placement_of(state)

@@ -13,16 +13,36 @@ pub data Entry { hasher: Hasher, at: Size } where at < 1 << 40
 
 pub type Entries = List<Entry> where it.size < 1 << 32
 
+// Whether the entries say what the table in the bytes does.
+pub spec fn describes(entries: [Entry], bytes: [u8]) -> Bool {
+  layout.is_intact(bytes)
+    and entries.size == layout.shard_count(bytes)
+    and every shard in 0..entries.size { entries[shard] == Entry.of(bytes, shard) }
+}
+
 pub fn entries_of(bytes: [u8]) -> Entries {
-  count = layout.shard_count(bytes)
-  List.filled_by(count, shard => {
-    first_block = layout.first_block(bytes, shard)
-    blocks = layout.first_block(bytes, shard + 1) - first_block
-    Entry {
-      hasher: Hasher.new(layout.seed(bytes, shard), blocks),
-      at: layout.block_at(count, first_block),
-    }
-  })
+  proved require layout.is_intact(bytes)
+  claim describes(result, bytes)
+  claim never panics
+
+  List.filled_by(layout.shard_count(bytes), shard => Entry.of(bytes, shard))
+}
+
+fn Entry.of(bytes: [u8], shard: Size) -> Entry {
+  proved require layout.is_intact(bytes), shard < layout.shard_count(bytes)
+
+  // The shard's blocks end before the bytes do.
+  claim result.at + (Int(result.hasher.starts) / band_width + 1) * block_size <= bytes.size
+  claim result.hasher.starts % band_width == 0
+  claim never panics
+
+  proof layout.bound_is_within_blocks(bytes, shard + 1)
+  first_block = layout.first_block(bytes, shard)
+  blocks = layout.first_block(bytes, shard + 1) - first_block
+  Entry {
+    hasher: Hasher.new(layout.seed(bytes, shard), blocks),
+    at: layout.block_at(layout.shard_count(bytes), first_block),
+  }
 }
 
 pub inline fn may_be_hazard(bytes: [u8], entries: [Entry], tile: u32) -> Bool {
