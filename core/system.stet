@@ -1,6 +1,5 @@
 // A system of equations, kept in echelon form as they arrive, and its solution.
 
-import hint
 import ./equation { BlockCount, Equation, band_width, fingerprint_bits, parity }
 
 // How many equations are being eliminated at once.
@@ -57,7 +56,6 @@ inline fn System.step(edit self, edit bands: [u64], edit tags: [u64]) -> Size? {
 
     // The other equations already decide this one, either the same way or the other.
     if rest == 0 {
-      hint.cold_path()
       if u8.wrap(rest_tag) != 0 { return none }
       continue
     }
