@@ -14,8 +14,9 @@ import ./core/screening
 import ./core/shards { Shards }
 import ./core/solver
 
-// How many tiles a core takes at a time, in `screen`.
-const tiles_per_part = 128
+// How many tiles a core takes at a time, in `screen`. For a shorter list, waking the other cores
+// costs as much as it saves, and slows down what the caller does next.
+const tiles_per_part = 16_384
 
 // A tile's number, such as `row * width + column`.
 pub type Tile = u32
@@ -51,8 +52,8 @@ pub simd fn Filter.may_be_hazard(self, tile: Tile) -> Bool {
   not @entries.is_empty() and probe.may_be_hazard(@bytes, @entries, tile)
 }
 
-// Returns `may_be_hazard` for each tile. With a large filter it's several times as fast as asking
-// one at a time, since the waits for memory overlap and a long list is shared among the cores.
+// Returns `may_be_hazard` for each tile. With a large filter it's about twice as fast as asking one
+// at a time, since the waits for memory overlap. A very long list is shared among the cores.
 pub fn Filter.screen(self, tiles: [Tile]) -> List<Bool> {
   claim result.size == tiles.size
   tested claim every i in 0..tiles.size { result[i] == @may_be_hazard(tiles[i]) }

@@ -111,8 +111,9 @@ test "screening agrees with single queries" (hazards: List<Tile>, others: List<T
 test "screening agrees with single queries, at the edges of a group or a part" {
   hazards = scattered(9000, 4)
   filter = Filter.build(hazards)
-  mixed = List.filled_by(1000, i => if i % 3 == 0 { u32(i) } else { hazards[i] })
-  for count in [0, 1, 7, 8, 9, 31, 32, 33, 40, 64, 127, 128, 129, 1000] {
+  mixed =
+    List.filled_by(tiles_per_part + 9, i => if i % 3 == 0 { u32(i) } else { hazards[i % 9000] })
+  for count in [0, 1, 7, 8, 9, 31, 32, 33, 40, 64, 127, 128, 129, 1000, mixed.size] {
     expect filter.screen(mixed[..count]) == mixed[..count].map(tile => filter.may_be_hazard(tile))
   }
 }

@@ -26,14 +26,18 @@ pub simd fn screen(bytes: [u8], entries: [Entry], tiles: [u32], edit flags: [Boo
   groups = tiles.size / group_size
   var waiting = [Group {}; depth]
   for step in 0..groups + depth {
-    edit group = waiting[step % depth]
-    if step >= depth {
-      group.test(bytes, edit flags.chunk(step - depth, group_size))
+    // The oldest group is tested, and then replaced. The newest one's prefetches go between the
+    // tests, since the processor would stall on a burst of them.
+    newest = (step + depth - 1) % depth
+    for i in 0..group_size {
+      probe.prefetch(bytes, waiting[newest].ats[i])
+      if step >= depth {
+        flags[(step - depth) * group_size + i] = waiting[step % depth].holds(bytes, i)
+      }
     }
 
     if step < groups {
-      group.hash(entries, tiles.chunk(step, group_size))
-      for at in group.ats { probe.prefetch(bytes, at) }
+      waiting[step % depth].hash(entries, tiles.chunk(step, group_size))
     }
   }
 
@@ -57,10 +61,6 @@ inline fn Group.hash(edit self, entries: [Entry], tiles: [u32]) {
   }
 }
 
-inline fn Group.test(self, bytes: [u8], edit flags: [Bool]) {
-  require flags.size == group_size
-
-  for i in 0..group_size {
-    flags[i] = probe.holds(bytes, @ats[i], [@bands[i]; 8], @in_first[i], @placements[i])
-  }
+inline fn Group.holds(self, bytes: [u8], i: Size) -> Bool {
+  probe.holds(bytes, @ats[i], [@bands[i]; 8], @in_first[i], @placements[i])
 }
