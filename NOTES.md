@@ -6,6 +6,9 @@
   the whole cost: six fingerprint bits (1 false alarm in 64), plus the room that solving needs.
 - SPEC.md doesn't say whether "damaged" includes deliberate tampering. I took it to mean accidents,
   so a saved filter has a checksum and no signature.
+- SPEC.md leaves the hashing to the builder, and doesn't say whether a later release may change which
+  safe tiles are false alarms. I took it that it may not, so the same hazards give the same bytes as
+  in the first release. Cheaper hashing would speed up single queries, but needs a new format.
 
 ## Rules that must always hold
 1. A tile that I gave as a hazard is never reported safe, even if I listed it twice.

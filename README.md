@@ -23,47 +23,52 @@ fn main() {
 |-|-|
 | `Filter.build(hazards)` | Builds a filter, on all cores. Order and repeats make no difference. |
 | `filter.may_be_hazard(tile)` | True for every hazard, and for about 1 safe tile in 64. |
-| `filter.screen(tiles)` | The same for a list of tiles, about twice as fast on a large filter. |
-| `filter.saved()` | The bytes to save. They're also all the memory that the filter uses. |
+| `filter.screen(tiles)` | The same for a list of tiles, about twice as fast on a large filter. Over 16,384 tiles are shared among the cores. |
+| `filter.saved()` | The bytes to save. They're also nearly all the memory that the filter uses. |
 | `Filter.load(bytes)` | Checks saved bytes and takes them over, or fails and says what's wrong. |
 
 The demo surveys a made-up terrain, sends its filter to a rover, and draws what the rover sees near
 a crater: `stet build demo/main.stet -o tmp/demo && tmp/demo`.
 
 ## How it works
-The hazards are divided by a hash among shards of about 8,192 (core/shards.stet). Each hashes to an
-equation over a band of 64 six-bit slots (core/equation.stet), which is eliminated against its
-shard's earlier ones. Back substitution then solves the shard into interleaved words
-(core/system.stet). A shard that can't be solved is retried with a new seed, and then with more room
-(core/solver.stet). A query reads its shard's table entry and 96 neighboring bytes
-(core/probe.stet). The format is described in core/layout.stet.
+The hazards are divided by a hash among shards of about 8,192 (core/shards.stet), after a bitmap has
+found the repeats (core/buckets.stet). Each hashes to an equation over a band of 64 six-bit slots
+(core/equation.stet), which is eliminated against its shard's earlier ones. Back substitution then
+solves the shard into interleaved words (core/system.stet). A shard that can't be solved is retried
+with a new seed, and then with more room (core/solver.stet). A query reads its shard's table entry
+and 96 neighboring bytes (core/probe.stet), and a list is hashed eight tiles at a time
+(core/screening.stet). The format is described in core/layout.stet.
 
 ## Size and speed
-Measured on four cores of a 2.7 GHz Xeon. Queries use one core.
+Measured on four cores of a shared Xeon with AVX-512, where times vary by a third between runs.
 
 | Hazards | Filter | Bits per hazard | Build |
 |-:|-:|-:|-:|
-| 100 | 172 bytes | 13.8 | under 1 ms |
-| 1,000 | 940 bytes | 7.5 | under 1 ms |
-| 4 million | 3.4 MB | 6.7 | 80 ms, or 240 ms on one core |
-| 1 billion | 833 MB | 6.7 | 32 s |
+| 100 | 172 bytes | 13.8 | 3 µs |
+| 1,000 | 940 bytes | 7.5 | 20 µs |
+| 4 million | 3.3 MB | 6.7 | 33 ms, or 95 ms on one core |
+| 1 billion | 833 MB | 6.7 | 22 s |
 
-With 4 million hazards, a query takes about 25 ns, or 12 ns through `screen`, and loading takes under
-a millisecond. A build needs about 8 bytes of working memory for each hazard that's listed.
+With 4 million hazards, a query takes about 20 ns, or 8 ns through `screen`, on one core. Without
+AVX-512 those are about 38 ns and 13 ns. Loading takes under a millisecond, and adds a table of 24
+bytes a shard, which is 0.4% of the filter. A build needs 4 to 5 bytes of working memory for each
+hazard that's listed, and about 4 more for each repeat.
+
+The benchmark builds, saves and loads twenty such filters, and asks each about ten million tiles. It
+spends about 3.5 s in the package: `stet build bench/main.stet -o tmp/bench && tmp/bench`.
 
 ## How far you can rely on it
 **Proved** (ribbon.stet and proved.stet):
-- A saved filter always loads, and gives the same answer for every tile.
+- A saved filter always loads, and `may_be_hazard` then gives the same answer for every tile.
 - A saved filter is refused if any one byte is changed, if it's cut short, or if bytes are added.
-- No bytes can make `load` panic, and no query of a filter that loaded can panic.
-- `screen` gives the same answers as `may_be_hazard`, which never allocates.
-
-**Checked on every build:** no hazard is reported safe. `build` ends by asking the new filter about
-each hazard, and would panic if it missed one. It's proved that this check can't let one through.
+- No bytes can make `load` panic. On a filter that loaded, `may_be_hazard` can't panic, and it never
+  allocates.
 
 **Only tested:**
-- That a build finishes and passes that check, also when it has to retry. The solver isn't proved.
-  It and the query are compared with plain versions that work on one slot at a time.
+- That no hazard is reported safe, and that a build finishes, also when it has to retry. A build's
+  bytes and a query's answers are compared with plain versions (core/plain.tests), and every hazard
+  of a full-size survey is asked about.
+- That `screen` gives the same answers as `may_be_hazard`, and can't panic.
 - The size, the rate of false alarms and the speed, with 4 million hazards (test/full_size.stet).
 - That later changes keep the format, so that a filter saved earlier still flags its hazards.
 
