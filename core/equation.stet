@@ -24,14 +24,14 @@ pub data Equation { start: Size, band: u64, fingerprint: u8 }
 // The part of the hashing that's the same for all of a shard's keys. `starts` is the number of
 // slots where a band can start. None starts in the last block, so there's always a next one to
 // read.
-pub data Hasher { base: u64, starts: u64 } where 0 < starts < 1 << 38
+pub data Hasher { base: u64, starts: u64 } where 0 < starts < 1 << 38 and starts % band_width == 0
 
 pub fn Hasher.new(seed: u32, blocks: BlockCount) -> Hasher {
   Hasher { base: (u64(seed) << 32) +% splitmix.increment, starts: u64((blocks - 1) * band_width) }
 }
 
 pub inline fn Hasher.equation(self, key: u32) -> Equation {
-  claim result.start < @starts
+  claim result.start < @starts, result.band & 1 == 1, result.fingerprint < 1 << fingerprint_bits
 
   state = @state_of(key)
   placement = placement_of(state)
@@ -49,6 +49,9 @@ pub inline fn Hasher.start_of(self, placement: u64) -> Size { Int(placement.mul_
 
 // The same as `start_of`, from 32-bit products, since vectors have no `mul_high`.
 pub inline fn Hasher.start_by_halves(self, placement: u64) -> u64 {
+  claim result == @start_of(placement)
+  claim result < @starts
+
   blocks = u64(u32(@starts / band_width))
   ((placement >> 32) * blocks + (((placement & 0xffff_ffff) * blocks) >> 32)) >> 26
 }

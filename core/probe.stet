@@ -33,7 +33,6 @@ fn Entry.of(bytes: [u8], shard: Size) -> Entry {
 
   // The shard's blocks end before the bytes do.
   claim result.at + (Int(result.hasher.starts) / band_width + 1) * block_size <= bytes.size
-  claim result.hasher.starts % band_width == 0
   claim never panics
 
   proof layout.bound_is_within_blocks(bytes, shard + 1)
