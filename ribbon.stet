@@ -46,6 +46,7 @@ fn solve_shards(hazards: [Tile]) -> List<solver.Solution> {
 
 // Returns true for every hazard, and for about 1 safe tile in 64. So false means that it's safe.
 pub simd fn Filter.may_be_hazard(self, tile: Tile) -> Bool {
+  claim result == layout.flags(@bytes, tile)
   claim never panics
   claim never allocates
 
@@ -56,8 +57,9 @@ pub simd fn Filter.may_be_hazard(self, tile: Tile) -> Bool {
 // at a time, since the waits for memory overlap. A very long list is shared among the cores.
 pub fn Filter.screen(self, tiles: [Tile]) -> List<Bool> {
   claim result.size == tiles.size
-  tested claim every i in 0..tiles.size { result[i] == @may_be_hazard(tiles[i]) }
-  tested claim never panics
+  claim every i in 0..tiles.size { result[i] == @may_be_hazard(tiles[i]) }
+  claim never panics
+  claim terminates
 
   if @entries.is_empty() or tiles.size < screening.group_size {
     return tiles.map(tile => @may_be_hazard(tile))
@@ -65,6 +67,8 @@ pub fn Filter.screen(self, tiles: [Tile]) -> List<Bool> {
 
   var flags = List.filled(tiles.size, false)
   flags.parallel_chunks(tiles_per_part, (start, edit part) => {
+    invariant every i in 0..min(start, tiles.size) { flags[i] == layout.flags(@bytes, tiles[i]) }
+
     screening.screen(@bytes, @entries, tiles[start..start + part.size], edit part)
   })
 

@@ -10,7 +10,9 @@
 //   4 bytes              the CRC-32 of all the bytes before
 
 import crc
-import ./equation { fingerprint_bits, min_blocks }
+import ./equation { Hasher, fingerprint_bits, min_blocks }
+import ./shards as sharding
+import ./slots
 import ./solver { Solution }
 
 const magic = "RHRF"
@@ -70,6 +72,39 @@ spec fn has_sound_table(bytes: [u8]) -> Bool {
     }
 }
 
+// Whether a filter flags a tile, which is if its shard's slots solve its equation.
+pub spec fn flags(bytes: [u8], tile: u32) -> Bool {
+  opaque
+
+  require is_intact(bytes)
+
+  if shard_count(bytes) == 0 { return false }
+  key = sharding.key_of(tile)
+  shard = sharding.shard_of(key, shard_count(bytes))
+  slots.solves(words_of(bytes, shard), hasher_of(bytes, shard).equation(key))
+}
+
+pub spec fn hasher_of(bytes: [u8], shard: Size) -> Hasher {
+  require is_intact(bytes), shard < shard_count(bytes)
+
+  Hasher.new(seed(bytes, shard), block_count(bytes, shard))
+}
+
+// A shard's slots.
+pub spec fn words_of(bytes: [u8], shard: Size) -> [u64] {
+  opaque
+
+  require is_intact(bytes), shard < shard_count(bytes)
+  claim result.size == block_count(bytes, shard) * fingerprint_bits
+  claim shard_at(bytes, shard) + 8 * result.size <= bytes.size
+  claim every i in 0..result.size { result[i] == bytes.load_le64(shard_at(bytes, shard) + 8 * i) }
+
+  proof bound_is_within_blocks(bytes, shard + 1)
+
+  at = shard_at(bytes, shard)
+  range_list(0, block_count(bytes, shard) * fingerprint_bits).map(i => bytes.load_le64(at + 8 * i))
+}
+
 // The table only compares neighbors, and this carries that along to its end.
 pub proof fn bound_is_within_blocks(bytes: [u8], shard: Size) {
   require is_intact(bytes), shard <= shard_count(bytes)
@@ -96,9 +131,7 @@ pub fn check(bytes: [u8]) fails Refusal {
 
   // Anyone can write a correct checksum, and a wrong table would send a query out of bounds.
   for shard in 0..Int(shards) {
-    if first_block(bytes, shard + 1) - first_block(bytes, shard) < min_blocks {
-      fail :bad_shard(shard)
-    }
+    if block_count(bytes, shard) < min_blocks { fail :bad_shard(shard) }
   }
 }
 
@@ -109,10 +142,19 @@ pub inline fn first_block(bytes: [u8], shard: Size) -> Size {
   Int(bytes.load_le32(table_at + 8 * shard))
 }
 
+pub inline fn block_count(bytes: [u8], shard: Size) -> Int {
+  first_block(bytes, shard + 1) - first_block(bytes, shard)
+}
+
 pub inline fn seed(bytes: [u8], shard: Size) -> u32 { bytes.load_le32(table_at + 8 * shard + 4) }
 
+// Returns the offset of a shard's first block.
+pub inline fn shard_at(bytes: [u8], shard: Size) -> Size {
+  block_at(shard_count(bytes), first_block(bytes, shard))
+}
+
 // Returns the offset of a block's first byte.
-pub inline fn block_at(shards: Size, block: Size) -> Size {
+inline fn block_at(shards: Size, block: Size) -> Size {
   table_at + 8 * shards + 4 + block * block_size
 }
 

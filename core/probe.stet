@@ -3,9 +3,12 @@
 // A query mostly waits for memory, and the processor fills that wait by starting on later queries.
 // The fewer instructions each one has, the more of them it can start.
 
-import ./equation { Hasher, band_of, band_width, placement_of }
+import ./equation { Hasher, band_of, band_width, fingerprint_bits, parity, placement_of }
 import ./layout { block_size }
 import ./shards
+import ./slots
+
+part proofs/probe
 
 // What a query needs to know about a shard. Its first block starts at byte `at`, and the format's
 // 32-bit counts keep that within its limit.
@@ -36,16 +39,17 @@ fn Entry.of(bytes: [u8], shard: Size) -> Entry {
   claim never panics
 
   proof layout.bound_is_within_blocks(bytes, shard + 1)
-  first_block = layout.first_block(bytes, shard)
-  blocks = layout.first_block(bytes, shard + 1) - first_block
   Entry {
-    hasher: Hasher.new(layout.seed(bytes, shard), blocks),
-    at: layout.block_at(layout.shard_count(bytes), first_block),
+    hasher: Hasher.new(layout.seed(bytes, shard), layout.block_count(bytes, shard)),
+    at: layout.shard_at(bytes, shard),
   }
 }
 
 pub inline fn may_be_hazard(bytes: [u8], entries: [Entry], tile: u32) -> Bool {
   require 0 < entries.size < 1 << 32
+  proved require describes(entries, bytes)
+  claim result == layout.flags(bytes, tile)
+  claim never panics
 
   key = shards.key_of(tile)
   entry = entries[shards.shard_of(key, u32(entries.size))]
@@ -61,6 +65,7 @@ pub inline fn may_be_hazard(bytes: [u8], entries: [Entry], tile: u32) -> Bool {
   // first and limit how many queries are under way.
   var bands = [state; 8], starts = [start; 8]
   for k in 0..8 { bands[k] = aligned_band(bands[k], starts[k]) }
+  proof test_of_decides(bytes, entries, tile)
   holds(bytes, at, bands, first_block_bits(start), placement)
 }
 
@@ -95,6 +100,11 @@ const used: [u64; 8] = [1, 1, 1, 1, 1, 1, 0, 0]
 // This tests all the bits, since stopping at the first wrong one is a branch that can't be
 // predicted.
 pub inline fn holds(bytes: [u8], at: Int, bands: [u64; 8], in_first: u64, placement: u64) -> Bool {
+  spec test = Test { at, band: bands[0], in_first, placement }
+  proved require test.fits(bytes), every band in bands { band == bands[0] }
+  claim result == test.passes(bytes)
+  claim never panics
+
   // The second load ends where the blocks do, so its first two words belong to the first block.
   pair = bytes[at..at + 2 * block_size]
   var firsts = [u64(0); 8], seconds = [u64(0); 8], picked = [u64(0); 8]
