@@ -43,3 +43,22 @@ pub spec fn joined(low: u64, high: u64, offset: Int) -> u64 {
 
   if offset == 0 { low } else { (low >> offset) | (high <<% (64 - offset)) }
 }
+
+// Whether two windows that are `distance` apart agree on the slots that they share.
+pub spec fn overlaps(earlier: u64, later: u64, distance: Int) -> Bool {
+  require 0 <= distance < 64
+
+  earlier >> distance == later & (~u64(0) >> distance)
+}
+
+pub proof fn overlaps_add(first: u64, second: u64, last: u64, distance: Int) {
+  require 0 < distance < 64, overlaps(first, second, 1), overlaps(second, last, distance - 1)
+  claim overlaps(first, last, distance) by { cases distance }
+}
+
+pub proof fn overlaps_join(low: u64, middle: u64, high: u64, offset: Int) {
+  require 0 < offset < 64, overlaps(low, middle, offset), overlaps(middle, high, 64 - offset)
+  claim middle == joined(low, high, offset) by { cases offset }
+}
+
+pub proof fn parity_of_xor(a: u64, b: u64) { claim parity(a ^ b) == parity(a) ^ parity(b) by bits }

@@ -1,6 +1,9 @@
 // A system of equations, kept in echelon form as they arrive, and its solution.
 
 import ./equation { BlockCount, Equation, band_width, fingerprint_bits, parity }
+import ./slots { satisfies }
+
+part proofs/substitution
 
 // How many equations are being eliminated at once.
 const queue_size = 256
@@ -8,9 +11,22 @@ const queue_size = 256
 // Row i is the one equation whose band starts at slot i. A band of 0 means that there's none yet.
 pub type System { bands: List<u64>, fingerprints: List<u8> } where bands.size == fingerprints.size
 
+pub spec fn System.size(self) -> Int { @bands.size }
+
+// Whether each row is empty, or picks its own slot.
+pub spec fn System.is_echelon(self) -> Bool {
+  @bands.size % band_width == 0 and every row in 0..@bands.size {
+    @bands[row] & 1 == 1 or (@bands[row] == 0 and @fingerprints[row] == 0)
+  }
+}
+
+pub spec fn System.is_solved_by(self, words: [u64]) -> Bool {
+  every row in 0..@bands.size { satisfies(words, row, @bands[row], @fingerprints[row]) }
+}
+
 pub fn System.new(blocks: BlockCount) -> System {
-  slots = blocks * band_width
-  System { bands: List.filled(slots, u64(0)), fingerprints: List.filled(slots, u8(0)) }
+  size = blocks * band_width
+  System { bands: List.filled(size, u64(0)), fingerprints: List.filled(size, u8(0)) }
 }
 
 // Eliminates `count` equations against the earlier ones. Returns false if they have no solution,
@@ -69,18 +85,26 @@ inline fn System.step(edit self, edit bands: [u64], edit tags: [u64]) -> Size? {
   kept
 }
 
-// Finds each slot's value by back substitution. A slot that no equation decides gets 0.
-//
-// The words are interleaved. Each block of 64 slots has one word for each fingerprint bit, so bit j
-// of slot i is bit `i % 64` of word `i / 64 * fingerprint_bits + j`.
+// Finds each slot's value by back substitution, and returns them as interleaved words (slots.stet).
+// A slot that no equation decides gets 0.
 pub simd fn System.solution(self) -> List<u64> {
+  claim result.size == @size() / band_width * fingerprint_bits
+  claim if @is_echelon() { @is_solved_by(result) }
+  claim never panics
+  claim terminates
+
   blocks = @bands.size / band_width
   var words = List.filled(blocks * fingerprint_bits, u64(0))
 
   // For each fingerprint bit, the 64 slots that were solved last, with the latest in bit 0.
   var windows = [u64(0); fingerprint_bits]
   for block in reverse 0..blocks {
+    invariant every bit in 0..fingerprint_bits { windows[bit] == @window(block * band_width, bit) }
+    invariant @is_substituted(words, block)
+
     for row in reverse block * band_width..(block + 1) * band_width {
+      invariant every bit in 0..fingerprint_bits { windows[bit] == @window(row, bit) }
+
       band = @bands[row]
       fingerprint = u64(@fingerprints[row])
       for bit in 0..fingerprint_bits {
@@ -92,5 +116,6 @@ pub simd fn System.solution(self) -> List<u64> {
     words.chunk(block, fingerprint_bits).copy_from(windows)
   }
 
+  proof if @is_echelon() { substitution_solves(self, words) }
   words
 }
