@@ -1,6 +1,7 @@
 // Solves the equations of a set of keys, trying again until it has a solution for all of them.
 
-import ./equation { BlockCount, Hasher, band_width, min_blocks }
+import ./equation { BlockCount, Hasher, band_width, fingerprint_bits, min_blocks }
+import ./slots
 import ./system { System }
 
 // With this many more slots than keys, about 1 attempt in 500 fails for 8,192 keys. Less room would
@@ -25,7 +26,25 @@ pub fn solve(keys: [u32], first_blocks: BlockCount) -> Solution {
   }
 }
 
+// Whether these slots solve every key's equation.
+pub spec fn covers(words: [u64], keys: [u32], hasher: Hasher) -> Bool {
+  every key in keys { slots.solves(words, hasher.equation(key)) }
+}
+
+pub spec fn is_unsolvable(keys: [u32], hasher: Hasher) -> Bool {
+  every words: List<u64> { not covers(words, keys, hasher) }
+}
+
 simd fn attempt(keys: [u32], seed: u32, blocks: BlockCount) -> List<u64>? {
+  claim match result {
+    some(words) =>
+      words.size == blocks * fingerprint_bits and covers(words, keys, Hasher.new(seed, blocks))
+    none => is_unsolvable(keys, Hasher.new(seed, blocks))
+  }
+
+  claim never panics
+  claim terminates
+
   var system = System.new(blocks)
   hasher = Hasher.new(seed, blocks)
   if not system.add(keys.size, i => hasher.equation(keys[i])) { return none }

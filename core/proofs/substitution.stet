@@ -7,7 +7,7 @@ spec fn System.window(self, row: Int, bit: Int) -> u64 {
   require row >= 0, 0 <= bit < fingerprint_bits
   decreases max(@bands.size - row, 0)
 
-  if row >= @bands.size / band_width * band_width { return 0 }
+  if row >= @bands.size { return 0 }
   later = @window(row + 1, bit) <<% 1
   later | (parity(later & @bands[row]) ^ ((u64(@fingerprints[row]) >> bit) & 1))
 }
@@ -24,7 +24,7 @@ spec fn System.is_substituted(self, words: [u64], first: Int) -> Bool {
 }
 
 proof fn substitution_solves(system: System, words: [u64]) {
-  require system.is_echelon(), system.is_substituted(words, 0)
+  require system.is_substituted(words, 0)
   claim system.is_solved_by(words)
 
   prove every row in 0..system.size() {
@@ -35,7 +35,7 @@ proof fn substitution_solves(system: System, words: [u64]) {
 }
 
 proof fn row_is_solved(system: System, words: [u64], row: Int) {
-  require system.is_echelon(), system.is_substituted(words, 0), 0 <= row < system.size()
+  require system.is_substituted(words, 0), 0 <= row < system.size()
   claim satisfies(words, row, system.bands[row], system.fingerprints[row])
 
   prove every bit in 0..fingerprint_bits {
@@ -66,7 +66,7 @@ proof fn first_slot_decides(later: u64, band: u64, wanted: u64) {
 
 // Only every 64th window is stored, and the others are made of its two neighbors.
 proof fn words_have_window(system: System, words: [u64], row: Int, bit: Int) {
-  require system.is_echelon(), system.is_substituted(words, 0)
+  require system.is_substituted(words, 0)
   require 0 <= row < system.size(), 0 <= bit < fingerprint_bits
   claim slots.window(words, row, bit) == system.window(row, bit)
 
