@@ -15,6 +15,8 @@ import ./shards as sharding
 import ./slots
 import ./solver { Solution }
 
+part proofs/encoding
+
 const magic = "RHRF"
 const version = 1
 const table_at = 12
@@ -35,21 +37,54 @@ Refusal is Shown {
 }
 
 pub fn encode(shards: [Solution]) -> List<u8> {
+  require shards.size < 1 << 31  // Each has two blocks or more, so no more could fit.
+  claim is_intact(result), shard_count(result) == shards.size
+  claim every i, shard in shards {
+    hasher_of(result, i) == shard.hasher() and words_of(result, i) == shard.words
+  }
+
+  claim never panics except [too_large]
+  claim terminates
+
+  total_blocks = shards.sum(shard => shard.blocks)
+  if total_blocks >= 1 << 32 { too_large(total_blocks) }
+  proof blocks_add_up(shards)
+
   var bytes = List<u8>(), blocks = 0
-  bytes.reserve_exact(total_size(shards.size, shards.sum(shard => shard.blocks)))
+  bytes.reserve_exact(total_size(shards.size, total_blocks))
   bytes.extend(magic)
   bytes.put_le32(version)
   bytes.put_le32(u32(shards.size))
-  for shard in shards {
+  for i, shard in shards {
+    invariant blocks == blocks_before(shards, i), bytes.size == table_at + 8 * i
+    invariant has_header(bytes, shards), has_entries(bytes, shards, i)
+
     bytes.put_le32(u32(blocks))
     bytes.put_le32(shard.seed)
     blocks += shard.blocks
   }
 
   bytes.put_le32(u32(blocks))
-  for shard in shards { bytes.put_le64s(shard.words, word => word) }
+  for i, shard in shards {
+    invariant has_shards(bytes, shards, i)
+
+    spec before = bytes
+    bytes.put_le64s(shard.words, word => word)
+    proof appending_a_shard(before, bytes, shards, i)
+  }
+
+  spec body = bytes
   bytes.put_le32(crc.crc32(0, bytes))
+  proof sealing(body, bytes, shards)
   bytes
+}
+
+// The format counts blocks in 32 bits, which allows for 206 GB. A filter of every tile needs
+// under 4.
+fn too_large(blocks: Int) -> never {
+  proved require blocks >= 1 << 32
+
+  panic("a filter can't have {blocks} blocks")
 }
 
 // Whether the bytes follow the format above.

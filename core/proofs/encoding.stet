@@ -1,0 +1,119 @@
+// Why the bytes that `encode` writes are intact, and read back as the shards that it was given.
+
+part of layout
+
+spec fn blocks_before(shards: [Solution], count: Int) -> Int {
+  require 0 <= count <= shards.size
+
+  shards[..count].sum(shard => shard.blocks)
+}
+
+proof fn blocks_add_up(shards: [Solution]) {
+  claim blocks_before(shards, 0) == 0
+  claim every i in 0..shards.size {
+    blocks_before(shards, i + 1) == blocks_before(shards, i) + shards[i].blocks
+  }
+
+  claim every i in 0..shards.size + 1 {
+    0 <= blocks_before(shards, i) <= blocks_before(shards, shards.size)
+  }
+}
+
+spec fn has_header(bytes: [u8], shards: [Solution]) -> Bool {
+  bytes.size >= table_at
+    and bytes[..4] == magic
+    and bytes.load_le32(4) == version
+    and bytes.load_le32(8) == shards.size
+}
+
+// Whether the table has the entries of the first `count` shards.
+spec fn has_entries(bytes: [u8], shards: [Solution], count: Int) -> Bool {
+  0 <= count <= shards.size and bytes.size >= table_at + 8 * count and every i in 0..count {
+    bytes.load_le32(table_at + 8 * i) == blocks_before(shards, i)
+      and bytes.load_le32(table_at + 8 * i + 4) == shards[i].seed
+  }
+}
+
+spec fn has_table(bytes: [u8], shards: [Solution]) -> Bool {
+  has_header(bytes, shards)
+    and has_entries(bytes, shards, shards.size)
+    and bytes.size >= offset_of(shards, 0)
+    and bytes.load_le32(table_at + 8 * shards.size) == blocks_before(shards, shards.size)
+}
+
+spec fn offset_of(shards: [Solution], shard: Int) -> Int {
+  require 0 <= shard <= shards.size
+
+  table_at + 8 * shards.size + 4 + blocks_before(shards, shard) * block_size
+}
+
+spec fn has_words(bytes: [u8], at: Int, words: [u64]) -> Bool {
+  0 <= at <= bytes.size - 8 * words.size
+    and every i in 0..words.size { bytes.load_le64(at + 8 * i) == words[i] }
+}
+
+// Whether the bytes have the whole table and the words of the first `count` shards, and then end.
+spec fn has_shards(bytes: [u8], shards: [Solution], count: Int) -> Bool {
+  0 <= count <= shards.size
+    and bytes.size == offset_of(shards, count)
+    and has_table(bytes, shards)
+    and every i in 0..count { has_words(bytes, offset_of(shards, i), shards[i].words) }
+}
+
+proof fn appending_keeps_table(before: [u8], after: [u8], shards: [Solution]) {
+  require has_table(before, shards), before.is_prefix_of(after)
+  claim has_table(after, shards)
+}
+
+proof fn appending_keeps_words(before: [u8], after: [u8], at: Int, words: [u64]) {
+  require has_words(before, at, words), before.is_prefix_of(after)
+  claim has_words(after, at, words)
+}
+
+proof fn word_reads_back(bytes: [u8], from: Int, at: Int, word: u64) {
+  require 0 <= from <= bytes.size, has_le64(bytes[from..], at, word)
+  claim bytes.load_le64(from + at) == word
+}
+
+proof fn appending_a_shard(before: [u8], after: [u8], shards: [Solution], shard: Int) {
+  require shard < shards.size, has_shards(before, shards, shard), before.is_prefix_of(after)
+  require after.size == before.size + 8 * shards[shard].words.size
+  require every i, word in shards[shard].words { has_le64(after[before.size..], 8 * i, word) }
+  claim has_shards(after, shards, shard + 1)
+
+  blocks_add_up(shards)
+  appending_keeps_table(before, after, shards)
+  prove every i in 0..shard { has_words(after, offset_of(shards, i), shards[i].words) } by {
+    appending_keeps_words(before, after, offset_of(shards, i), shards[i].words)
+  }
+
+  prove every i, word in shards[shard].words { after.load_le64(before.size + 8 * i) == word } by {
+    word_reads_back(after, before.size, 8 * i, word)
+  }
+}
+
+proof fn sealing(body: [u8], bytes: [u8], shards: [Solution]) {
+  require shards.size < 1 << 31, has_shards(body, shards, shards.size), body.is_prefix_of(bytes)
+  require bytes.size == body.size + 4, bytes.load_le32(body.size) == crc.crc32_of(0, body)
+  claim is_intact(bytes), shard_count(bytes) == shards.size
+  claim every i, shard in shards {
+    hasher_of(bytes, i) == shard.hasher() and words_of(bytes, i) == shard.words
+  }
+
+  blocks_add_up(shards)
+  appending_keeps_table(body, bytes, shards)
+  prove every i in 0..shards.size + 1 {
+    bytes.load_le32(table_at + 8 * i) == blocks_before(shards, i)
+  }
+
+  prove bytes[..bytes.size - 4] == body
+  prove has_sound_table(bytes)
+  prove is_intact(bytes)
+  prove every i in 0..shards.size {
+    hasher_of(bytes, i) == shards[i].hasher() and words_of(bytes, i) == shards[i].words
+  } by {
+    appending_keeps_words(body, bytes, offset_of(shards, i), shards[i].words)
+    prove block_count(bytes, i) == shards[i].blocks, shard_at(bytes, i) == offset_of(shards, i)
+    prove every j in 0..shards[i].words.size { words_of(bytes, i)[j] == shards[i].words[j] }
+  }
+}
