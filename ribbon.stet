@@ -38,7 +38,7 @@ pub fn Filter.build(hazards: [Tile]) -> Filter {
 // The keys are freed when this returns, so the filter's bytes can take their place.
 fn solve_shards(hazards: [Tile]) -> List<solver.Solution> {
   shards = Shards.of(hazards)
-  parallel.filled_by(shards.count(), shard => {
+  parallel.filled_by(shards.count, shard => {
     keys = shards.keys_in(shard)
     solver.solve(keys, solver.blocks_for(keys.size))
   })

@@ -60,7 +60,7 @@ test "a filter takes under seven bits per hazard, and flags one or two safe tile
 test "hazards that all fall in one shard are flagged" {
   hazards = List.filled_by(30_000, i => u32(i)).filter(tile => sharding.key_of(tile) >= 0xaaaa_aaab)
 
-  expect Shards.of(hazards).count() == 2 and Shards.of(hazards).keys_in(0).is_empty()
+  expect Shards.of(hazards).count == 2 and Shards.of(hazards).keys_in(0).is_empty()
   filter = Filter.build(hazards)
   expect hazards.all(tile => filter.may_be_hazard(tile))
 }

@@ -12,7 +12,7 @@ const region_count = 16
 // More batches would make the runs short, and fewer wouldn't fit in a core's cache.
 const batch_count = 32
 
-// A batch should have many keys for each bucket, and its offsets have to fit in 32 bits.
+// A batch should have many keys for each bucket, and its positions have to fit in 32 bits.
 const min_batch_size = 1 << 14
 const max_batch_size = 1 << 28
 
@@ -22,8 +22,10 @@ const key_size = 3
 // How many of a key's bits its bucket doesn't tell. A bitmap of 22 still fits in a core's cache.
 type LowBits = Int where 12 <= it <= 22
 
-// One bucket's keys, as offsets in a batch's bytes.
+// One bucket's keys, as positions among a batch's keys.
 type Run { start: u32 = 0, end: u32 = 0 }
+
+inline fn Run.size(self) -> Int { Int(@end) - Int(@start) }
 
 // Each batch has `batch_bytes` of the bytes, and a run for each bucket. There's a spare byte at the
 // end, so that any key can be read as a word.
@@ -33,7 +35,6 @@ pub type Buckets {
   batch_bytes: Size,
   bytes: List<u8>,
   runs: List<Run>,
-  pub readonly key_count: Size,
 }
 
 // A bucket gets fewer than `keys_per_bucket` on average, unless that takes over 2^20 of them.
@@ -49,13 +50,14 @@ pub fn Buckets.of(tiles: [u32], key_of: pure fn(u32) -> u32, keys_per_bucket: Si
   // With a list for each batch, every thread would hold on to its share of the memory afterward.
   var bytes = List.filled(tiles.size * key_size + 1, u8(0))
   var runs = List.filled(batches * buckets, Run {})
+  edit key_bytes = bytes[..tiles.size * key_size]
   parallel.each_index(batches, batch => {
-    edit own_bytes = bytes.chunk_up_to(batch, batch_bytes)
+    edit own_bytes = key_bytes.chunk_up_to(batch, batch_bytes)
     edit own_runs = runs.chunk(batch, buckets)
     group(tiles.chunk_up_to(batch, batch_size), key_of, low_bits, edit own_bytes, edit own_runs)
   })
 
-  var grouped = Buckets { low_bits, batches, batch_bytes, bytes, runs, key_count: tiles.size }
+  var grouped = Buckets { low_bits, batches, batch_bytes, bytes, runs }
   grouped.drop_repeats()
   grouped
 }
@@ -74,9 +76,7 @@ simd fn group(
   var ends = List.filled(bucket_count(low_bits), u32(0))
   for first in 0..tiles.size by 16 {
     bytes.prefetch(first * key_size)
-    for tile in tiles[first..min(first + 16, tiles.size)] {
-      ends[key_of(tile) >> low_bits] += key_size
-    }
+    for tile in tiles[first..min(first + 16, tiles.size)] { ends[key_of(tile) >> low_bits] += 1 }
   }
 
   var total = u32(0)
@@ -88,57 +88,80 @@ simd fn group(
   for tile in tiles {
     key = key_of(tile)
     at = Int(ends[key >> low_bits])
-    ends[key >> low_bits] = u32(at + key_size)
-    bytes.store_le16(at, u16.wrap(key))
-    bytes[at + 2] = u8.wrap(key >> 16)
+    ends[key >> low_bits] = u32(at + 1)
+    store_key(edit bytes, at, key)
   }
+}
+
+inline fn store_key(edit bytes: [u8], at: Size, key: u32) {
+  bytes.store_le16(at * key_size, u16.wrap(key))
+  bytes[at * key_size + 2] = u8.wrap(key >> 16)
 }
 
 // Finding a repeat takes a whole bucket, and removing it takes a batch, so they're separate loops.
 fn Buckets.drop_repeats(edit self) {
   found = parallel.filled_by(region_count, region => @repeats_in(region))
-  @key_count -= found.sum(by_batch => by_batch.sum(repeats => repeats.size))
 
   (batch_bytes, buckets) = (@batch_bytes, bucket_count(@low_bits))
-  edit bytes = @bytes[..]
+  width = buckets / region_count
+  edit bytes = @bytes[..@bytes.size - 1]
   edit runs = @runs[..]
   parallel.each_index(@batches, batch => {
     edit own_bytes = bytes.chunk_up_to(batch, batch_bytes)
     edit own_runs = runs.chunk(batch, buckets)
-
-    // A run's last key takes a repeat's place. Going backward, that key is never another repeat.
-    var bucket = buckets - 1
-    for by_batch in reverse found {
-      for at in reverse by_batch[batch] {
-        while at < own_runs[bucket].start { bucket -= 1 }
-        own_runs[bucket].end -= key_size
-        own_bytes.copy_items(own_runs[bucket].end, at, key_size)
-      }
+    for region in reverse 0..region_count {
+      remove_repeats(edit own_bytes, edit own_runs, found[region][batch], (region + 1) * width)
     }
   })
 }
 
-// Returns each batch's offsets, in order, of the keys that came earlier in their bucket too.
+// Removes the keys at these positions, which are in order, and in buckets before `end_bucket`.
+fn remove_repeats(edit bytes: [u8], edit runs: [Run], repeats: [u32], end_bucket: Size) {
+  // A run's last key takes a repeat's place. Going backward, that key is never another repeat.
+  var bucket = end_bucket - 1
+  for at in reverse repeats {
+    while at < runs[bucket].start { bucket -= 1 }
+    runs[bucket].end -= 1
+    bytes.copy_items(Int(runs[bucket].end) * key_size, Int(at) * key_size, key_size)
+  }
+}
+
+// Returns each batch's positions, in order, of the keys that came earlier in their bucket too.
 simd fn Buckets.repeats_in(self, region: Size) -> List<List<u32>> {
   width = bucket_count(@low_bits) / region_count
   var repeats = List.filled(@batches, List<u32>())
   var seen = List.filled((1 << @low_bits) / 64, u64(0))
   for bucket in region * width..(region + 1) * width {
-    for batch in 0..@batches {
-      @each_key(batch, bucket, (at, low) => {
-        bit = u64(1) << Int(low % 64)
-        if seen[low / 64] & bit != 0 { repeats[batch].push(u32(at)) }
-        seen[low / 64] |= bit
-      })
-    }
+    for batch in 0..@batches { @mark(batch, bucket, edit seen, edit repeats[batch]) }
 
     // A bucket has far fewer keys than the bitmap has words.
-    for batch in 0..@batches {
-      @each_key(batch, bucket, (_, low) => { seen[low / 64] = 0 })
-    }
+    for batch in 0..@batches { @unmark(batch, bucket, edit seen) }
   }
 
   repeats
+}
+
+// Sets the bit for each key of a run, and lists the positions of those whose bit was already set.
+inline fn Buckets.mark(self, batch: Size, bucket: Size, edit seen: [u64], edit repeats: List<u32>) {
+  @each_key(batch, bucket, (at, low) => {
+    bit = u64(1) << Int(low % 64)
+    if seen[low / 64] & bit != 0 { repeats.push(u32(at)) }
+    seen[low / 64] |= bit
+  })
+}
+
+inline fn Buckets.unmark(self, batch: Size, bucket: Size, edit seen: [u64]) {
+  @each_key(batch, bucket, (_, low) => { seen[low / 64] = 0 })
+}
+
+// Returns how many different keys there are.
+pub fn Buckets.key_count(self) -> Size {
+  var count: Size = 0
+  for bucket in 0..bucket_count(@low_bits) {
+    for batch in 0..@batches { count += @run(batch, bucket).size() }
+  }
+
+  count
 }
 
 // Returns the keys from `first` to `last`, including both, in no particular order.
@@ -149,8 +172,7 @@ pub simd fn Buckets.keys_between(self, first: u32, last: u32) -> List<u32> {
   for bucket in Int(first >> @low_bits)..=Int(last >> @low_bits) {
     high = u32(bucket << @low_bits)
     for batch in 0..@batches {
-      run = @run(batch, bucket)
-      keys.grow_to(count + Int(run.end - run.start) / key_size, 0)
+      keys.grow_to(count + @run(batch, bucket).size(), 0)
 
       // Every key is stored, and the next overwrites it if it's out of range.
       @each_key(batch, bucket, (_, low) => {
@@ -168,10 +190,10 @@ inline fn Buckets.run(self, batch: Size, bucket: Size) -> Run {
   @runs[batch * bucket_count(@low_bits) + bucket]
 }
 
-// Calls `visit` with the offset and the low bits of each key in a run.
+// Calls `visit` with the position and the low bits of each key in a run.
 inline fn Buckets.each_key(self, batch: Size, bucket: Size, visit: fn(Size, u32)) {
   run = @run(batch, bucket)
   bytes = @bytes[batch * @batch_bytes..]
   mask = (u32(1) << @low_bits) - 1
-  for at in Int(run.start)..Int(run.end) by key_size { visit(at, bytes.load_le32(at) & mask) }
+  for at in Int(run.start)..Int(run.end) { visit(at, bytes.load_le32(at * key_size) & mask) }
 }

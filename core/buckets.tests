@@ -9,7 +9,7 @@ fn plain_between(keys: [u32], first: u32, last: u32) -> List<u32> {
 }
 
 fn Buckets.agrees_with(self, keys: [u32], first: u32, last: u32) -> Bool {
-  @key_count == Set.of(keys).size
+  @key_count() == Set.of(keys).size
     and @keys_between(first, last).sorted() == plain_between(keys, first, last)
 }
 

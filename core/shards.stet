@@ -14,7 +14,9 @@ const keys_per_shard = 8192
 const max_sorted = 20_000
 
 // The hazards' keys, without their repeats, which mustn't take up room.
-pub type Shards = sorted(List<u32>) | bucketed(Buckets)
+type Keys = sorted(List<u32>) | bucketed(Buckets)
+
+pub type Shards { keys: Keys, pub readonly count: Size }
 
 // Scrambles a tile's number, so that the tiles of one crater spread evenly over the shards. The
 // factor is odd, so no two tiles have the same key.
@@ -30,30 +32,22 @@ pub inline fn shard_of(key: u32, shard_count: u32) -> Size {
 pub fn Shards.of(tiles: [u32]) -> Shards {
   // A shard reads all of any bucket that it overlaps, so they're at most half its size.
   if tiles.size > max_sorted {
-    return :bucketed(Buckets.of(tiles, key_of, keys_per_shard / 2))
+    buckets = Buckets.of(tiles, key_of, keys_per_shard / 2)
+    return Shards { count: buckets.key_count().ceil_div(keys_per_shard), keys: :bucketed(buckets) }
   }
 
   var keys = tiles.map(key_of).sorted()
   keys.dedup()
-  :sorted(keys)
-}
-
-pub fn Shards.count(self) -> Size {
-  key_count = match self {
-    :sorted(keys) => keys.size
-    :bucketed(buckets) => buckets.key_count
-  }
-
-  key_count.ceil_div(keys_per_shard)
+  Shards { count: keys.size.ceil_div(keys_per_shard), keys: :sorted(keys) }
 }
 
 // Returns a shard's keys, in no particular order.
 pub fn Shards.keys_in(self, shard: Size) -> List<u32> {
-  require shard < @count()
+  require shard < @count
 
-  first = u32((shard << 32).ceil_div(@count()))
-  last = u32(((shard + 1) << 32).ceil_div(@count()) - 1)
-  match self {
+  first = u32((shard << 32).ceil_div(@count))
+  last = u32(((shard + 1) << 32).ceil_div(@count) - 1)
+  match @keys {
     :sorted(keys) => keys.filter(key => first <= key <= last)
     :bucketed(buckets) => buckets.keys_between(first, last)
   }
