@@ -1,7 +1,7 @@
 import crc
 import random
+import ./core/equation { key_of }
 import ./core/plain
-import ./core/shards as sharding
 
 fn scattered(count: Size, seed: Int) -> List<Tile> {
   var rng = random.new(seed)
@@ -58,7 +58,7 @@ test "a filter takes under seven bits per hazard, and flags one or two safe tile
 }
 
 test "hazards that all fall in one shard are flagged" {
-  hazards = List.filled_by(30_000, i => u32(i)).filter(tile => sharding.key_of(tile) >= 0xaaaa_aaab)
+  hazards = List.filled_by(30_000, i => u32(i)).filter(tile => key_of(tile) >= 0xaaaa_aaab)
 
   expect Shards.of(hazards).count == 2 and Shards.of(hazards).keys_in(0).is_empty()
   filter = Filter.build(hazards)
@@ -69,7 +69,7 @@ test "hazards that all fall in one shard are flagged" {
 fn crowded_hazards() -> List<Tile> {
   List
     .filled_by(3000, i => u32(i))
-    .filter(tile => plain.equation_of(sharding.key_of(tile), 0, 3).start < 8)[..100]
+    .filter(tile => plain.equation_of(key_of(tile), 0, 3).start < 8)[..100]
     .list()
 }
 

@@ -5,6 +5,10 @@
 // in every batch.
 
 import parallel
+import ./equation { key_of }
+import ./grouping { Batch, LowBits, Run, bucket_count, bucket_of, key_size, low_of, max_batch_size }
+
+part proofs/buckets
 
 // The buckets are searched for repeats in this many jobs.
 const region_count = 16
@@ -12,20 +16,8 @@ const region_count = 16
 // More batches would make the runs short, and fewer wouldn't fit in a core's cache.
 const batch_count = 32
 
-// A batch should have many keys for each bucket, and its positions have to fit in 32 bits.
+// A batch should have many keys for each bucket.
 const min_batch_size = 1 << 14
-const max_batch_size = 1 << 28
-
-// Its bucket tells a key's high bits, so only three bytes of it are kept.
-const key_size = 3
-
-// How many of a key's bits its bucket doesn't tell. A bitmap of 22 still fits in a core's cache.
-type LowBits = Int where 12 <= it <= 22
-
-// One bucket's keys, as positions among a batch's keys.
-type Run { start: u32 = 0, end: u32 = 0 }
-
-inline fn Run.size(self) -> Int { Int(@end) - Int(@start) }
 
 // Each batch has `batch_bytes` of the bytes, and a run for each bucket. There's a spare byte at the
 // end, so that any key can be read as a word.
@@ -38,7 +30,7 @@ pub type Buckets {
 }
 
 // A bucket gets fewer than `keys_per_bucket` on average, unless that takes over 2^20 of them.
-pub fn Buckets.of(tiles: [u32], key_of: pure fn(u32) -> u32, keys_per_bucket: Size) -> Buckets {
+pub fn Buckets.of(tiles: [u32], keys_per_bucket: Size) -> Buckets {
   require keys_per_bucket > 0
 
   low_bits = (32 - (tiles.size / keys_per_bucket).bit_width()).clamp(12, 22)
@@ -51,51 +43,22 @@ pub fn Buckets.of(tiles: [u32], key_of: pure fn(u32) -> u32, keys_per_bucket: Si
   var bytes = List.filled(tiles.size * key_size + 1, u8(0))
   var runs = List.filled(batches * buckets, Run {})
   edit key_bytes = bytes[..tiles.size * key_size]
+  spec keys = tiles.map(key_of)
   parallel.each_index(batches, batch => {
+    invariant every done in 0..batch {
+      batch_in(key_bytes, runs, low_bits, batch_bytes, done)
+        .is_grouping_of(part_of(keys, done, batch_size))
+    }
+
     edit own_bytes = key_bytes.chunk_up_to(batch, batch_bytes)
     edit own_runs = runs.chunk(batch, buckets)
-    group(tiles.chunk_up_to(batch, batch_size), key_of, low_bits, edit own_bytes, edit own_runs)
+    grouping.group(tiles.chunk_up_to(batch, batch_size), low_bits, edit own_bytes, edit own_runs)
   })
 
   var grouped = Buckets { low_bits, batches, batch_bytes, bytes, runs }
+  prove grouped.is_grouping_of(keys, batch_size)
   grouped.drop_repeats()
   grouped
-}
-
-fn bucket_count(low_bits: LowBits) -> Size { 1 << (32 - low_bits) }
-
-// Groups one batch by a counting sort.
-simd fn group(
-  tiles: [u32],
-  key_of: pure fn(u32) -> u32,
-  low_bits: LowBits,
-  edit bytes: [u8],
-  edit runs: [Run],
-) {
-  // The bytes are written in no order, so the processor wouldn't fetch them ahead by itself.
-  var ends = List.filled(bucket_count(low_bits), u32(0))
-  for first in 0..tiles.size by 16 {
-    bytes.prefetch(first * key_size)
-    for tile in tiles[first..min(first + 16, tiles.size)] { ends[key_of(tile) >> low_bits] += 1 }
-  }
-
-  var total = u32(0)
-  for bucket, edit end in ends {
-    runs[bucket] = Run { start: total, end: total + end }
-    total += replace(edit end, total)
-  }
-
-  for tile in tiles {
-    key = key_of(tile)
-    at = Int(ends[key >> low_bits])
-    ends[key >> low_bits] = u32(at + 1)
-    store_key(edit bytes, at, key)
-  }
-}
-
-inline fn store_key(edit bytes: [u8], at: Size, key: u32) {
-  bytes.store_le16(at * key_size, u16.wrap(key))
-  bytes[at * key_size + 2] = u8.wrap(key >> 16)
 }
 
 // Finding a repeat takes a whole bucket, and removing it takes a batch, so they're separate loops.
@@ -169,7 +132,7 @@ pub simd fn Buckets.keys_between(self, first: u32, last: u32) -> List<u32> {
   require first <= last
 
   var keys = List<u32>(), count: Size = 0
-  for bucket in Int(first >> @low_bits)..=Int(last >> @low_bits) {
+  for bucket in bucket_of(first, @low_bits)..bucket_of(last, @low_bits) + 1 {
     high = u32(bucket << @low_bits)
     for batch in 0..@batches {
       keys.grow_to(count + @run(batch, bucket).size(), 0)
@@ -194,6 +157,7 @@ inline fn Buckets.run(self, batch: Size, bucket: Size) -> Run {
 inline fn Buckets.each_key(self, batch: Size, bucket: Size, visit: fn(Size, u32)) {
   run = @run(batch, bucket)
   bytes = @bytes[batch * @batch_bytes..]
-  mask = (u32(1) << @low_bits) - 1
-  for at in Int(run.start)..Int(run.end) { visit(at, bytes.load_le32(at * key_size) & mask) }
+  for at in Int(run.start)..Int(run.end) {
+    visit(at, low_of(bytes.load_le32(at * key_size), @low_bits))
+  }
 }

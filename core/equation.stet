@@ -18,6 +18,10 @@ pub const min_blocks = 2
 
 pub type BlockCount = Int where min_blocks <= it < 1 << 32
 
+// Scrambles a tile's number, so that the tiles of one crater spread evenly over the shards. The
+// factor is odd, so no two tiles have the same key.
+pub inline fn key_of(tile: u32) -> u32 { tile *% 0x9e37_79b1 }
+
 // Bit i of the band picks slot `start + i`.
 pub data Equation { start: Size, band: u64, fingerprint: u8 }
 

@@ -10,7 +10,7 @@
 //   4 bytes              the CRC-32 of all the bytes before
 
 import crc
-import ./equation { Hasher, fingerprint_bits, min_blocks }
+import ./equation { Hasher, fingerprint_bits, key_of, min_blocks }
 import ./shards as sharding
 import ./slots
 import ./solver { Solution }
@@ -114,7 +114,7 @@ pub spec fn flags(bytes: [u8], tile: u32) -> Bool {
   require is_intact(bytes)
 
   if shard_count(bytes) == 0 { return false }
-  key = sharding.key_of(tile)
+  key = key_of(tile)
   shard = sharding.shard_of(key, shard_count(bytes))
   slots.solves(words_of(bytes, shard), hasher_of(bytes, shard).equation(key))
 }

@@ -3,7 +3,7 @@
 // A query mostly waits for memory, and the processor fills that wait by starting on later queries.
 // The fewer instructions each one has, the more of them it can start.
 
-import ./equation { Hasher, band_of, band_width, fingerprint_bits, parity, placement_of }
+import ./equation { Hasher, band_of, band_width, fingerprint_bits, key_of, parity, placement_of }
 import ./layout { block_size }
 import ./shards
 import ./slots
@@ -51,7 +51,7 @@ pub inline fn may_be_hazard(bytes: [u8], entries: [Entry], tile: u32) -> Bool {
   claim result == layout.flags(bytes, tile)
   claim never panics
 
-  key = shards.key_of(tile)
+  key = key_of(tile)
   entry = entries[shards.shard_of(key, u32(entries.size))]
   state = entry.hasher.state_of(key)
   placement = placement_of(state)

@@ -2,7 +2,7 @@
 // asks for their blocks well before it reads them.
 
 import cpu/simd
-import ./equation { placement_of }
+import ./equation { key_of, placement_of }
 import ./layout
 import ./probe { Entry, Test }
 import ./shards
@@ -97,7 +97,7 @@ inline fn Group.hash(edit self, entries: [Entry], tiles: [u32]) {
   for k in 0..group_size {
     invariant every i in 0..k { @test(i) == probe.test_of(entries, tiles[i]) }
 
-    key = shards.key_of(tiles[k])
+    key = key_of(tiles[k])
     entry = entries[shards.shard_of(key, u32(entries.size))]
     state = entry.hasher.state_of(key)
     @placements[k] = placement_of(state)

@@ -3,10 +3,10 @@
 // A small system needs fewer spare slots than a large one, and fits in a core's cache. Shards can
 // also be solved at the same time, and one that fails is retried alone.
 //
-// Saved filters depend on `key_of` and `shard_of`, so a change to them needs a new version of the
-// format.
+// Saved filters depend on `shard_of`, so a change to it needs a new version of the format.
 
 import ./buckets { Buckets }
+import ./equation { key_of }
 
 const keys_per_shard = 8192
 
@@ -18,10 +18,6 @@ type Keys = sorted(List<u32>) | bucketed(Buckets)
 
 pub type Shards { keys: Keys, pub readonly count: Size }
 
-// Scrambles a tile's number, so that the tiles of one crater spread evenly over the shards. The
-// factor is odd, so no two tiles have the same key.
-pub inline fn key_of(tile: u32) -> u32 { tile *% 0x9e37_79b1 }
-
 // Each shard takes an equal range of keys, in order.
 pub inline fn shard_of(key: u32, shard_count: u32) -> Size {
   claim if shard_count > 0 { result < shard_count }
@@ -32,7 +28,7 @@ pub inline fn shard_of(key: u32, shard_count: u32) -> Size {
 pub fn Shards.of(tiles: [u32]) -> Shards {
   // A shard reads all of any bucket that it overlaps, so they're at most half its size.
   if tiles.size > max_sorted {
-    buckets = Buckets.of(tiles, key_of, keys_per_shard / 2)
+    buckets = Buckets.of(tiles, keys_per_shard / 2)
     return Shards { count: buckets.key_count().ceil_div(keys_per_shard), keys: :bucketed(buckets) }
   }
 

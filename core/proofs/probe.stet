@@ -10,7 +10,7 @@ pub spec fn test_of(entries: [Entry], tile: u32) -> Test {
 
   require 0 < entries.size < 1 << 32
 
-  key = shards.key_of(tile)
+  key = key_of(tile)
   entry = entries[shards.shard_of(key, u32(entries.size))]
   state = entry.hasher.state_of(key)
   placement = placement_of(state)
@@ -48,7 +48,7 @@ pub proof fn test_of_decides(bytes: [u8], entries: [Entry], tile: u32) {
   claim test_of(entries, tile).fits(bytes)
   claim test_of(entries, tile).passes(bytes) == layout.flags(bytes, tile)
 
-  key = shards.key_of(tile)
+  key = key_of(tile)
   shard = shards.shard_of(key, u32(entries.size))
   hasher = layout.hasher_of(bytes, shard)
   prove entries[shard] == Entry.of(bytes, shard)

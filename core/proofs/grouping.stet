@@ -1,0 +1,145 @@
+// Why the counting sort puts each key in its bucket's run.
+
+part of grouping
+
+pub proof fn key_splits(key: u32, low_bits: LowBits) {
+  claim key_in(bucket_of(key, low_bits), low_of(key, low_bits), low_bits) == key by {
+    cases low_bits
+  }
+
+  claim low_of(key & 0xff_ffff, low_bits) == low_of(key, low_bits) by { cases low_bits }
+
+  unfold key_in(bucket_of(key, low_bits), low_of(key, low_bits), low_bits)
+}
+
+spec fn members(keys: [u32], bucket: Int, low_bits: LowBits) -> [u32] {
+  keys.filter(key => bucket_of(key, low_bits) == bucket)
+}
+
+spec fn count_below(keys: [u32], bucket: Int, low_bits: LowBits) -> Int {
+  keys.count(key => bucket_of(key, low_bits) < bucket)
+}
+
+// Whether each bucket's count is of its members among the first `done` keys.
+spec fn are_counts(counts: [u32], keys: [u32], done: Int, low_bits: LowBits) -> Bool {
+  0 <= done <= keys.size
+    and counts.size == bucket_count(low_bits)
+    and every bucket in 0..counts.size {
+      counts[bucket] == members(keys[..done], bucket, low_bits).size
+    }
+}
+
+proof fn one_more_member(keys: [u32], done: Int, low_bits: LowBits) {
+  require 0 <= done < keys.size
+  claim every bucket in 0..bucket_count(low_bits) {
+    members(keys[..done + 1], bucket, low_bits)
+      == if bucket == bucket_of(keys[done], low_bits) {
+        members(keys[..done], bucket, low_bits) + [keys[done]]
+      } else {
+        members(keys[..done], bucket, low_bits)
+      }
+  }
+}
+
+proof fn runs_tile_the_batch(keys: [u32], low_bits: LowBits) {
+  claim count_below(keys, 0, low_bits) == 0
+  claim every bucket in 0..bucket_count(low_bits) {
+    count_below(keys, bucket + 1, low_bits)
+      == count_below(keys, bucket, low_bits) + members(keys, bucket, low_bits).size
+  }
+}
+
+// Whether the runs are in order, and each is just long enough for its bucket's keys.
+spec fn have_room_for(runs: [Run], keys: [u32], low_bits: LowBits) -> Bool {
+  runs.size == bucket_count(low_bits)
+    and (every bucket in 0..runs.size {
+      runs[bucket].size() == members(keys, bucket, low_bits).size and runs[bucket].end <= keys.size
+    })
+    and (every bucket in 1..runs.size { runs[bucket - 1].end == runs[bucket].start })
+    and every later in 0..runs.size {
+      every earlier in 0..later { runs[earlier].end <= runs[later].start }
+    }
+}
+
+// Whether each run, up to its place in `ends`, has its members among the first `done` keys.
+spec fn are_filled(batch: Batch, ends: [u32], keys: [u32], done: Int) -> Bool {
+  0 <= done <= keys.size
+    and ends.size == batch.runs.size == bucket_count(batch.low_bits)
+    and every bucket in 0..ends.size {
+      batch.runs[bucket].start <= ends[bucket] <= batch.runs[bucket].end
+        and keys_at(batch.bytes, batch.runs[bucket].start, ends[bucket], bucket, batch.low_bits)
+          == members(keys[..done], bucket, batch.low_bits)
+    }
+}
+
+proof fn next_key_has_room(batch: Batch, ends: [u32], keys: [u32], done: Int) {
+  spec bucket = bucket_of(keys[done], batch.low_bits)
+
+  require done < keys.size, are_filled(batch, ends, keys, done)
+  require have_room_for(batch.runs, keys, batch.low_bits)
+
+  claim ends[bucket] < batch.runs[bucket].end
+
+  one_more_member(keys, done, batch.low_bits)
+  own = bucket_of(keys[done], batch.low_bits)
+  prove members(keys[..done + 1], own, batch.low_bits).size
+    <= members(keys, own, batch.low_bits).size
+}
+
+proof fn storing_fills_one_more(batch: Batch, bytes: [u8], ends: [u32], keys: [u32], done: Int) {
+  spec bucket = bucket_of(keys[done], batch.low_bits)
+
+  require done < keys.size, are_filled(batch, ends, keys, done)
+  require have_room_for(batch.runs, keys, batch.low_bits), bytes.size == keys.size * key_size
+  require ends[bucket] < batch.runs[bucket].end,
+    is_stored(batch.bytes, bytes, ends[bucket], keys[done] & 0xff_ffff)
+
+  claim are_filled(
+    Batch { ..batch, bytes },
+    ends.with_item_at(bucket, u32(ends[bucket] + 1)),
+    keys,
+    done + 1,
+  )
+
+  low_bits = batch.low_bits
+  own = bucket_of(keys[done], low_bits)
+  one_more_member(keys, done, low_bits)
+  key_splits(keys[done], low_bits)
+  prove every each in 0..ends.size {
+    keys_at(bytes, batch.runs[each].start, ends[each], each, low_bits)
+      == keys_at(batch.bytes, batch.runs[each].start, ends[each], each, low_bits)
+  } by {
+    prove not batch.runs[each].start <= ends[own] < ends[each]
+    same_keys(batch.bytes, bytes, batch.runs[each].start, ends[each], each, low_bits)
+  }
+
+  one_more_key(bytes, batch.runs[own].start, ends[own], own, low_bits)
+}
+
+proof fn same_keys(a: [u8], b: [u8], start: Int, end: Int, bucket: Int, low_bits: LowBits) {
+  require 0 <= bucket < bucket_count(low_bits),
+    every at in start..end { stored(a, at) == stored(b, at) }
+  claim keys_at(a, start, end, bucket, low_bits) == keys_at(b, start, end, bucket, low_bits)
+}
+
+pub proof fn one_more_key(bytes: [u8], start: Int, end: Int, bucket: Int, low_bits: LowBits) {
+  require 0 <= bucket < bucket_count(low_bits), start <= end
+  claim keys_at(bytes, start, end + 1, bucket, low_bits)
+    == keys_at(bytes, start, end, bucket, low_bits)
+      + [key_in(bucket, low_of(stored(bytes, end), low_bits), low_bits)]
+}
+
+proof fn filled_is_grouped(batch: Batch, ends: [u32], keys: [u32]) {
+  require are_filled(batch, ends, keys, keys.size), have_room_for(batch.runs, keys, batch.low_bits)
+  require keys.size <= max_batch_size, batch.bytes.size == keys.size * key_size
+  claim batch.is_grouping_of(keys)
+
+  prove keys[..keys.size] == keys
+  prove every bucket in 0..ends.size { batch.keys(bucket) == members(keys, bucket, batch.low_bits) }
+  prove every key: u32 { (batch.count_of(key) > 0) == keys.has(key) } by {
+    prove batch.keys(bucket_of(key, batch.low_bits))
+      == members(keys, bucket_of(key, batch.low_bits), batch.low_bits)
+  }
+
+  unfold batch.is_grouping_of(keys)
+}
