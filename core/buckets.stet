@@ -6,7 +6,8 @@
 
 import parallel
 import ./equation { key_of }
-import ./grouping { Batch, LowBits, Run, bucket_count, bucket_of, key_size, low_of, max_batch_size }
+import ./grouping { Batch, LowBits, Run, bucket_count, bucket_of, key_in, key_size, max_batch_size }
+import ./repeats { Original }
 
 part proofs/buckets
 
@@ -28,10 +29,20 @@ pub type Buckets {
   bytes: List<u8>,
   runs: List<Run>,
 }
+  claim @runs.size == @batches * bucket_count(@low_bits), @bytes.size > 0, @batch_bytes > 0
+  claim every batch in 0..@batches {
+    batch * @batch_bytes < @bytes.size and @batch(batch).is_sound()
+  }
+
+// How many times a key is stored.
+pub spec fn Buckets.count_of(self, key: u32) -> Int { @count_before(@batches, key) }
 
 // A bucket gets fewer than `keys_per_bucket` on average, unless that takes over 2^20 of them.
 pub fn Buckets.of(tiles: [u32], keys_per_bucket: Size) -> Buckets {
   require keys_per_bucket > 0
+  claim every key: u32 { result.count_of(key) == Int(tiles.map(key_of).has(key)) }
+  claim never panics
+  claim terminates
 
   low_bits = (32 - (tiles.size / keys_per_bucket).bit_width()).clamp(12, 22)
   batch_size = tiles.size.ceil_div(batch_count).clamp(min_batch_size, max_batch_size)
@@ -43,11 +54,10 @@ pub fn Buckets.of(tiles: [u32], keys_per_bucket: Size) -> Buckets {
   var bytes = List.filled(tiles.size * key_size + 1, u8(0))
   var runs = List.filled(batches * buckets, Run {})
   edit key_bytes = bytes[..tiles.size * key_size]
-  spec keys = tiles.map(key_of)
+  spec listing = Listing { keys: tiles.map(key_of), batch_size }
   parallel.each_index(batches, batch => {
     invariant every done in 0..batch {
-      batch_in(key_bytes, runs, low_bits, batch_bytes, done)
-        .is_grouping_of(part_of(keys, done, batch_size))
+      batch_in(key_bytes, runs, low_bits, batch_bytes, done).is_grouping_of(listing.part(done))
     }
 
     edit own_bytes = key_bytes.chunk_up_to(batch, batch_bytes)
@@ -56,72 +66,213 @@ pub fn Buckets.of(tiles: [u32], keys_per_bucket: Size) -> Buckets {
   })
 
   var grouped = Buckets { low_bits, batches, batch_bytes, bytes, runs }
-  prove grouped.is_grouping_of(keys, batch_size)
-  grouped.drop_repeats()
+  grouped.drop_repeats(proof_only(listing))
+  prove every key: u32 { grouped.count_of(key) == Int(listing.keys.has(key)) } by {
+    counts_add_up(grouped, listing, batches, key)
+  }
+
   grouped
 }
 
 // Finding a repeat takes a whole bucket, and removing it takes a batch, so they're separate loops.
-fn Buckets.drop_repeats(edit self) {
-  found = parallel.filled_by(region_count, region => @repeats_in(region))
+fn Buckets.drop_repeats(edit self, listing: ProofOnly<Listing>) {
+  proved require @is_grouping_of(listing)
+  claim @has_just(listing)
+  claim never panics
+  claim terminates
 
-  (batch_bytes, buckets) = (@batch_bytes, bucket_count(@low_bits))
-  width = buckets / region_count
+  grouped: ProofOnly<Buckets> = proof_only(self)
+  found = parallel.filled_by(region_count, region => @repeats_in(region, listing))
+  proof unfold grouped.has_repeats(listing, found)
+
+  (batches, batch_bytes, buckets) = (@batches, @batch_bytes, bucket_count(@low_bits))
   edit bytes = @bytes[..@bytes.size - 1]
   edit runs = @runs[..]
-  parallel.each_index(@batches, batch => {
+  purge_all(edit bytes, edit runs, batches, batch_bytes, buckets, found, grouped, listing)
+}
+
+fn purge_all(
+  edit bytes: [u8],
+  edit runs: [Run],
+  batches: Size,
+  batch_bytes: Size,
+  buckets: Size,
+  found: [List<List<u32>>],
+  grouped: ProofOnly<Buckets>,
+  listing: ProofOnly<Listing>,
+) {
+  proved require grouped.has_repeats(listing, found)
+  proved require bytes == grouped.bytes[..grouped.bytes.size - 1], runs == grouped.runs
+  proved require batches == grouped.batches,
+    batch_bytes == grouped.batch_bytes,
+    buckets == bucket_count(grouped.low_bits)
+  claim are_purged(bytes, runs, grouped.low_bits, batch_bytes, batches, listing)
+  claim never panics
+  claim terminates
+
+  parallel.each_index(batches, batch => {
+    invariant are_purged(bytes, runs, grouped.low_bits, batch_bytes, batch, listing)
+
     edit own_bytes = bytes.chunk_up_to(batch, batch_bytes)
     edit own_runs = runs.chunk(batch, buckets)
-    for region in reverse 0..region_count {
-      remove_repeats(edit own_bytes, edit own_runs, found[region][batch], (region + 1) * width)
-    }
+    purge(edit own_bytes, edit own_runs, buckets, found, batch, grouped, listing)
   })
 }
 
-// Removes the keys at these positions, which are in order, and in buckets before `end_bucket`.
-fn remove_repeats(edit bytes: [u8], edit runs: [Run], repeats: [u32], end_bucket: Size) {
-  // A run's last key takes a repeat's place. Going backward, that key is never another repeat.
-  var bucket = end_bucket - 1
-  for at in reverse repeats {
-    while at < runs[bucket].start { bucket -= 1 }
-    runs[bucket].end -= 1
-    bytes.copy_items(Int(runs[bucket].end) * key_size, Int(at) * key_size, key_size)
+// Removes one batch's repeats, from the last to the first.
+fn purge(
+  edit bytes: [u8],
+  edit runs: [Run],
+  buckets: Size,
+  found: [List<List<u32>>],
+  batch: Size,
+  grouped: ProofOnly<Buckets>,
+  listing: ProofOnly<Listing>,
+) {
+  proved require grouped.has_repeats(listing, found), batch < grouped.batches
+  proved require bytes.size
+    == min(grouped.batch_bytes, grouped.bytes.size - 1 - batch * grouped.batch_bytes)
+  proved require every i in 0..bytes.size {
+    bytes[i] == grouped.bytes[batch * grouped.batch_bytes + i]
   }
+
+  proved require runs.size == buckets == bucket_count(grouped.low_bits)
+  proved require every i in 0..buckets { runs[i] == grouped.runs[batch * buckets + i] }
+  claim repeats.has_new_keys_once(
+    Batch { bytes, runs, low_bits: grouped.low_bits },
+    listing.before(batch),
+    listing.part(batch),
+  )
+  claim never panics
+  claim terminates
+
+  original: ProofOnly<Original> = proof_only(grouped.original(listing, batch))
+  prove bytes == original.batch.bytes, runs == original.batch.runs
+  proof unfold grouped.has_repeats(listing, found)
+  prove original.batch.is_grouping_of(listing.part(batch))
+  width = buckets / region_count
+  proof repeats.purging_starts(original)
+  for region in reverse 0..region_count {
+    invariant original.is_purged_from(original.edge(region * width), bytes, runs)
+
+    repeats.remove(
+      edit bytes,
+      edit runs,
+      found[region][batch],
+      (region + 1) * width,
+      original,
+      proof_only(region * width),
+    )
+  }
+
+  proof repeats.purging_ends(original, listing.part(batch), bytes, runs)
 }
 
 // Returns each batch's positions, in order, of the keys that came earlier in their bucket too.
-simd fn Buckets.repeats_in(self, region: Size) -> List<List<u32>> {
-  width = bucket_count(@low_bits) / region_count
-  var repeats = List.filled(@batches, List<u32>())
-  var seen = List.filled((1 << @low_bits) / 64, u64(0))
-  for bucket in region * width..(region + 1) * width {
-    for batch in 0..@batches { @mark(batch, bucket, edit seen, edit repeats[batch]) }
-
-    // A bucket has far fewer keys than the bitmap has words.
-    for batch in 0..@batches { @unmark(batch, bucket, edit seen) }
+simd fn Buckets.repeats_in(self, region: Size, listing: ProofOnly<Listing>) -> List<List<u32>> {
+  spec buckets = bucket_count(@low_bits) / region_count
+  proved require region < region_count, @is_grouping_of(listing)
+  claim result.size == @batches
+  claim every batch in 0..@batches {
+    @original(listing, batch).has_repeats(result[batch], region * buckets, (region + 1) * buckets)
   }
 
-  repeats
+  claim never panics
+  claim terminates
+
+  width = bucket_count(@low_bits) / region_count
+  var found = List.filled(@batches, List<u32>())
+  var seen = List.filled((1 << @low_bits) / 64, u64(0))
+  prove seen.size * 64 == 1 << @low_bits by { cases @low_bits }
+  proof zero_has_no_bits()
+  for bucket in region * width..(region + 1) * width {
+    invariant found.size == @batches, repeats.is_clear(seen, @low_bits)
+    invariant every batch in 0..@batches {
+      @original(listing, batch).has_repeats(found[batch], region * width, bucket)
+    }
+
+    @mark(bucket, edit seen, edit found, listing, proof_only(region * width))
+    @unmark(bucket, edit seen, listing)
+  }
+
+  found
 }
 
-// Sets the bit for each key of a run, and lists the positions of those whose bit was already set.
-inline fn Buckets.mark(self, batch: Size, bucket: Size, edit seen: [u64], edit repeats: List<u32>) {
-  @each_key(batch, bucket, (at, low) => {
-    bit = u64(1) << Int(low % 64)
-    if seen[low / 64] & bit != 0 { repeats.push(u32(at)) }
-    seen[low / 64] |= bit
-  })
+inline fn Buckets.mark(
+  self,
+  bucket: Size,
+  edit seen: [u64],
+  edit found: [List<u32>],
+  listing: ProofOnly<Listing>,
+  first_bucket: ProofOnly<Int>,
+) {
+  proved require @is_grouping_of(listing),
+    bucket < bucket_count(@low_bits),
+    repeats.is_clear(seen, @low_bits)
+  proved require found.size == @batches,
+    every batch in 0..@batches {
+      @original(listing, batch).has_repeats(found[batch], first_bucket, bucket)
+    }
+
+  claim repeats.shows(seen, listing.keys, bucket, @low_bits)
+  claim every batch in 0..@batches {
+    @original(listing, batch).has_repeats(found[batch], first_bucket, bucket + 1)
+  }
+
+  claim never panics
+
+  for batch in 0..@batches {
+    invariant repeats.shows(seen, listing.before(batch), bucket, @low_bits)
+    invariant every done in 0..batch {
+      @original(listing, done).has_repeats(found[done], first_bucket, bucket + 1)
+    }
+
+    invariant every later in batch..@batches { found[later] == (old found)[later] }
+
+    (bytes, run) = @run(batch, bucket)
+    repeats.mark(
+      bytes,
+      run,
+      @low_bits,
+      edit seen,
+      edit found[batch],
+      proof_only(@original(listing, batch)),
+      first_bucket,
+      proof_only(bucket),
+    )
+    proof run_has_its_keys(@batch(batch), listing.part(batch), bucket)
+    proof parts_add_up(listing, batch)
+  }
 }
 
-inline fn Buckets.unmark(self, batch: Size, bucket: Size, edit seen: [u64]) {
-  @each_key(batch, bucket, (_, low) => { seen[low / 64] = 0 })
+// A bucket has far fewer keys than the bitmap has words, so this only clears those that it used.
+inline fn Buckets.unmark(self, bucket: Size, edit seen: [u64], listing: ProofOnly<Listing>) {
+  proved require @is_grouping_of(listing),
+    bucket < bucket_count(@low_bits),
+    repeats.shows(seen, listing.keys, bucket, @low_bits)
+  claim repeats.is_clear(seen, @low_bits)
+  claim never panics
+
+  for batch in 0..@batches {
+    invariant every word in 0..seen.size { seen[word] == 0 or seen[word] == (old seen)[word] }
+    invariant every low in 0..1 << @low_bits {
+      if listing.before(batch).has(key_in(bucket, u32(low), @low_bits)) { seen[low / 64] == 0 }
+    }
+
+    (bytes, run) = @run(batch, bucket)
+    repeats.unmark(bytes, run, @low_bits, edit seen, proof_only(@batch(batch)), proof_only(bucket))
+    proof run_has_its_keys(@batch(batch), listing.part(batch), bucket)
+    proof parts_add_up(listing, batch)
+  }
+
+  proof zero_has_no_bits()
 }
 
 // Returns how many different keys there are.
 pub fn Buckets.key_count(self) -> Size {
   var count: Size = 0
   for bucket in 0..bucket_count(@low_bits) {
-    for batch in 0..@batches { count += @run(batch, bucket).size() }
+    for batch in 0..@batches { count += @run(batch, bucket).1.size() }
   }
 
   count
@@ -135,13 +286,15 @@ pub simd fn Buckets.keys_between(self, first: u32, last: u32) -> List<u32> {
   for bucket in bucket_of(first, @low_bits)..bucket_of(last, @low_bits) + 1 {
     high = u32(bucket << @low_bits)
     for batch in 0..@batches {
-      keys.grow_to(count + @run(batch, bucket).size(), 0)
+      (bytes, run) = @run(batch, bucket)
+      keys.grow_to(count + run.size(), 0)
 
       // Every key is stored, and the next overwrites it if it's out of range.
-      @each_key(batch, bucket, (_, low) => {
-        keys[count] = high | low
-        count += Int((high | low) -% first <= last - first)
-      })
+      for at in Int(run.start)..Int(run.end) {
+        key = high | grouping.low_at(bytes, at, @low_bits)
+        keys[count] = key
+        count += Int(key -% first <= last - first)
+      }
     }
   }
 
@@ -149,15 +302,18 @@ pub simd fn Buckets.keys_between(self, first: u32, last: u32) -> List<u32> {
   keys
 }
 
-inline fn Buckets.run(self, batch: Size, bucket: Size) -> Run {
-  @runs[batch * bucket_count(@low_bits) + bucket]
-}
+// Returns the bytes from where a batch starts, and one of its runs.
+inline fn Buckets.run(self, batch: Size, bucket: Size) -> ([u8], Run) {
+  proved require batch < @batches, bucket < bucket_count(@low_bits)
+  claim @batch(batch).can_be_read(result.0, result.1, bucket, @low_bits)
+  claim never panics
 
-// Calls `visit` with the position and the low bits of each key in a run.
-inline fn Buckets.each_key(self, batch: Size, bucket: Size, visit: fn(Size, u32)) {
-  run = @run(batch, bucket)
+  prove @batch(batch).is_sound()
   bytes = @bytes[batch * @batch_bytes..]
-  for at in Int(run.start)..Int(run.end) {
-    visit(at, low_of(bytes.load_le32(at * key_size), @low_bits))
-  }
+  run = @runs[batch * bucket_count(@low_bits) + bucket]
+  prove run == @batch(batch).runs[bucket],
+    @batch(batch).bytes.is_prefix_of(bytes),
+    @batch(batch).bytes.size < bytes.size
+  proof grouping.same_keys(bytes, @batch(batch).bytes, run.start, run.end, bucket, @low_bits)
+  (bytes, run)
 }

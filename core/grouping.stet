@@ -98,7 +98,7 @@ pub spec fn Batch.count_of(self, key: u32) -> Int { @keys(bucket_of(key, @low_bi
 pub spec fn Batch.is_grouping_of(self, keys: [u32]) -> Bool {
   opaque
 
-  claim if result { @is_sound() }
+  claim if result { @is_packed() }
 
   @is_packed() and every key: u32 { (@count_of(key) > 0) == keys.has(key) }
 }
@@ -176,8 +176,36 @@ inline fn store_key(edit bytes: [u8], at: Size, key: u32) {
   bytes[at * key_size + 2] = u8.wrap(key >> 16)
 }
 
+pub inline fn move_key(edit bytes: [u8], from: Size, to: Size) {
+  proved require max(from, to) < bytes.size / key_size
+  claim is_stored(old bytes, bytes, to, stored(old bytes, from))
+
+  bytes.copy_items(from * key_size, to * key_size, key_size)
+}
+
+// Returns the low bits of the key at a position. It reads a word, so it needs a byte after the key.
+pub inline fn low_at(bytes: [u8], at: Size, low_bits: LowBits) -> u32 {
+  proved require at * key_size + 4 <= bytes.size
+  claim result == low_of(stored(bytes, at), low_bits)
+
+  word = bytes.load_le32(at * key_size)
+  prove word & 0xff_ffff == stored(bytes, at)
+  proof key_splits(word, low_bits)
+  low_of(word, low_bits)
+}
+
+// Whether `low_at` finds one of the batch's runs in these bytes.
+pub spec fn Batch.can_be_read(self, bytes: [u8], run: Run, bucket: Int, low_bits: LowBits) -> Bool {
+  low_bits == @low_bits
+    and 0 <= bucket < @runs.size == bucket_count(low_bits)
+    and run == @runs[bucket]
+    and run.start <= run.end
+    and Int(run.end) * key_size < bytes.size
+    and keys_at(bytes, run.start, run.end, bucket, low_bits) == @keys(bucket)
+}
+
 // Whether one position has been given this value, and the others left alone.
-spec fn is_stored(before: [u8], after: [u8], at: Int, value: u32) -> Bool {
+pub spec fn is_stored(before: [u8], after: [u8], at: Int, value: u32) -> Bool {
   after.size == before.size
     and stored(after, at) == value
     and every other in 0..after.size / key_size {

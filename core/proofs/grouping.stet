@@ -116,7 +116,7 @@ proof fn storing_fills_one_more(batch: Batch, bytes: [u8], ends: [u32], keys: [u
   one_more_key(bytes, batch.runs[own].start, ends[own], own, low_bits)
 }
 
-proof fn same_keys(a: [u8], b: [u8], start: Int, end: Int, bucket: Int, low_bits: LowBits) {
+pub proof fn same_keys(a: [u8], b: [u8], start: Int, end: Int, bucket: Int, low_bits: LowBits) {
   require 0 <= bucket < bucket_count(low_bits),
     every at in start..end { stored(a, at) == stored(b, at) }
   claim keys_at(a, start, end, bucket, low_bits) == keys_at(b, start, end, bucket, low_bits)
