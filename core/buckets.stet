@@ -9,7 +9,7 @@ import ./equation { key_of }
 import ./grouping { Batch, LowBits, Run, bucket_count, bucket_of, key_in, key_size, max_batch_size }
 import ./repeats { Original }
 
-part proofs/buckets
+part proofs/buckets, proofs/reading
 
 // The buckets are searched for repeats in this many jobs.
 const region_count = 16
@@ -34,13 +34,24 @@ pub type Buckets {
     batch * @batch_bytes < @bytes.size and @batch(batch).is_sound()
   }
 
-// How many times a key is stored.
-pub spec fn Buckets.count_of(self, key: u32) -> Int { @count_before(@batches, key) }
+// All the keys that are stored.
+pub spec fn Buckets.keys(self) -> [u32] {
+  opaque
+
+  @keys_before(bucket_count(@low_bits), 0)
+}
+
+pub spec fn has_no_repeats(keys: [u32]) -> Bool {
+  every key: u32 { keys.count_of(key) <= 1 }
+}
 
 // A bucket gets fewer than `keys_per_bucket` on average, unless that takes over 2^20 of them.
 pub fn Buckets.of(tiles: [u32], keys_per_bucket: Size) -> Buckets {
   require keys_per_bucket > 0
-  claim every key: u32 { result.count_of(key) == Int(tiles.map(key_of).has(key)) }
+  claim every key: u32 {
+    result.keys().count_of(key) == Int(tiles.map(key_of).has(key))
+  }
+
   claim never panics
   claim terminates
 
@@ -67,8 +78,9 @@ pub fn Buckets.of(tiles: [u32], keys_per_bucket: Size) -> Buckets {
 
   var grouped = Buckets { low_bits, batches, batch_bytes, bytes, runs }
   grouped.drop_repeats(proof_only(listing))
-  prove every key: u32 { grouped.count_of(key) == Int(listing.keys.has(key)) } by {
+  prove every key: u32 { grouped.keys().count_of(key) == Int(listing.keys.has(key)) } by {
     counts_add_up(grouped, listing, batches, key)
+    counting_keys(grouped, key)
   }
 
   grouped
@@ -270,9 +282,22 @@ inline fn Buckets.unmark(self, bucket: Size, edit seen: [u64], listing: ProofOnl
 
 // Returns how many different keys there are.
 pub fn Buckets.key_count(self) -> Size {
+  proved require has_no_repeats(@keys())
+  claim result == @keys().size
+  claim never panics
+  claim terminates
+
   var count: Size = 0
   for bucket in 0..bucket_count(@low_bits) {
-    for batch in 0..@batches { count += @run(batch, bucket).1.size() }
+    invariant count == @keys_before(bucket, 0).size
+
+    for batch in 0..@batches {
+      invariant count == @keys_before(bucket, batch).size
+
+      proof keys_are_few(self, bucket, batch + 1)
+      (_, run) = @run(batch, bucket)
+      count += run.size()
+    }
   }
 
   count
@@ -281,25 +306,83 @@ pub fn Buckets.key_count(self) -> Size {
 // Returns the keys from `first` to `last`, including both, in no particular order.
 pub simd fn Buckets.keys_between(self, first: u32, last: u32) -> List<u32> {
   require first <= last
+  proved require has_no_repeats(@keys())
+  claim every key: u32 {
+    result.count_of(key) == Int(first <= key <= last and @keys().has(key))
+  }
+
+  claim never panics
+  claim terminates
 
   var keys = List<u32>(), count: Size = 0
+  proof buckets_are_in_order(first, last, @low_bits)
+  proof none_are_before(self, first, last)
   for bucket in bucket_of(first, @low_bits)..bucket_of(last, @low_bits) + 1 {
-    high = u32(bucket << @low_bits)
+    invariant count <= keys.size, keys[..count] == between(@keys_before(bucket, 0), first, last)
+
     for batch in 0..@batches {
+      invariant count <= keys.size,
+        keys[..count] == between(@keys_before(bucket, batch), first, last)
+
+      proof keys_are_few(self, bucket, batch + 1)
       (bytes, run) = @run(batch, bucket)
       keys.grow_to(count + run.size(), 0)
-
-      // Every key is stored, and the next overwrites it if it's out of range.
-      for at in Int(run.start)..Int(run.end) {
-        key = high | grouping.low_at(bytes, at, @low_bits)
-        keys[count] = key
-        count += Int(key -% first <= last - first)
-      }
+      prove keys[..count] == between(@keys_before(bucket, batch), first, last)
+      gather(bytes, run, bucket, @low_bits, first, last, edit keys, edit count)
+      prove @keys_before(bucket, batch + 1)
+        == @keys_before(bucket, batch) + @batch(batch).keys(bucket)
     }
   }
 
   keys.truncate(count)
+  prove every key: u32 {
+    keys.count_of(key) == Int(first <= key <= last and @keys().has(key))
+  } by {
+    buckets_are_in_order(key, last, @low_bits)
+    counting_keys_before(self, bucket_of(last, @low_bits) + 1, 0, key)
+    counting_keys(self, key)
+  }
+
   keys
+}
+
+// Adds a run's keys that are in range after the first `count` keys.
+inline fn gather(
+  bytes: [u8],
+  run: Run,
+  bucket: Size,
+  low_bits: LowBits,
+  first: u32,
+  last: u32,
+  edit keys: [u32],
+  edit count: Size,
+) {
+  spec all = grouping.keys_at(bytes, run.start, run.end, bucket, low_bits)
+  proved require first <= last, bucket < bucket_count(low_bits)
+  proved require run.start <= run.end,
+    Int(run.end) * key_size < bytes.size,
+    count + run.size() <= keys.size
+  claim count <= keys.size, keys[..count] == (old keys)[..old count] + between(all, first, last)
+  claim never panics
+
+  high = u32(bucket) <<% low_bits
+  spec listed = grouping.keys_at(bytes, run.start, run.end, bucket, low_bits)
+  for at in Int(run.start)..Int(run.end) {
+    invariant count <= old count + at - run.start
+    invariant keys[..count]
+      == (old keys)[..old count] + between(listed[..at - run.start], first, last)
+
+    // Every key is stored, and the next overwrites it if it's out of range.
+    low = grouping.low_at(bytes, at, low_bits)
+    key = high | low
+    prove key == listed[at - run.start] by { unfold key_in(bucket, low, low_bits) }
+    prove listed[..at + 1 - run.start] == listed[..at - run.start] + [key]
+    prove (key -% first <= last - first) == (first <= key <= last)
+    keys[count] = key
+    count += Int(key -% first <= last - first)
+  }
+
+  prove listed[..run.size()] == listed
 }
 
 // Returns the bytes from where a batch starts, and one of its runs.
