@@ -1,7 +1,16 @@
-// What's proved about saving a filter and loading it again.
+// What's proved about several calls together, from the build to the rover's questions.
 
 import crc
 import ./ribbon { Filter, Tile }
+
+// The rule that the package exists for, by the calls that mission control and a rover make.
+pub fn the_rover_is_warned_of_every_hazard(hazards: [Tile], route: [Tile], step: Size) -> Bool {
+  require step < route.size, hazards.has(route[step])
+  claim result
+
+  filter = Filter.load(Filter.build(hazards).saved()) catch _ { return false }
+  filter.may_be_hazard(route[step]) and filter.screen(route)[step]
+}
 
 pub fn a_saved_filter_answers_the_same(filter: Filter, tile: Tile) -> Bool {
   claim result

@@ -7,12 +7,11 @@
 
 pub module
 
-import parallel
+import ./core/building
 import ./core/layout
 import ./core/probe
 import ./core/screening
-import ./core/shards { Shards }
-import ./core/solver
+import ./core/solver { OutOfRoom }
 
 // How many tiles a core takes at a time, in `screen`. For a shorter list, waking the other cores
 // costs as much as it saves, and slows down what the caller does next.
@@ -29,25 +28,29 @@ pub type Filter { bytes: List<u8>, entries: probe.Entries }
 
 // Builds a filter, on all cores. The order of the hazards and any repeats make no difference to it.
 pub fn Filter.build(hazards: [Tile]) -> Filter {
-  tested claim every hazard in hazards { result.may_be_hazard(hazard) }
+  claim every hazard in hazards { result.may_be_hazard(hazard) }
+  claim if hazards.is_empty() {
+    every tile: Tile { not result.may_be_hazard(tile) }
+  }
 
-  // Only a bug in this package can fail here.
-  Filter.load(layout.encode(solve_shards(hazards))) catch _ { panic("a new filter isn't intact") }
-}
+  // Either of these takes a filter of over 200 GB.
+  claim never panics except [OutOfRoom.give_up, layout.too_large]
+  claim terminates
 
-// The keys are freed when this returns, so the filter's bytes can take their place.
-fn solve_shards(hazards: [Tile]) -> List<solver.Solution> {
-  shards = Shards.of(hazards)
-  parallel.filled_by(shards.count, shard => {
-    keys = shards.keys_in(shard)
-    solver.solve(keys, solver.blocks_for(keys.size))
-  })
+  solutions = building.solve_shards(hazards) catch e { e.give_up() }
+  bytes = layout.encode(solutions)
+  prove every hazard in hazards { layout.flags(bytes, hazard) } by {
+    unfold layout.flags(bytes, hazard)
+  }
+
+  Filter.load(bytes) catch _ { never }
 }
 
 // Returns true for every hazard, and for about 1 safe tile in 64. So false means that it's safe.
 pub simd fn Filter.may_be_hazard(self, tile: Tile) -> Bool {
   claim result == layout.flags(@bytes, tile)
   claim never panics
+  claim terminates
   claim never allocates
 
   not @entries.is_empty() and probe.may_be_hazard(@bytes, @entries, tile)
@@ -83,6 +86,7 @@ pub fn Filter.load(take saved: List<u8>) -> Filter fails Refusal {
   claim fails == not layout.is_intact(old saved)
   claim if succeeds { result.saved() == old saved }
   claim never panics
+  claim terminates
 
   layout.check(saved)
   Filter { entries: probe.entries_of(saved), bytes: saved }

@@ -2,6 +2,7 @@ import crc
 import random
 import ./core/equation { key_of }
 import ./core/plain
+import ./core/shards { Shards }
 
 fn scattered(count: Size, seed: Int) -> List<Tile> {
   var rng = random.new(seed)

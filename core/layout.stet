@@ -81,7 +81,7 @@ pub fn encode(shards: [Solution]) -> List<u8> {
 
 // The format counts blocks in 32 bits, which allows for 206 GB. A filter of every tile needs
 // under 4.
-fn too_large(blocks: Int) -> never {
+pub fn too_large(blocks: Int) -> never {
   proved require blocks >= 1 << 32
 
   panic("a filter can't have {blocks} blocks")

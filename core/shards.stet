@@ -55,6 +55,7 @@ pub fn Shards.of(tiles: [u32]) -> Shards {
 // Returns a shard's keys, in no particular order.
 pub fn Shards.keys_in(self, shard: Size) -> List<u32> {
   require shard < @count
+  claim result.size <= 1 << 32
   claim every key: u32 {
     result.count_of(key) == Int(@all_keys().has(key) and shard_of(key, u32(@count)) == shard)
   }
@@ -65,10 +66,13 @@ pub fn Shards.keys_in(self, shard: Size) -> List<u32> {
   proof shard_has_a_range(shard, @count)
   first = u32((shard << 32).ceil_div(@count))
   last = u32(((shard + 1) << 32).ceil_div(@count) - 1)
-  match @keys {
+  found = match @keys {
     :sorted(keys) => keys.filter(key => first <= key <= last)
     :bucketed(buckets) => buckets.keys_between(first, last)
   }
+
+  proof bucketing.unrepeated_keys_are_few(found)
+  found
 }
 
 // The range that `keys_in` reads is where `shard_of` sends a query.

@@ -13,6 +13,18 @@ pub data Solution { seed: u32, blocks: BlockCount, words: List<u64> }
 
 pub spec fn Solution.hasher(self) -> Hasher { Hasher.new(@seed, @blocks) }
 
+// Every attempt that the format has room for was made, and none had a solution.
+//
+// No proof can rule this out, since a hash could be unlucky every time. But the last attempts have
+// about 2^38 slots for at most 2^32 keys, and would need over 2 TB of memory.
+pub type OutOfRoom { keys: List<u32>, first_blocks: BlockCount, attempts: u32 }
+  claim have_no_solution(@keys, @first_blocks, @attempts)
+  claim blocks_at(@first_blocks, @attempts) >= 1 << 32
+
+pub fn OutOfRoom.give_up(self) -> never {
+  panic("{@attempts} attempts from {@first_blocks} blocks up couldn't solve {@keys.size} keys")
+}
+
 // Returns how many blocks to try first. The extra one is there since no band starts in the last.
 pub fn blocks_for(key_count: Size) -> BlockCount {
   require key_count <= 1 << 32
@@ -23,13 +35,13 @@ pub fn blocks_for(key_count: Size) -> BlockCount {
 
 // Each attempt has a new seed, which is enough after bad luck. Every second one also has more room,
 // which is what helps when there are too many keys for any seed.
-pub fn solve(keys: [u32], first_blocks: BlockCount) -> Solution {
-  claim covers(result.words, keys, result.hasher())
+pub fn solve(keys: [u32], first_blocks: BlockCount) -> Solution fails OutOfRoom {
+  claim if succeeds { covers(result.words, keys, result.hasher()) }
 
   // It's the first attempt that has a solution, so no room is wasted.
-  claim result.blocks == blocks_at(first_blocks, result.seed)
-  claim have_no_solution(keys, first_blocks, result.seed)
-  claim never panics except [out_of_room]
+  claim if succeeds { result.blocks == blocks_at(first_blocks, result.seed) }
+  claim if succeeds { have_no_solution(keys, first_blocks, result.seed) }
+  claim never panics
   claim terminates
 
   var seed = u32(0), blocks: BlockCount = first_blocks
@@ -43,19 +55,10 @@ pub fn solve(keys: [u32], first_blocks: BlockCount) -> Solution {
     if attempt(keys, seed, blocks) is some(words) { return Solution { seed, blocks, words } }
     seed += 1
     if seed % 2 == 0 {
-      blocks =
-        BlockCount.of(blocks + blocks.ceil_div(32)) else out_of_room(keys, first_blocks, seed)
+      blocks = BlockCount.of(blocks + blocks.ceil_div(32))
+        else fail OutOfRoom { keys, first_blocks, attempts: seed }
     }
   }
-}
-
-// No proof can rule this out, since a hash could be unlucky every time. But the last attempts have
-// about 2^38 slots for at most 2^32 keys, and would need over 2 TB of memory.
-fn out_of_room(keys: [u32], first_blocks: BlockCount, attempts: u32) -> never {
-  proved require have_no_solution(keys, first_blocks, attempts)
-  proved require blocks_at(first_blocks, attempts) >= 1 << 32
-
-  panic("{attempts} attempts from {first_blocks} blocks up couldn't solve {keys.size} keys")
 }
 
 // How many blocks the attempt with this seed has.
