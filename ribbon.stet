@@ -39,9 +39,9 @@ pub fn Filter.build(hazards: [Tile]) -> Filter {
 
   solutions = building.solve_shards(hazards) catch e { e.give_up() }
   bytes = layout.encode(solutions)
-  prove every hazard in hazards { layout.flags(bytes, hazard) } by {
-    unfold layout.flags(bytes, hazard)
-  }
+
+  // Each hazard's equation is solved in its shard, and the bytes read back as those shards.
+  prove every hazard in hazards { layout.flags(bytes, hazard) }
 
   Filter.load(bytes) catch _ { never }
 }
@@ -70,8 +70,6 @@ pub fn Filter.screen(self, tiles: [Tile]) -> List<Bool> {
 
   var flags = List.filled(tiles.size, false)
   flags.parallel_chunks(tiles_per_part, (start, edit part) => {
-    invariant every i in 0..min(start, tiles.size) { flags[i] == layout.flags(@bytes, tiles[i]) }
-
     screening.screen(@bytes, @entries, tiles[start..start + part.size], edit part)
   })
 

@@ -95,7 +95,6 @@ fn Buckets.drop_repeats(edit self, listing: ProofOnly<Listing>) {
 
   grouped: ProofOnly<Buckets> = proof_only(self)
   found = parallel.filled_by(region_count, region => @repeats_in(region, listing))
-  proof unfold grouped.has_repeats(listing, found)
 
   (batches, batch_bytes, buckets) = (@batches, @batch_bytes, bucket_count(@low_bits))
   edit bytes = @bytes[..@bytes.size - 1]
@@ -195,13 +194,9 @@ simd fn Buckets.repeats_in(self, region: Size, listing: ProofOnly<Listing>) -> L
   width = bucket_count(@low_bits) / region_count
   var found = List.filled(@batches, List<u32>())
   var seen = List.filled((1 << @low_bits) / 64, u64(0))
-  prove seen.size * 64 == 1 << @low_bits by { cases @low_bits }
-  proof zero_has_no_bits()
   for bucket in region * width..(region + 1) * width {
-    invariant found.size == @batches, repeats.is_clear(seen, @low_bits)
-    invariant every batch in 0..@batches {
-      @original(listing, batch).has_repeats(found[batch], region * width, bucket)
-    }
+    // Each bucket starts with a clear bitmap, or a new key could be taken for a repeat.
+    invariant repeats.is_clear(seen, @low_bits)
 
     @mark(bucket, edit seen, edit found, listing, proof_only(region * width))
     @unmark(bucket, edit seen, listing)
@@ -235,10 +230,6 @@ inline fn Buckets.mark(
 
   for batch in 0..@batches {
     invariant repeats.shows(seen, listing.before(batch), bucket, @low_bits)
-    invariant every done in 0..batch {
-      @original(listing, done).has_repeats(found[done], first_bucket, bucket + 1)
-    }
-
     invariant every later in batch..@batches { found[later] == (old found)[later] }
 
     (bytes, run) = @run(batch, bucket)
@@ -274,10 +265,7 @@ inline fn Buckets.unmark(self, bucket: Size, edit seen: [u64], listing: ProofOnl
     (bytes, run) = @run(batch, bucket)
     repeats.unmark(bytes, run, @low_bits, edit seen, proof_only(@batch(batch)), proof_only(bucket))
     proof run_has_its_keys(@batch(batch), listing.part(batch), bucket)
-    proof parts_add_up(listing, batch)
   }
-
-  proof zero_has_no_bits()
 }
 
 // Returns how many different keys there are.
@@ -368,21 +356,13 @@ inline fn gather(
   high = u32(bucket) <<% low_bits
   spec listed = grouping.keys_at(bytes, run.start, run.end, bucket, low_bits)
   for at in Int(run.start)..Int(run.end) {
-    invariant count <= old count + at - run.start
-    invariant keys[..count]
-      == (old keys)[..old count] + between(listed[..at - run.start], first, last)
-
     // Every key is stored, and the next overwrites it if it's out of range.
     low = grouping.low_at(bytes, at, low_bits)
     key = high | low
     prove key == listed[at - run.start] by { unfold key_in(bucket, low, low_bits) }
-    prove listed[..at + 1 - run.start] == listed[..at - run.start] + [key]
-    prove (key -% first <= last - first) == (first <= key <= last)
     keys[count] = key
     count += Int(key -% first <= last - first)
   }
-
-  prove listed[..run.size()] == listed
 }
 
 // Returns the bytes from where a batch starts, and one of its runs.
@@ -391,12 +371,7 @@ inline fn Buckets.run(self, batch: Size, bucket: Size) -> ([u8], Run) {
   claim @batch(batch).can_be_read(result.0, result.1, bucket, @low_bits)
   claim never panics
 
-  prove @batch(batch).is_sound()
   bytes = @bytes[batch * @batch_bytes..]
   run = @runs[batch * bucket_count(@low_bits) + bucket]
-  prove run == @batch(batch).runs[bucket],
-    @batch(batch).bytes.is_prefix_of(bytes),
-    @batch(batch).bytes.size < bytes.size
-  proof grouping.same_keys(bytes, @batch(batch).bytes, run.start, run.end, bucket, @low_bits)
   (bytes, run)
 }

@@ -25,13 +25,13 @@ pub fn bucket_count(low_bits: LowBits) -> Size {
 }
 
 pub inline fn bucket_of(key: u32, low_bits: LowBits) -> Size {
-  claim result < bucket_count(low_bits) by { cases low_bits }
+  claim result < bucket_count(low_bits)
 
   Int(key >> low_bits)
 }
 
 pub inline fn low_of(key: u32, low_bits: LowBits) -> u32 {
-  claim result < 1 << low_bits by { cases low_bits }
+  claim result < 1 << low_bits
 
   key & ((u32(1) << low_bits) - 1)
 }
@@ -189,8 +189,6 @@ pub inline fn low_at(bytes: [u8], at: Size, low_bits: LowBits) -> u32 {
   claim result == low_of(stored(bytes, at), low_bits)
 
   word = bytes.load_le32(at * key_size)
-  prove word & 0xff_ffff == stored(bytes, at)
-  proof key_splits(word, low_bits)
   low_of(word, low_bits)
 }
 

@@ -48,7 +48,6 @@ pub fn encode(shards: [Solution]) -> List<u8> {
 
   total_blocks = shards.sum(shard => shard.blocks)
   if total_blocks >= 1 << 32 { too_large(total_blocks) }
-  proof blocks_add_up(shards)
 
   var bytes = List<u8>(), blocks = 0
   bytes.reserve_exact(total_size(shards.size, total_blocks))
@@ -66,8 +65,6 @@ pub fn encode(shards: [Solution]) -> List<u8> {
 
   bytes.put_le32(u32(blocks))
   for i, shard in shards {
-    invariant has_shards(bytes, shards, i)
-
     spec before = bytes
     bytes.put_le64s(shard.words, word => word)
     proof appending_a_shard(before, bytes, shards, i)

@@ -84,27 +84,17 @@ pub inline fn mark(
 
   spec keys = original.batch.keys(bucket)
   for at in Int(run.start)..Int(run.end) {
+    // The bitmap has just the keys so far, so a key's bit is set only if it's a repeat.
     invariant shows(seen, original.earlier + keys[..at - run.start], bucket, low_bits)
     invariant original.is_listed_up_to(repeats, first_bucket, bucket, at)
 
-    spec (old_seen, old_repeats) = (seen, repeats)
+    spec old_seen = seen
     low = grouping.low_at(bytes, at, low_bits)
-    prove keys[at - run.start] == key_in(bucket, low, low_bits)
     bit = u64(1) << Int(low % 64)
-    prove (seen[low / 64] & bit != 0) == is_set(seen, low) by { one_bit(seen[low / 64], low % 64) }
-    prove is_set(seen, low) == is_repeat(original.earlier, keys, at - run.start)
     if seen[low / 64] & bit != 0 { repeats.push(u32(at)) }
     seen[low / 64] |= bit
-    proof {
-      listing_one_more(original, old_repeats, repeats, first_bucket, bucket, at)
-      setting_a_bit(old_seen, original.earlier + keys[..at - run.start], bucket, low, low_bits)
-      prove original.earlier + keys[..at + 1 - run.start]
-        == original.earlier + keys[..at - run.start] + [key_in(bucket, low, low_bits)]
-    }
+    proof setting_a_bit(old_seen, original.earlier + keys[..at - run.start], bucket, low, low_bits)
   }
-
-  prove keys[..run.size()] == keys
-  proof listing_a_whole_run(original, repeats, first_bucket, bucket)
 }
 
 // Clears the word that has each key's bit.
@@ -122,13 +112,11 @@ pub inline fn unmark(
   claim never panics
 
   for at in Int(run.start)..Int(run.end) {
-    invariant every word in 0..seen.size { seen[word] == 0 or seen[word] == (old seen)[word] }
     invariant every i in 0..at - run.start {
       seen[low_of(batch.keys(bucket)[i], low_bits) / 64] == 0
     }
 
     low = grouping.low_at(bytes, at, low_bits)
-    prove batch.keys(bucket)[at - run.start] == key_in(bucket, low, low_bits)
     seen[low / 64] = 0
   }
 }
@@ -154,6 +142,8 @@ pub fn remove(
     invariant bucket < end_bucket,
       original.listed(repeats, i, end_bucket) <= original.edge(bucket + 1),
       bucket >= first_bucket or i == 0 or repeats.size == 0
+
+    // The repeats from the one that was removed last onward are gone, and no other key is.
     invariant original.is_purged_from(original.listed(repeats, i, end_bucket), bytes, runs)
 
     proof skipping_to_a_repeat(original, repeats, first_bucket, end_bucket, i + 1, bytes, runs)
@@ -163,13 +153,6 @@ pub fn remove(
       bucket -= 1
     }
 
-    prove original.batch.runs[bucket].start <= at < original.batch.runs[bucket].end
-    prove original.lists_run(repeats, bucket, original.batch.runs[bucket].end)
-    prove is_repeat(
-      original.earlier,
-      original.batch.keys(bucket),
-      at - original.batch.runs[bucket].start,
-    )
     proof repeat_is_still_there(original, bucket, at, bytes, runs)
     spec (old_bytes, old_runs) = (bytes, runs)
     runs[bucket].end -= 1

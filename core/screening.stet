@@ -53,6 +53,7 @@ pub simd fn screen(bytes: [u8], entries: [Entry], tiles: [u32], edit flags: [Boo
       waiting[group % depth].is_for(entries, tiles, group * group_size)
     }
 
+    // The answers lag `depth` groups behind the hashing.
     invariant every j in 0..(step - depth) * group_size {
       flags[j] == layout.flags(bytes, tiles[j])
     }

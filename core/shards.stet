@@ -63,9 +63,14 @@ pub fn Shards.keys_in(self, shard: Size) -> List<u32> {
   claim never panics
   claim terminates
 
-  proof shard_has_a_range(shard, @count)
   first = u32((shard << 32).ceil_div(@count))
   last = u32(((shard + 1) << 32).ceil_div(@count) - 1)
+
+  // This range has just the keys that a query looks for in the shard.
+  prove every key: u32 {
+    (first <= key <= last) == (shard_of(key, u32(@count)) == shard)
+  }
+
   found = match @keys {
     :sorted(keys) => keys.filter(key => first <= key <= last)
     :bucketed(buckets) => buckets.keys_between(first, last)
@@ -73,17 +78,6 @@ pub fn Shards.keys_in(self, shard: Size) -> List<u32> {
 
   proof bucketing.unrepeated_keys_are_few(found)
   found
-}
-
-// The range that `keys_in` reads is where `shard_of` sends a query.
-proof fn shard_has_a_range(shard: Size, count: Size) {
-  spec first = (shard << 32).ceil_div(count)
-  spec end = ((shard + 1) << 32).ceil_div(count)
-
-  require shard < count < 1 << 30
-
-  claim 0 <= first < end <= 1 << 32
-  claim every key: u32 { (first <= key < end) == (shard_of(key, u32(count)) == shard) }
 }
 
 proof fn rising_keys_are_unrepeated(keys: [u32]) {

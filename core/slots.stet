@@ -67,24 +67,19 @@ pub spec fn overlaps(earlier: u64, later: u64, distance: Int) -> Bool {
 
 pub proof fn overlaps_add(first: u64, second: u64, last: u64, distance: Int) {
   require 0 < distance < 64, overlaps(first, second, 1), overlaps(second, last, distance - 1)
-  claim overlaps(first, last, distance) by { cases distance }
+  claim overlaps(first, last, distance)
 }
 
 pub proof fn overlaps_join(low: u64, middle: u64, high: u64, offset: Int) {
   require 0 < offset < 64, overlaps(low, middle, offset), overlaps(middle, high, 64 - offset)
-  claim middle == joined(low, high, offset) by { cases offset }
+  claim middle == joined(low, high, offset)
 }
 
-pub proof fn parity_of_xor(a: u64, b: u64) { claim parity(a ^ b) == parity(a) ^ parity(b) by bits }
+proof fn parity_of_xor(a: u64, b: u64) { claim parity(a ^ b) == parity(a) ^ parity(b) by bits }
 
 pub proof fn empty_band(words: [u64], start: Int, fingerprint: u8) {
   require start >= 0, fingerprint < 1 << fingerprint_bits
   claim satisfies(words, start, 0, fingerprint) == (fingerprint == 0)
-
-  unfold satisfies(words, start, 0, fingerprint)
-  prove every bit in 0..fingerprint_bits { parity(window(words, start, bit) & 0) == 0 }
-  prove (fingerprint == 0)
-    == every bit in 0..fingerprint_bits { (u64(fingerprint) >> bit) & 1 == 0 }
 }
 
 // Where one equation holds, xoring it into another changes nothing.
@@ -110,9 +105,6 @@ pub proof fn xor_keeps_solutions(
     prove (u64(a_print ^ b_print) >> bit) & 1
       == ((u64(a_print) >> bit) & 1) ^ ((u64(b_print) >> bit) & 1)
   }
-
-  unfold satisfies(words, start, b, b_print)
-  unfold satisfies(words, start, a ^ b, a_print ^ b_print)
 }
 
 // A band can start later, if it picks none of the slots that it skips.
@@ -131,9 +123,7 @@ pub proof fn skipping_keeps_solutions(
   if skipped > 0 {
     prove band & 1 == 0
     prove (band >> 1) >> (skipped - 1) == band >> skipped,
-        (band >> skipped) <<% (skipped - 1) == band >> 1 by {
-      cases skipped
-    }
+      (band >> skipped) <<% (skipped - 1) == band >> 1
 
     prove every bit in 0..fingerprint_bits {
       parity(window(words, start + 1, bit) & (band >> 1))
@@ -144,8 +134,6 @@ pub proof fn skipping_keeps_solutions(
       halving_keeps_parity(window(words, start, bit) & band)
     }
 
-    unfold satisfies(words, start, band, fingerprint)
-    unfold satisfies(words, start + 1, band >> 1, fingerprint)
     skipping_keeps_solutions(words, start + 1, band >> 1, fingerprint, skipped - 1)
   }
 }
@@ -154,8 +142,6 @@ proof fn window_slides(words: [u64], start: Int, bit: Int) {
   require start >= 0
   claim overlaps(window(words, start, bit), window(words, start + 1, bit), 1)
 
-  unfold window(words, start, bit)
-  unfold window(words, start + 1, bit)
   block = start / band_width
   joined_slides(word(words, block, bit), word(words, block + 1, bit), start % band_width)
 }
@@ -164,7 +150,7 @@ proof fn joined_slides(low: u64, high: u64, offset: Int) {
   require 0 <= offset < 64
 
   spec next = if offset == 63 { high } else { joined(low, high, offset + 1) }
-  claim overlaps(joined(low, high, offset), next, 1) by { cases offset }
+  claim overlaps(joined(low, high, offset), next, 1)
 }
 
 proof fn halving_keeps_parity(even: u64) {

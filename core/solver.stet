@@ -46,6 +46,7 @@ pub fn solve(keys: [u32], first_blocks: BlockCount) -> Solution fails OutOfRoom 
 
   var seed = u32(0), blocks: BlockCount = first_blocks
   loop {
+    // No attempt so far had a solution.
     invariant blocks == blocks_at(first_blocks, seed), have_no_solution(keys, first_blocks, seed)
 
     // The room runs out before the seeds do.

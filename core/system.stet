@@ -26,12 +26,6 @@ pub fn System.new(blocks: BlockCount) -> System {
   claim result.size() == blocks * band_width
   claim every words: List<u64> { result.is_solved_by(words) }
 
-  prove every words: List<u64> {
-    every row in 0..blocks * band_width { satisfies(words, row, 0, 0) }
-  } by {
-    slots.empty_band(words, row, 0)
-  }
-
   size = blocks * band_width
   System { bands: List.filled(size, u64(0)), fingerprints: List.filled(size, u8(0)) }
 }
@@ -160,13 +154,15 @@ inline fn System.step(
   for i in 0..bands.size {
     invariant kept <= i, @size() == old @size()
     invariant every j in i..bands.size { bands[j] == (old bands)[j] and tags[j] == (old tags)[j] }
+
+    // Whatever stays in the queue needs a later row, which is why elimination ends.
     invariant are_waiting(bands, tags, kept, lowest_row + 1, @size())
     invariant every words: List<u64> {
       (@is_solved_by(words) and are_solved(bands, tags, kept, words))
         == ((old self).is_solved_by(words) and are_solved(old bands, old tags, i, words))
     }
 
-    spec (before, old_bands, old_tags, old_kept) = (self, bands, tags, kept)
+    spec (before, old_kept) = (self, kept)
     (band, tag) = (bands[i], tags[i])
     row = row_of(tag)
     prove is_waiting(band, tag, lowest_row, @size())
@@ -179,11 +175,6 @@ inline fn System.step(
         == (before.is_solved_by(words) and is_solved(band, tag, words))
     } by {
       exchange_keeps_solutions(before, self, row, words)
-    }
-
-    prove every words: List<u64> {
-      are_solved(old bands, old tags, i + 1, words)
-        == (are_solved(old bands, old tags, i, words) and is_solved(band, tag, words))
     }
 
     // The other equations already decide this one, either the same way or the other.
@@ -211,12 +202,6 @@ inline fn System.step(
         rest_has_same_solutions(rest, rest_tag, words)
       }
     }
-
-    prove every words: List<u64> {
-      are_solved(bands, tags, kept, words)
-        == (are_solved(old_bands, old_tags, old_kept, words)
-          and (displaced == 0 or satisfies(words, row, rest, u8.wrap(rest_tag))))
-    }
   }
 
   kept
@@ -236,7 +221,6 @@ pub simd fn System.solution(self) -> List<u64> {
   // For each fingerprint bit, the 64 slots that were solved last, with the latest in bit 0.
   var windows = [u64(0); fingerprint_bits]
   for block in reverse 0..blocks {
-    invariant every bit in 0..fingerprint_bits { windows[bit] == @window(block * band_width, bit) }
     invariant @is_substituted(words, block)
 
     for row in reverse block * band_width..(block + 1) * band_width {

@@ -99,13 +99,6 @@ proof fn run_has_its_keys(batch: Batch, keys: [u32], bucket: Int) {
     batch.keys(bucket).has(key_in(bucket, u32(low), low_bits))
       == keys.has(key_in(bucket, u32(low), low_bits))
   }
-
-  unfold batch.is_grouping_of(keys)
-  prove every low in 0..1 << batch.low_bits {
-    key = key_in(bucket, u32(low), batch.low_bits)
-    (batch.count_of(key) > 0) == keys.has(key)
-      and batch.count_of(key) == batch.keys(bucket).count_of(key)
-  }
 }
 
 spec fn Buckets.count_before(self, batch: Int, key: u32) -> Int {
@@ -124,10 +117,5 @@ proof fn counts_add_up(buckets: Buckets, listing: Listing, batch: Int, key: u32)
   if batch > 0 {
     counts_add_up(buckets, listing, batch - 1, key)
     parts_add_up(listing, batch - 1)
-    unfold repeats.has_new_keys_once(
-      buckets.batch(batch - 1),
-      listing.before(batch - 1),
-      listing.part(batch - 1),
-    )
   }
 }

@@ -63,14 +63,13 @@ proof fn rest_is_waiting(band: u64, displaced: u64, tag: u64, size: Int) {
   rest = band ^ displaced
   width = size - row_of(tag)
   xor_is_within(band, displaced, min(width, 64))
-  prove slots.is_within(rest, width), rest & 1 == 0, rest != 0
   first_slot_is_within(rest, min(width, 64))
   moving_a_tag(tag, rest.trailing_zeros())
 }
 
 proof fn xor_is_within(a: u64, b: u64, width: Int) {
   require 0 < width <= 64, slots.is_within(a, width), slots.is_within(b, width)
-  claim slots.is_within(a ^ b, width) by { cases width }
+  claim slots.is_within(a ^ b, width)
 }
 
 proof fn first_slot_is_within(band: u64, width: Int) {
@@ -96,7 +95,5 @@ proof fn rest_has_same_solutions(rest: u64, tag: u64, words: [u64]) {
 
   claim is_solved(rest >> skipped, tag + (u64(skipped) << 8), words) == is_solved(rest, tag, words)
 
-  first_slot_is_within(rest, 64)
-  moving_a_tag(tag, rest.trailing_zeros())
   slots.skipping_keeps_solutions(words, row_of(tag), rest, u8.wrap(tag), rest.trailing_zeros())
 }

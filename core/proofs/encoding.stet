@@ -70,11 +70,6 @@ proof fn appending_keeps_words(before: [u8], after: [u8], at: Int, words: [u64])
   claim has_words(after, at, words)
 }
 
-proof fn word_reads_back(bytes: [u8], from: Int, at: Int, word: u64) {
-  require 0 <= from <= bytes.size, has_le64(bytes[from..], at, word)
-  claim bytes.load_le64(from + at) == word
-}
-
 proof fn appending_a_shard(before: [u8], after: [u8], shards: [Solution], shard: Int) {
   require shard < shards.size, has_shards(before, shards, shard), before.is_prefix_of(after)
   require after.size == before.size + 8 * shards[shard].words.size
@@ -85,10 +80,6 @@ proof fn appending_a_shard(before: [u8], after: [u8], shards: [Solution], shard:
   appending_keeps_table(before, after, shards)
   prove every i in 0..shard { has_words(after, offset_of(shards, i), shards[i].words) } by {
     appending_keeps_words(before, after, offset_of(shards, i), shards[i].words)
-  }
-
-  prove every i, word in shards[shard].words { after.load_le64(before.size + 8 * i) == word } by {
-    word_reads_back(after, before.size, 8 * i, word)
   }
 }
 
@@ -102,9 +93,6 @@ proof fn sealing(body: [u8], bytes: [u8], shards: [Solution]) {
 
   blocks_add_up(shards)
   appending_keeps_table(body, bytes, shards)
-  prove every i in 0..shards.size + 1 {
-    bytes.load_le32(table_at + 8 * i) == blocks_before(shards, i)
-  }
 
   prove bytes[..bytes.size - 4] == body
   prove has_sound_table(bytes)
@@ -114,6 +102,5 @@ proof fn sealing(body: [u8], bytes: [u8], shards: [Solution]) {
   } by {
     appending_keeps_words(body, bytes, offset_of(shards, i), shards[i].words)
     prove block_count(bytes, i) == shards[i].blocks, shard_at(bytes, i) == offset_of(shards, i)
-    prove every j in 0..shards[i].words.size { words_of(bytes, i)[j] == shards[i].words[j] }
   }
 }

@@ -2,14 +2,9 @@
 
 part of grouping
 
-pub proof fn key_splits(key: u32, low_bits: LowBits) {
-  claim key_in(bucket_of(key, low_bits), low_of(key, low_bits), low_bits) == key by {
-    cases low_bits
-  }
-
-  claim low_of(key & 0xff_ffff, low_bits) == low_of(key, low_bits) by { cases low_bits }
-
-  unfold key_in(bucket_of(key, low_bits), low_of(key, low_bits), low_bits)
+proof fn key_splits(key: u32, low_bits: LowBits) {
+  claim key_in(bucket_of(key, low_bits), low_of(key, low_bits), low_bits) == key
+  claim low_of(key & 0xff_ffff, low_bits) == low_of(key, low_bits)
 }
 
 spec fn members(keys: [u32], bucket: Int, low_bits: LowBits) -> [u32] {
@@ -79,11 +74,6 @@ proof fn next_key_has_room(batch: Batch, ends: [u32], keys: [u32], done: Int) {
   require have_room_for(batch.runs, keys, batch.low_bits)
 
   claim ends[bucket] < batch.runs[bucket].end
-
-  one_more_member(keys, done, batch.low_bits)
-  own = bucket_of(keys[done], batch.low_bits)
-  prove members(keys[..done + 1], own, batch.low_bits).size
-    <= members(keys, own, batch.low_bits).size
 }
 
 proof fn storing_fills_one_more(batch: Batch, bytes: [u8], ends: [u32], keys: [u32], done: Int) {
@@ -102,18 +92,8 @@ proof fn storing_fills_one_more(batch: Batch, bytes: [u8], ends: [u32], keys: [u
   )
 
   low_bits = batch.low_bits
-  own = bucket_of(keys[done], low_bits)
   one_more_member(keys, done, low_bits)
   key_splits(keys[done], low_bits)
-  prove every each in 0..ends.size {
-    keys_at(bytes, batch.runs[each].start, ends[each], each, low_bits)
-      == keys_at(batch.bytes, batch.runs[each].start, ends[each], each, low_bits)
-  } by {
-    prove not batch.runs[each].start <= ends[own] < ends[each]
-    same_keys(batch.bytes, bytes, batch.runs[each].start, ends[each], each, low_bits)
-  }
-
-  one_more_key(bytes, batch.runs[own].start, ends[own], own, low_bits)
 }
 
 pub proof fn same_keys(a: [u8], b: [u8], start: Int, end: Int, bucket: Int, low_bits: LowBits) {
@@ -122,24 +102,8 @@ pub proof fn same_keys(a: [u8], b: [u8], start: Int, end: Int, bucket: Int, low_
   claim keys_at(a, start, end, bucket, low_bits) == keys_at(b, start, end, bucket, low_bits)
 }
 
-pub proof fn one_more_key(bytes: [u8], start: Int, end: Int, bucket: Int, low_bits: LowBits) {
-  require 0 <= bucket < bucket_count(low_bits), start <= end
-  claim keys_at(bytes, start, end + 1, bucket, low_bits)
-    == keys_at(bytes, start, end, bucket, low_bits)
-      + [key_in(bucket, low_of(stored(bytes, end), low_bits), low_bits)]
-}
-
 proof fn filled_is_grouped(batch: Batch, ends: [u32], keys: [u32]) {
   require are_filled(batch, ends, keys, keys.size), have_room_for(batch.runs, keys, batch.low_bits)
   require keys.size <= max_batch_size, batch.bytes.size == keys.size * key_size
   claim batch.is_grouping_of(keys)
-
-  prove keys[..keys.size] == keys
-  prove every bucket in 0..ends.size { batch.keys(bucket) == members(keys, bucket, batch.low_bits) }
-  prove every key: u32 { (batch.count_of(key) > 0) == keys.has(key) } by {
-    prove batch.keys(bucket_of(key, batch.low_bits))
-      == members(keys, bucket_of(key, batch.low_bits), batch.low_bits)
-  }
-
-  unfold batch.is_grouping_of(keys)
 }

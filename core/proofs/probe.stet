@@ -61,7 +61,6 @@ pub proof fn test_of_decides(bytes: [u8], entries: [Entry], tile: u32) {
   prove test.at == entries[shard].at + block * block_size
   prove test.band == equation.band.rotate_left(offset), test.in_first == ~u64(0) <<% offset
   prove (block + 2) * fingerprint_bits <= words.size
-  prove test.fits(bytes)
   prove every bit in 0..fingerprint_bits {
     first = bytes.load_le64(test.at + 8 * bit)
     second = bytes.load_le64(test.at + block_size + 8 * bit)
@@ -96,9 +95,7 @@ proof fn aligning_picks_the_same_slots(first: u64, second: u64, band: u64, offse
 
   picked = slots.joined(first, second, offset) & band
   prove blended(first, second, ~u64(0) <<% offset) & band.rotate_left(offset)
-      == picked.rotate_left(offset) by {
-    cases offset
-  }
+    == picked.rotate_left(offset)
 
   rotating_keeps_parity(picked, offset)
 }

@@ -42,7 +42,6 @@ proof fn counting_keys_before(buckets: Buckets, bucket: Int, batch: Int, key: u3
 proof fn counting_keys(buckets: Buckets, key: u32) {
   claim buckets.keys().count_of(key) == buckets.count_before(buckets.batches, key)
 
-  unfold buckets.keys()
   counting_keys_before(buckets, bucket_count(buckets.low_bits), 0, key)
 }
 
@@ -57,15 +56,6 @@ proof fn counts_grow(buckets: Buckets, batch: Int, later: Int, key: u32) {
 pub proof fn unrepeated_keys_are_few(keys: [u32]) {
   require has_no_repeats(keys)
   claim keys.size <= 1 << 32
-
-  prove every j in 0..keys.size {
-    every i in 0..j { keys[i] != keys[j] }
-  } by {
-    prove keys == keys[..j] + keys[j..],
-      keys[j..].count_of(keys[j]) >= 1,
-      keys.count_of(keys[j]) <= 1
-    prove not keys[..j].has(keys[j])
-  }
 
   pigeonhole_in_range(keys, key => Int(key), 0, 1 << 32)
 }
@@ -84,9 +74,7 @@ proof fn keys_are_few(buckets: Buckets, bucket: Int, batch: Int) {
 }
 
 proof fn buckets_are_in_order(low: u32, high: u32, low_bits: LowBits) {
-  claim if low <= high { bucket_of(low, low_bits) <= bucket_of(high, low_bits) } by {
-    cases low_bits
-  }
+  claim if low <= high { bucket_of(low, low_bits) <= bucket_of(high, low_bits) }
 }
 
 // The buckets before `first`'s have nothing in range.

@@ -26,19 +26,7 @@ proof fn purged_has_new_keys_once(earlier: [u32], keys: [u32], from: Int, key: u
       + Int(keys.has(key) and not earlier.has(key) and not keys[..from].has(key))
   decreases keys.size - from
 
-  if from < keys.size {
-    purged_has_new_keys_once(earlier, keys, from + 1, key)
-    prove keys[..from + 1] == keys[..from] + [keys[from]]
-    swapping_out_one(purged(earlier, keys, from + 1), from, key)
-  }
-}
-
-proof fn swapping_out_one(keys: [u32], at: Int, key: u32) {
-  require 0 <= at < keys.size
-  claim swapped_out(keys, at).count_of(key) == keys.count_of(key) - Int(keys[at] == key)
-
-  swapped = keys.with_item_at(at, keys[keys.size - 1])
-  prove swapped == swapped_out(keys, at) + [keys[keys.size - 1]]
+  if from < keys.size { purged_has_new_keys_once(earlier, keys, from + 1, key) }
 }
 
 proof fn purging_skips_new_keys(earlier: [u32], keys: [u32], from: Int, to: Int) {
@@ -83,11 +71,6 @@ pub proof fn purging_starts(original: Original) {
   require batch.is_packed()
 
   claim original.is_purged_from(original.edge(batch.runs.size), batch.bytes, batch.runs)
-
-  prove every bucket in 0..original.batch.runs.size {
-    original.cut(bucket, original.edge(original.batch.runs.size))
-      == original.batch.keys(bucket).size
-  }
 }
 
 // There's nothing to remove between one listed repeat and the next.
@@ -112,34 +95,16 @@ proof fn skipping_to_a_repeat(
 
   from = if i == 0 { original.edge(first_bucket) } else { Int(repeats[i - 1]) + 1 }
   to = original.listed(repeats, i, end_bucket)
-  prove original.edge(first_bucket) <= from <= to <= original.edge(end_bucket)
-  prove every at in repeats { at < from or at >= to }
   prove every bucket in 0..runs.size {
     original.is_run_purged(bucket, from, bytes, runs[bucket])
   } by {
-    prove original.is_run_purged(bucket, to, bytes, runs[bucket])
-    run = original.batch.runs[bucket]
     if first_bucket <= bucket < end_bucket {
-      prove original.lists_run(repeats, bucket, run.end)
-      prove every j in original.cut(bucket, from)..original.cut(bucket, to) {
-        not is_repeat(original.earlier, original.batch.keys(bucket), j)
-      } by {
-        prove not any listed in repeats { listed == run.start + j }
-        prove not is_repeat(
-          original.earlier,
-          original.batch.keys(bucket),
-          (run.start + j) - run.start,
-        )
-      }
-
       purging_skips_new_keys(
         original.earlier,
         original.batch.keys(bucket),
         original.cut(bucket, from),
         original.cut(bucket, to),
       )
-    } else {
-      prove original.cut(bucket, from) == original.cut(bucket, to)
     }
   }
 }
@@ -150,8 +115,6 @@ proof fn repeat_is_still_there(original: Original, bucket: Int, at: Int, bytes: 
     0 <= bucket < runs.size
   require original.batch.runs[bucket].start <= at < original.batch.runs[bucket].end
   claim at < runs[bucket].end <= bytes.size / key_size
-
-  prove original.is_run_purged(bucket, at + 1, bytes, runs[bucket])
 }
 
 proof fn removing_a_repeat(
@@ -174,20 +137,13 @@ proof fn removing_a_repeat(
   claim original.is_purged_from(at, bytes, runs)
 
   low_bits = original.batch.low_bits
-  prove original.is_run_purged(bucket, at + 1, old_bytes, old_runs[bucket])
   prove every each in 0..runs.size { original.is_run_purged(each, at, bytes, runs[each]) } by {
     run = old_runs[each]
-    prove original.is_run_purged(each, at + 1, old_bytes, run)
-    prove run.end <= bytes.size / key_size
     if each == bucket {
       prove keys_at(bytes, run.start, run.end - 1, each, low_bits)
         == swapped_out(keys_at(old_bytes, run.start, run.end, each, low_bits), at - run.start)
-      prove original.cut(each, at) == at - run.start,
-        original.cut(each, at + 1) == at - run.start + 1
     } else {
-      prove not original.batch.runs[each].start <= at < original.batch.runs[each].end
       grouping.same_keys(old_bytes, bytes, run.start, run.end, each, low_bits)
-      prove original.cut(each, at) == original.cut(each, at + 1)
     }
   }
 }
@@ -208,18 +164,12 @@ pub proof fn purging_ends(original: Original, keys: [u32], bytes: [u8], runs: [R
     original.is_purged_from(original.edge(0), bytes, runs)
   claim has_new_keys_once(Batch { ..original.batch, bytes, runs }, original.earlier, keys)
 
-  unfold original.batch.is_grouping_of(keys)
   batch = Batch { ..original.batch, bytes, runs }
-  prove batch.is_sound()
   prove every key: u32 {
     batch.count_of(key) == Int(keys.has(key) and not original.earlier.has(key))
   } by {
     bucket = bucket_of(key, batch.low_bits)
-    prove original.is_run_purged(bucket, original.edge(0), bytes, runs[bucket])
     prove batch.keys(bucket) == purged(original.earlier, original.batch.keys(bucket), 0)
     purged_has_new_keys_once(original.earlier, original.batch.keys(bucket), 0, key)
-    prove (original.batch.count_of(key) > 0) == keys.has(key)
   }
-
-  unfold has_new_keys_once(batch, original.earlier, keys)
 }

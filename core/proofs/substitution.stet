@@ -49,8 +49,6 @@ proof fn row_is_solved(system: System, words: [u64], row: Int) {
       (u64(system.fingerprints[row]) >> bit) & 1,
     )
   }
-
-  unfold satisfies(words, row, system.bands[row], system.fingerprints[row])
 }
 
 // A row's own slot makes up the difference between its later slots and its fingerprint.
@@ -59,8 +57,6 @@ proof fn first_slot_decides(later: u64, band: u64, wanted: u64) {
   claim parity((later | (parity(later & band) ^ wanted)) & band) == wanted
 
   first = parity(later & band) ^ wanted
-  prove (later | first) & band == (later & band) ^ first
-  slots.parity_of_xor(later & band, first)
   prove parity(first) == first
 }
 
@@ -72,9 +68,7 @@ proof fn words_have_window(system: System, words: [u64], row: Int, bit: Int) {
 
   (block, offset) = (row / band_width, row % band_width)
   (low, high) = (system.window(row - offset, bit), system.window(row - offset + band_width, bit))
-  prove slots.word(words, block, bit) == low
   prove slots.word(words, block + 1, bit) == high
-  unfold slots.window(words, row, bit)
   if offset > 0 {
     windows_overlap(system, row - offset, offset, bit)
     windows_overlap(system, row, band_width - offset, bit)
@@ -89,7 +83,6 @@ proof fn windows_overlap(system: System, row: Int, distance: Int, bit: Int) {
 
   if distance > 0 {
     windows_overlap(system, row + 1, distance - 1, bit)
-    prove slots.overlaps(system.window(row, bit), system.window(row + 1, bit), 1)
     slots.overlaps_add(
       system.window(row, bit),
       system.window(row + 1, bit),
