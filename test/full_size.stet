@@ -1,5 +1,6 @@
 // Builds a filter of about four million hazards on the billion-tile terrain, and checks its
 // answers, its size and its speed.
+import cores
 import crc
 import random
 import ribbon { Filter, Tile }
@@ -36,6 +37,15 @@ fn main() {
   check(1.5 < percent < 1.63, "false alarms aren't about 1 in 64")
   check(crc.crc64(0, built.saved()) == first_release, "the bytes differ from the first release's")
   check(Filter.build(hazards + hazards).saved() == built.saved(), "repeats changed the filter")
+
+  // The proofs assume that a loop on several cores gives a plain loop's result, so this tries it.
+  for count in [3, 2, 1] {
+    cores.at_most(count)
+    on_cores = "on {count.with_noun("core", "cores")}"
+    check(Filter.build(hazards + hazards).saved() == built.saved(), "the bytes differ {on_cores}")
+    check(loaded.screen(safe) == single_flags, "screening's answers differ {on_cores}")
+    check(loaded.screen(hazards).all(flag => flag), "screening missed a hazard {on_cores}")
+  }
 }
 
 data CheckFailed { problem: Text }
