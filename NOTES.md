@@ -9,6 +9,9 @@
 - SPEC.md leaves the hashing to the builder, and doesn't say whether a later release may change which
   safe tiles are false alarms. I took it that it may not, so the same hazards give the same bytes as
   in the first release. Cheaper hashing would speed up single queries, but needs a new format.
+- SPEC.md sets no limit on the room that retries may take, but the format can't hold a filter of over
+  206 GB. I took it that a build which needs more should panic, and never return a filter that lacks
+  a hazard. No known input comes near: every possible tile together should take under 4 GB.
 
 ## Rules that must always hold
 1. A tile that I gave as a hazard is never reported safe, even if I listed it twice.

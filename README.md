@@ -31,13 +31,19 @@ The demo surveys a made-up terrain, sends its filter to a rover, and draws what 
 a crater: `stet build demo/main.stet -o tmp/demo && tmp/demo`.
 
 ## How it works
-The hazards are divided by a hash among shards of about 8,192 (core/shards.stet), after a bitmap has
-found the repeats (core/buckets.stet). Each hashes to an equation over a band of 64 six-bit slots
+The hazards are divided by a hash among shards of about 8,192 (core/shards.stet), after they've been
+put in buckets (core/buckets.stet, core/grouping.stet) and a bitmap has found the repeats
+(core/repeats.stet). Each hashes to an equation over a band of 64 six-bit slots
 (core/equation.stet), which is eliminated against its shard's earlier ones. Back substitution then
-solves the shard into interleaved words (core/system.stet). A shard that can't be solved is retried
-with a new seed, and then with more room (core/solver.stet). A query reads its shard's table entry
-and 96 neighboring bytes (core/probe.stet), and a list is hashed eight tiles at a time
-(core/screening.stet). The format is described in core/layout.stet.
+solves the shard into interleaved words (core/system.stet). The shards are solved on all cores
+(core/building.stet), and one that can't be solved is retried with a new seed, and then with more
+room (core/solver.stet). A query reads its shard's table entry and 96 neighboring bytes
+(core/probe.stet), and a list is hashed eight tiles at a time (core/screening.stet). The format is
+described in core/layout.stet.
+
+The proofs meet in core/slots.stet, which says what it means for slots to solve an equation. A build
+is proved to write such slots, and both kinds of query to test just that. The longer lemmas are in
+core/proofs/.
 
 ## Size and speed
 Measured on four cores of a shared Xeon with AVX-512, where times vary by a third between runs.
@@ -58,19 +64,37 @@ The benchmark builds, saves and loads twenty such filters, and asks each about t
 spends about 3.5 s in the package: `stet build bench/main.stet -o tmp/bench && tmp/bench`.
 
 ## How far you can rely on it
-**Proved** (ribbon.stet and proved.stet):
-- A saved filter always loads, and `may_be_hazard` then gives the same answer for every tile.
+**Proved** (the claims are in ribbon.stet and proved.stet):
+- A built filter flags every hazard, however often it was listed, through `may_be_hazard` and
+  through `screen`, and also once it's saved and loaded. This covers dropping the repeats, dividing
+  the hazards among shards, elimination, back substitution, the retries and writing the bytes.
+  Nothing has to be checked at run time for it to hold.
+- A filter of no hazards flags nothing.
+- On any filter that loads, `screen` gives each tile the answer that `may_be_hazard` does. The two
+  formulas for where a band starts always agree (core/equation.stet).
+- A build always ends. A shard is only retried if no slots at all could solve its equations
+  (core/solver.stet).
+- A build never panics, unless its filter would outgrow the format's limit of 206 GB.
+- A saved filter always loads, and then gives the same answer for every tile.
 - A saved filter is refused if any one byte is changed, if it's cut short, or if bytes are added.
-- No bytes can make `load` panic. On a filter that loaded, `may_be_hazard` can't panic, and it never
-  allocates.
+- No bytes can make `load` panic or hang. On a filter that loaded, neither can `may_be_hazard` or
+  `screen`. The compiler also checks that `may_be_hazard` never allocates.
+
+**Where the proofs stop:**
+- They hold whether or not the hash spreads tiles well. So they don't say how many retries a build
+  needs, how large its filter is, or how many safe tiles it flags. That's also why they can't rule
+  out the panic at 206 GB, though a filter of every possible tile should take under 4 GB.
+- They're about one release. If the hashing changed in both the build and the queries, they'd still
+  hold, while filters that were saved earlier would miss hazards.
+- They assume that memory doesn't run out, that std keeps its own claims, and that a loop on several
+  cores gives a plain loop's result.
+- Damage to several bytes is left to a CRC-32, which misses about 1 random case in 4 billion. It's
+  no defense against someone who edits a filter on purpose and corrects its checksum.
 
 **Only tested:**
-- That no hazard is reported safe, and that a build finishes, also when it has to retry. A build's
-  bytes and a query's answers are compared with plain versions (core/plain.tests), and every hazard
-  of a full-size survey is asked about.
-- That `screen` gives the same answers as `may_be_hazard`, and can't panic.
 - The size, the rate of false alarms and the speed, with 4 million hazards (test/full_size.stet).
-- That later changes keep the format, so that a filter saved earlier still flags its hazards.
-
-Damage to several bytes is left to a CRC-32, which misses about 1 random case in 4 billion. It's no
-defense against someone who edits a filter on purpose and corrects its checksum.
+- That the hazards' order, their repeats and the number of cores change none of a filter's bytes.
+- That later changes keep the hashing and the format. A filter from the first release has to flag
+  its hazards still (tests/saving.tests), and a build's bytes and a query's answers are compared
+  with plain versions (core/plain.tests).
+- Which reason a refusal gives.
