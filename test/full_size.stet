@@ -36,13 +36,14 @@ fn main() {
   check(6.6 < bits < 6.8, "the size isn't about 6.7 bits per hazard")
   check(1.5 < percent < 1.63, "false alarms aren't about 1 in 64")
   check(crc.crc64(0, built.saved()) == first_release, "the bytes differ from the first release's")
-  check(Filter.build(hazards + hazards).saved() == built.saved(), "repeats changed the filter")
+  repeated = hazards + hazards
+  check(Filter.build(repeated).saved() == built.saved(), "repeats changed the filter")
 
   // The proofs assume that a loop on several cores gives a plain loop's result, so this tries it.
   for count in [3, 2, 1] {
     cores.at_most(count)
     on_cores = "on {count.with_noun("core", "cores")}"
-    check(Filter.build(hazards + hazards).saved() == built.saved(), "the bytes differ {on_cores}")
+    check(Filter.build(repeated).saved() == built.saved(), "the bytes differ {on_cores}")
     check(loaded.screen(safe) == single_flags, "screening's answers differ {on_cores}")
     check(loaded.screen(hazards).all(flag => flag), "screening missed a hazard {on_cores}")
   }
