@@ -230,7 +230,6 @@ inline fn Buckets.mark(
 
   for batch in 0..@batches {
     invariant repeats.shows(seen, listing.before(batch), bucket, @low_bits)
-    invariant every later in batch..@batches { found[later] == (old found)[later] }
 
     (bytes, run) = @run(batch, bucket)
     repeats.mark(

@@ -221,6 +221,7 @@ pub simd fn System.solution(self) -> List<u64> {
   // For each fingerprint bit, the 64 slots that were solved last, with the latest in bit 0.
   var windows = [u64(0); fingerprint_bits]
   for block in reverse 0..blocks {
+    // The blocks that are done hold their final values.
     invariant @is_substituted(words, block)
 
     for row in reverse block * band_width..(block + 1) * band_width {

@@ -78,9 +78,7 @@ proof fn appending_a_shard(before: [u8], after: [u8], shards: [Solution], shard:
 
   blocks_add_up(shards)
   appending_keeps_table(before, after, shards)
-  prove every i in 0..shard { has_words(after, offset_of(shards, i), shards[i].words) } by {
-    appending_keeps_words(before, after, offset_of(shards, i), shards[i].words)
-  }
+  prove every i in 0..shard { has_words(after, offset_of(shards, i), shards[i].words) }
 }
 
 proof fn sealing(body: [u8], bytes: [u8], shards: [Solution]) {
@@ -94,13 +92,10 @@ proof fn sealing(body: [u8], bytes: [u8], shards: [Solution]) {
   blocks_add_up(shards)
   appending_keeps_table(body, bytes, shards)
 
-  prove bytes[..bytes.size - 4] == body
   prove has_sound_table(bytes)
-  prove is_intact(bytes)
   prove every i in 0..shards.size {
     hasher_of(bytes, i) == shards[i].hasher() and words_of(bytes, i) == shards[i].words
   } by {
     appending_keeps_words(body, bytes, offset_of(shards, i), shards[i].words)
-    prove block_count(bytes, i) == shards[i].blocks, shard_at(bytes, i) == offset_of(shards, i)
   }
 }

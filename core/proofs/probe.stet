@@ -69,7 +69,6 @@ pub proof fn test_of_decides(bytes: [u8], entries: [Entry], tile: u32) {
   } by {
     prove slots.word(words, block, bit) == bytes.load_le64(test.at + 8 * bit)
     prove slots.word(words, block + 1, bit) == bytes.load_le64(test.at + block_size + 8 * bit)
-    unfold slots.window(words, equation.start, bit)
     aligning_picks_the_same_slots(
       slots.word(words, block, bit),
       slots.word(words, block + 1, bit),
@@ -83,7 +82,6 @@ pub proof fn test_of_decides(bytes: [u8], entries: [Entry], tile: u32) {
   }
 
   unfold test.passes(bytes)
-  unfold layout.flags(bytes, tile)
   unfold slots.satisfies(words, equation.start, equation.band, equation.fingerprint)
 }
 

@@ -137,6 +137,8 @@ proof fn removing_a_repeat(
   claim original.is_purged_from(at, bytes, runs)
 
   low_bits = original.batch.low_bits
+
+  // The run's last key takes the repeat's place, and the other runs are left alone.
   prove every each in 0..runs.size { original.is_run_purged(each, at, bytes, runs[each]) } by {
     run = old_runs[each]
     if each == bucket {

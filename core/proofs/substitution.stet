@@ -55,9 +55,6 @@ proof fn row_is_solved(system: System, words: [u64], row: Int) {
 proof fn first_slot_decides(later: u64, band: u64, wanted: u64) {
   require later & 1 == 0, wanted <= 1, band & 1 == 1 or (band == 0 and wanted == 0)
   claim parity((later | (parity(later & band) ^ wanted)) & band) == wanted
-
-  first = parity(later & band) ^ wanted
-  prove parity(first) == first
 }
 
 // Only every 64th window is stored, and the others are made of its two neighbors.
