@@ -81,6 +81,29 @@ test "a build that has to try again drops no hazard" {
   expect hazards.all(tile => filter.may_be_hazard(tile))
 }
 
+// One shard's worth of hazards. Under each of the seeds from 0 to 19, with the room that its
+// attempt has, 80 of them start in the first 8 slots, and so share 71 slots.
+fn stubborn_hazards() -> List<Tile> {
+  var hazards = List<Tile>(), tile = u32(0), blocks = 142
+  for seed in 0..20 {
+    while hazards.size < 80 * (seed + 1) {
+      if plain.equation_of(key_of(tile), u32(seed), blocks).start < 8 { hazards.push(tile) }
+      tile += 1
+    }
+
+    if seed % 2 == 1 { blocks += blocks.ceil_div(32) }
+  }
+
+  hazards + List.filled_by(8192 - hazards.size, i => tile + u32(i))
+}
+
+test "hazards that defeat one seed after another still take roughly seven bits each" {
+  hazards = stubborn_hazards()
+  filter = Filter.build(hazards)
+  expect hazards.all(tile => filter.may_be_hazard(tile))
+  expect F64(8 * filter.saved().size) / F64(hazards.size) < 7.5
+}
+
 test "a build gives the same bytes as a plain version" (hazards: List<Tile>) {
   expect Filter.build(hazards).saved() == plain.build(hazards)
 }
