@@ -104,6 +104,34 @@ test "hazards that defeat one seed after another still take roughly seven bits e
   expect F64(8 * filter.saved().size) / F64(hazards.size) < 7.5
 }
 
+// This opponent doesn't know how a build picks its seeds or its room. It reads what worked from the
+// filter, swaps 80 more of the hazards for ones that defeat it, and has the filter built again.
+test "hazards that are chosen against each new filter still take roughly seven bits each" (
+  seed: u32,
+) {
+  var rng = random.new(seed)
+  count = rng.between(4000, 10_000)
+  var by_shard = plain.shards_of(scattered(count, seed))
+  shard = rng.below(by_shard.size)
+
+  // The new keys come from the same shard's range, so it needs no more room than before.
+  var key = by_shard[shard][0]
+  for round in 0..12 {
+    hazards = by_shard.flat_map(keys => keys.map(plain.tile_of))
+    filter = Filter.build(hazards)
+    expect filter.screen(hazards).all(flag => flag)
+    expect F64(8 * filter.saved().size) / F64(hazards.size) < 7.5
+
+    worked = layout.seed(filter.saved(), shard)
+    blocks = layout.block_count(filter.saved(), shard)
+    for edit swapped in by_shard[shard].chunk(round, 80) {
+      while plain.equation_of(key, worked, blocks).start >= 8 { key += 1 }
+      swapped = key
+      key += 1
+    }
+  }
+}
+
 test "a build gives the same bytes as a plain version" (hazards: List<Tile>) {
   expect Filter.build(hazards).saved() == plain.build(hazards)
 }

@@ -67,6 +67,9 @@ pub fn solution(equations: [Equation], blocks: Int) -> List<u64>? {
   words
 }
 
+// Returns the tile that has this key.
+pub fn tile_of(key: u32) -> u32 { key *% 0x0e8b_2f51 }
+
 // Returns each shard's keys, in order and without repeats.
 pub fn shards_of(tiles: [u32]) -> List<List<u32>> {
   var keys = tiles.map(tile => tile *% 0x9e37_79b1).sorted()
