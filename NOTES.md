@@ -8,7 +8,9 @@
   so a saved filter has a checksum and no signature.
 - SPEC.md leaves the hashing to the builder, and doesn't say whether a later release may change which
   safe tiles are false alarms. I took it that it may not, so the same hazards give the same bytes as
-  in the first release. Cheaper hashing would speed up single queries, but needs a new format.
+  in the first release. The exception is a shard that defeats its first four seeds, which in practice
+  takes hazards that were chosen against the hashing. There I put the size first, and the later seeds
+  depend on the hazards. Cheaper hashing would speed up single queries, but needs a new format.
 - SPEC.md sets no limit on the room that retries may take, but the format can't hold a filter of over
   206 GB. I took it that a build which needs more should panic, and never return a filter that lacks
   a hazard. No known input comes near: every possible tile together should take under 4 GB.

@@ -37,9 +37,10 @@ put in buckets (core/buckets.stet, core/grouping.stet) and a bitmap has found th
 (core/equation.stet), which is eliminated against its shard's earlier ones. Back substitution then
 solves the shard into interleaved words (core/system.stet). The shards are solved on all cores
 (core/building.stet), and one that can't be solved is retried with a new seed, and then with more
-room (core/solver.stet). A query reads its shard's table entry and 96 neighboring bytes
-(core/probe.stet), and a list is hashed eight tiles at a time (core/screening.stet). The format is
-described in core/layout.stet.
+room (core/solver.stet). From the fifth attempt on, the seed comes from a digest of the shard's
+hazards, so that they can't be chosen to defeat one seed after another. A query reads its shard's
+table entry and 96 neighboring bytes (core/probe.stet), and a list is hashed eight tiles at a time
+(core/screening.stet). The format is described in core/layout.stet.
 
 The proofs meet in core/slots.stet, which says what it means for slots to solve an equation. A build
 is proved to write such slots, and both kinds of query to test just that. The longer lemmas are in
@@ -93,6 +94,8 @@ spends about 3.5 s in the package: `stet build bench/main.stet -o tmp/bench && t
 
 **Only tested:**
 - The size, the rate of false alarms and the speed, with 4 million hazards (test/full_size.stet).
+- Which seed each retry gets, and that a few thousand hazards which are chosen to force retries
+  still take under 7.5 bits each (ribbon.tests).
 - That the hazards' order, their repeats and the number of cores change none of a filter's bytes.
 - That later changes keep the hashing and the format. A filter from the first release has to flag
   its hazards still (tests/saving.tests), and a build's bytes and a query's answers are compared

@@ -136,10 +136,12 @@ test "a build gives the same bytes as a plain version" (hazards: List<Tile>) {
   expect Filter.build(hazards).saved() == plain.build(hazards)
 }
 
-test "a build gives the same bytes as a plain version, with a retry or several shards" {
-  hazards = match each(0..3) {
+test "a build gives the same bytes as a plain version, with retries or several shards" {
+  hazards = match each(0..5) {
     0 => crowded_hazards()
-    1 => scattered(8192, 7)
+    1 => stubborn_hazards()
+    2 => stubborn_hazards().flat_map(tile => [tile, tile, tile])  // These don't get sorted.
+    3 => scattered(8192, 7)
     else => scattered(30_000, 8) + scattered(5000, 8)
   }
 

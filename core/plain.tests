@@ -2,6 +2,7 @@
 // time, and share no code with the package.
 
 import crc
+import sha256
 import splitmix
 import ./equation { Equation }
 
@@ -79,6 +80,12 @@ pub fn shards_of(tiles: [u32]) -> List<List<u32>> {
   shards
 }
 
+fn digest_of(words: [u32]) -> u32 {
+  var bytes = List<u8>()
+  for word in words { bytes.put_le32(word) }
+  sha256.sha256(bytes).load_le32(0)
+}
+
 // Returns the bytes of the filter for these hazards.
 pub fn build(hazards: [u32]) -> List<u8> {
   shards = shards_of(hazards)
@@ -86,8 +93,9 @@ pub fn build(hazards: [u32]) -> List<u8> {
   bytes.put_le32(1)
   bytes.put_le32(u32(shards.size))
   for keys in shards {
-    var seed = u32(0), blocks = max((keys.size * 110).ceil_div(6400) + 1, 2)
+    var retries = u32(0), blocks = max((keys.size * 110).ceil_div(6400) + 1, 2)
     loop {
+      seed = if retries < 4 { retries } else { digest_of([retries] + keys) }
       if solution(keys.map(key => equation_of(key, seed, blocks)), blocks) is some(solved) {
         bytes.put_le32(u32(words.size / 6))
         bytes.put_le32(seed)
@@ -95,8 +103,8 @@ pub fn build(hazards: [u32]) -> List<u8> {
         break
       }
 
-      seed += 1
-      if seed % 2 == 0 { blocks += blocks.ceil_div(32) }
+      retries += 1
+      if retries % 2 == 0 { blocks += blocks.ceil_div(32) }
     }
   }
 

@@ -1,5 +1,6 @@
 // Solves the equations of a set of keys, trying again until it has a solution for all of them.
 
+import sha256
 import ./equation { BlockCount, Hasher, band_width, fingerprint_bits, min_blocks }
 import ./slots
 import ./system { System }
@@ -8,7 +9,11 @@ import ./system { System }
 // save little memory, and make elimination slower.
 const spare_percent = 10
 
-pub data Solution { seed: u32, blocks: BlockCount, words: List<u64> }
+// The seeds of this many attempts are just 0, 1, 2 and 3. Ordinary hazards need no more, so they
+// don't pay for a digest, and their filters are the same as in the first release.
+const numbered_seeds = 4
+
+pub data Solution { retries: u32, seed: u32, blocks: BlockCount, words: List<u64> }
   where words.size == blocks * fingerprint_bits
 
 pub spec fn Solution.hasher(self) -> Hasher { Hasher.new(@seed, @blocks) }
@@ -39,43 +44,64 @@ pub fn solve(keys: [u32], first_blocks: BlockCount) -> Solution fails OutOfRoom 
   claim if succeeds { covers(result.words, keys, result.hasher()) }
 
   // It's the first attempt that has a solution, so no room is wasted.
-  claim if succeeds { result.blocks == blocks_at(first_blocks, result.seed) }
-  claim if succeeds { have_no_solution(keys, first_blocks, result.seed) }
+  claim if succeeds { result.blocks == blocks_at(first_blocks, result.retries) }
+  claim if succeeds { have_no_solution(keys, first_blocks, result.retries) }
   claim never panics
   claim terminates
 
-  var seed = u32(0), blocks: BlockCount = first_blocks
+  var retries = u32(0), blocks: BlockCount = first_blocks
   loop {
     // No attempt so far had a solution.
-    invariant blocks == blocks_at(first_blocks, seed), have_no_solution(keys, first_blocks, seed)
+    invariant blocks == blocks_at(first_blocks, retries),
+      have_no_solution(keys, first_blocks, retries)
 
-    // The room runs out before the seeds do.
-    invariant blocks >= seed / 2 + 2, blocks >= 4 * (Int(seed) / 2 - 100)
-    decreases u32.max_value() - seed
+    // The room runs out before the count can overflow.
+    invariant blocks >= retries / 2 + 2, blocks >= 4 * (Int(retries) / 2 - 100)
+    decreases u32.max_value() - retries
 
-    if attempt(keys, seed, blocks) is some(words) { return Solution { seed, blocks, words } }
-    seed += 1
-    if seed % 2 == 0 {
+    seed = seed_for(keys, retries)
+    if attempt(keys, seed, blocks) is some(words) {
+      return Solution { retries, seed, blocks, words }
+    }
+
+    retries += 1
+    if retries % 2 == 0 {
       blocks = BlockCount.of(blocks + blocks.ceil_div(32))
-        else fail OutOfRoom { keys, first_blocks, attempts: seed }
+        else fail OutOfRoom { keys, first_blocks, attempts: retries }
     }
   }
 }
 
-// How many blocks the attempt with this seed has.
-pub spec fn blocks_at(first_blocks: BlockCount, seed: Int) -> Int {
+// About 70 well-chosen keys defeat a seed that's known in advance, so one list could defeat
+// hundreds, while the room compounds. The later seeds therefore come from a digest of all the keys,
+// and adding keys to defeat one changes it. Unlike splitmix, SHA-256 can't be run backward.
+fn seed_for(keys: [u32], retries: u32) -> u32 {
+  claim never panics
+  claim terminates
+
+  if retries < numbered_seeds { return retries }
+
+  // The keys are sorted, since their order mustn't change the filter.
+  var hash = sha256.Sha256.new()
+  hash.add(retries.le_bytes())
+  for key in keys.sorted() { hash.add(key.le_bytes()) }
+  hash.digest().load_le32(0)
+}
+
+// How many blocks there are after this many retries.
+pub spec fn blocks_at(first_blocks: BlockCount, retries: Int) -> Int {
   claim result >= first_blocks
 
-  if seed <= 0 { return first_blocks }
-  before = blocks_at(first_blocks, seed - 1)
-  if seed % 2 == 0 { before + before.ceil_div(32) } else { before }
+  if retries <= 0 { return first_blocks }
+  before = blocks_at(first_blocks, retries - 1)
+  if retries % 2 == 0 { before + before.ceil_div(32) } else { before }
 }
 
 // Whether no slots at all could have solved any of the first few attempts.
 pub spec fn have_no_solution(keys: [u32], first_blocks: BlockCount, attempts: u32) -> Bool {
-  every seed in 0..Int(attempts) {
-    blocks = blocks_at(first_blocks, seed)
-    blocks < 1 << 32 and is_unsolvable(keys, Hasher.new(u32(seed), blocks))
+  every retries in 0..Int(attempts) {
+    blocks = blocks_at(first_blocks, retries)
+    blocks < 1 << 32 and is_unsolvable(keys, Hasher.new(seed_for(keys, u32(retries)), blocks))
   }
 }
 
