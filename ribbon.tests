@@ -81,11 +81,11 @@ test "a build that has to try again drops no hazard" {
   expect hazards.all(tile => filter.may_be_hazard(tile))
 }
 
-// One shard's worth of hazards. Under each of the seeds from 0 to 19, with the room that its
-// attempt has, 80 of them start in the first 8 slots, and so share 71 slots.
-fn stubborn_hazards() -> List<Tile> {
+// One shard's worth of hazards. Under each seed below `seeds`, with the room that its attempt has,
+// 80 of them start in the first 8 slots, and so share 71 slots.
+fn stubborn_hazards(seeds: Int) -> List<Tile> {
   var hazards = List<Tile>(), tile = u32(0), blocks = 142
-  for seed in 0..20 {
+  for seed in 0..seeds {
     while hazards.size < 80 * (seed + 1) {
       if plain.equation_of(key_of(tile), u32(seed), blocks).start < 8 { hazards.push(tile) }
       tile += 1
@@ -98,7 +98,7 @@ fn stubborn_hazards() -> List<Tile> {
 }
 
 test "hazards that defeat one seed after another still take roughly seven bits each" {
-  hazards = stubborn_hazards()
+  hazards = stubborn_hazards(20)
   filter = Filter.build(hazards)
   expect hazards.all(tile => filter.may_be_hazard(tile))
   expect F64(8 * filter.saved().size) / F64(hazards.size) < 7.5
@@ -139,8 +139,8 @@ test "a build gives the same bytes as a plain version" (hazards: List<Tile>) {
 test "a build gives the same bytes as a plain version, with retries or several shards" {
   hazards = match each(0..5) {
     0 => crowded_hazards()
-    1 => stubborn_hazards()
-    2 => stubborn_hazards().flat_map(tile => [tile, tile, tile])  // These don't get sorted.
+    1 => stubborn_hazards(each(2, 3, 20))
+    2 => stubborn_hazards(20).flat_map(tile => [tile, tile, tile])  // These don't get sorted.
     3 => scattered(8192, 7)
     else => scattered(30_000, 8) + scattered(5000, 8)
   }
