@@ -5,7 +5,11 @@
   fingerprint bits would give fewer than one, and cost more than seven bits. So I took the seven as
   the whole cost: six fingerprint bits (1 false alarm in 64), plus the room that solving needs.
 - SPEC.md doesn't say whether "damaged" includes deliberate tampering. I took it to mean accidents,
-  so a saved filter has a checksum and no signature.
+  so a saved filter has a CRC-32 and no signature. One that's edited and given a matching checksum
+  loads, and can report hazards as safe. So can about 1 in 4 billion that are damaged at random. A
+  signature or a longer checksum would need a new format.
+- SPEC.md's size is for a few million hazards. Under about 1,000, a filter's fixed costs take it well
+  over seven bits each: one hazard takes 124 bytes. I took it that this doesn't matter.
 - SPEC.md leaves the hashing to the builder, and doesn't say whether a later release may change which
   safe tiles are false alarms. I took it that it may not, so the same hazards give the same bytes as
   in the first release. The exception is a shard that defeats its first four seeds, which in practice

@@ -79,7 +79,8 @@ spends about 3.5 s in the package: `stet build bench/main.stet -o tmp/bench && t
 - A saved filter always loads, and then gives the same answer for every tile.
 - A saved filter is refused if any one byte is changed, if it's cut short, or if bytes are added.
 - No bytes can make `load` panic or hang. On a filter that loaded, neither can `may_be_hazard` or
-  `screen`. The compiler also checks that `may_be_hazard` never allocates.
+  `screen`. The compiler also checks that `may_be_hazard` never allocates, but only in this
+  package's own native builds, and not in yours.
 
 **Where the proofs stop:**
 - They hold whether or not the hash spreads tiles well. So they don't say how many retries a build
@@ -89,8 +90,12 @@ spends about 3.5 s in the package: `stet build bench/main.stet -o tmp/bench && t
   hold, while filters that were saved earlier would miss hazards.
 - They assume that memory doesn't run out, that std keeps its own claims, and that a loop on several
   cores gives a plain loop's result.
-- Damage to several bytes is left to a CRC-32, which misses about 1 random case in 4 billion. It's
-  no defense against someone who edits a filter on purpose and corrects its checksum.
+- Damage to several bytes is left to a CRC-32, which misses about 1 random case in 4 billion. In a
+  filter of over 512 MiB, two flipped bits can be enough. It's no defense against someone who edits
+  a filter on purpose and corrects its checksum. Damage that gets through can hide hazards.
+- To prove that your own code can't panic in a load or a query, give its function
+  `claim never panics`. A file's `must not panic` is refused, since it counts the package's guards
+  even though the claims rule them out.
 
 **Only tested:**
 - The size, the rate of false alarms and the speed, with 4 million hazards (test/full_size.stet).
