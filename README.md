@@ -73,8 +73,8 @@ spends about 3.5 s in the package: `stet build bench/main.stet -o tmp/bench && t
 - A filter of no hazards flags nothing.
 - On any filter that loads, `screen` gives each tile the answer that `may_be_hazard` does. The two
   formulas for where a band starts always agree (core/equation.stet).
-- A build always ends. A shard is only retried if no slots at all could solve its equations
-  (core/solver.stet).
+- A build always ends. A shard is only retried if no slots at all could solve its equations, and
+  each retry has a different seed or more room than the attempt before it (core/solver.stet).
 - A build never panics, unless its filter would outgrow the format's limit of 206 GB.
 - A saved filter always loads, and then gives the same answer for every tile.
 - A saved filter is refused if any one byte is changed, if it's cut short, or if bytes are added.

@@ -94,8 +94,11 @@ pub fn build(hazards: [u32]) -> List<u8> {
   bytes.put_le32(u32(shards.size))
   for keys in shards {
     var retries = u32(0), blocks = max((keys.size * 110).ceil_div(6400) + 1, 2)
+    var previous = (u32(0), 0)
     loop {
-      seed = if retries < 4 { retries } else { digest_of([retries] + keys) }
+      var seed = if retries < 4 { retries } else { digest_of([retries] + keys) }
+      if (seed, blocks) == previous { seed +%= 1 }
+      previous = (seed, blocks)
       if solution(keys.map(key => equation_of(key, seed, blocks)), blocks) is some(solved) {
         bytes.put_le32(u32(words.size / 6))
         bytes.put_le32(seed)

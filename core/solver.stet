@@ -38,14 +38,22 @@ pub fn blocks_for(key_count: Size) -> BlockCount {
   max((key_count * (100 + spare_percent)).ceil_div(100 * band_width) + 1, min_blocks)
 }
 
-// Each attempt has a new seed, which is enough after bad luck. Every second one also has more room,
-// which is what helps when there are too many keys for any seed.
+// Each attempt draws a new seed, which is enough after bad luck. Every second one also has more
+// room, which is what helps when there are too many keys for any seed.
 pub fn solve(keys: [u32], first_blocks: BlockCount) -> Solution fails OutOfRoom {
   claim if succeeds { covers(result.words, keys, result.hasher()) }
 
   // It's the first attempt that has a solution, so no room is wasted.
   claim if succeeds { result.blocks == blocks_at(first_blocks, result.retries) }
   claim if succeeds { have_no_solution(keys, first_blocks, result.retries) }
+
+  // A retry never just repeats the attempt before it.
+  claim before attempt(_, next_seed, next_blocks) {
+    if last attempt(_, last_seed, last_blocks) returned _ {
+      next_seed != last_seed or next_blocks > last_blocks
+    }
+  }
+
   claim never panics
   claim terminates
 
@@ -54,6 +62,12 @@ pub fn solve(keys: [u32], first_blocks: BlockCount) -> Solution fails OutOfRoom 
     // No attempt so far had a solution.
     invariant blocks == blocks_at(first_blocks, retries),
       have_no_solution(keys, first_blocks, retries)
+
+    invariant if last attempt(_, last_seed, last_blocks) returned _ {
+      retries > 0
+        and last_seed == seed_for(keys, retries - 1)
+        and last_blocks == blocks_at(first_blocks, retries - 1)
+    }
 
     // The room runs out before the count can overflow.
     invariant blocks >= retries / 2 + 2, blocks >= 4 * (Int(retries) / 2 - 100)
@@ -80,6 +94,15 @@ fn seed_for(keys: [u32], retries: u32) -> u32 {
   claim terminates
 
   if retries < numbered_seeds { return retries }
+
+  // An odd retry has the same room as the attempt before it, so it mustn't have the same seed.
+  digest = digest_of(keys, retries)
+  if retries % 2 == 1 and digest == digest_of(keys, retries - 1) { digest +% 1 } else { digest }
+}
+
+fn digest_of(keys: [u32], retries: u32) -> u32 {
+  claim never panics
+  claim terminates
 
   // The keys are sorted, since their order mustn't change the filter.
   var hash = sha256.Sha256.new()

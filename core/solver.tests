@@ -38,3 +38,10 @@ test "too many keys for any seed get more room, and not much more than they need
   expect 16 <= solution.blocks <= blocks_for(1000)
   expect solution.covers(keys)
 }
+
+test "a retry with no more room has a different seed, even if its digest is the same" {
+  keys: List<u32> = [8_855_451]  // A search found this one.
+  expect digest_of(keys, 11) == digest_of(keys, 10)
+  expect seed_for(keys, 10) == digest_of(keys, 10)
+  expect seed_for(keys, 11) == seed_for(keys, 10) + 1
+}
