@@ -8,6 +8,7 @@
 pub module
 
 import ./core/building
+import ./core/exceptions
 import ./core/layout
 import ./core/probe
 import ./core/screening
@@ -23,8 +24,8 @@ pub type Tile = u32
 // Why saved bytes weren't loaded.
 pub type Refusal = layout.Refusal
 
-pub type Filter { bytes: List<u8>, entries: probe.Entries }
-  claim probe.describes(@entries, @bytes)
+pub type Filter { bytes: List<u8>, entries: probe.Entries, exceptions: exceptions.Index? }
+  claim probe.describes(@entries, @bytes), @exceptions == layout.exceptions_index(@bytes)
 
 // Builds a filter, on all cores. The order of the hazards and any repeats make no difference to it.
 pub fn Filter.build(hazards: [Tile]) -> Filter {
@@ -53,7 +54,10 @@ pub simd fn Filter.may_be_hazard(self, tile: Tile) -> Bool {
   claim terminates
   claim never allocates
 
-  not @entries.is_empty() and probe.may_be_hazard(@bytes, @entries, tile)
+  if @entries.is_empty() { return false }
+  matches = probe.may_be_hazard(@bytes, @entries, tile)
+  index = @exceptions else return matches
+  matches and not index.has(@bytes, tile)
 }
 
 // Returns `may_be_hazard` for each tile. With a large filter it's about twice as fast as asking one
@@ -70,7 +74,9 @@ pub fn Filter.screen(self, tiles: [Tile]) -> List<Bool> {
 
   var flags = List.filled(tiles.size, false)
   flags.parallel_chunks(tiles_per_part, (start, edit part) => {
-    screening.screen(@bytes, @entries, tiles[start..start + part.size], edit part)
+    asked = tiles[start..start + part.size]
+    screening.screen(@bytes, @entries, asked, edit part)
+    if @exceptions is some(index) { index.unflag(@bytes, asked, edit part) }
   })
 
   flags
@@ -87,5 +93,9 @@ pub fn Filter.load(take saved: List<u8>) -> Filter fails Refusal {
   claim terminates
 
   layout.check(saved)
-  Filter { entries: probe.entries_of(saved), bytes: saved }
+  Filter {
+    entries: probe.entries_of(saved),
+    exceptions: layout.exceptions_index(saved),
+    bytes: saved,
+  }
 }

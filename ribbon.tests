@@ -200,3 +200,15 @@ test "queries and screening agree with a plain version, on any filter that loads
   expect tiles.map(tile => filter.may_be_hazard(tile)) == expected
   expect filter.screen(tiles) == expected
 }
+
+test "exceptions aren't flagged, and change no other answer" (seed: u32) {
+  // These are kept as a list, or in pages.
+  (count, stride) = each((20, 99_999_989), (300, 500))
+  tiles = List.filled_by(2 * count, i => u32(i * stride))
+  excepted = tiles.filter(tile => tile / u32(stride) % 2 == 0)
+  before = each(forged(seed), Filter.build(tiles[..count]).saved().list())
+  filter = Filter.load(layout.with_exceptions(before, excepted))
+  expected = tiles.map(tile => plain_may_be_hazard(before, tile) and not excepted.has(tile))
+  expect tiles.map(tile => filter.may_be_hazard(tile)) == expected
+  expect filter.screen(tiles) == expected
+}

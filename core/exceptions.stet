@@ -24,6 +24,23 @@ const page_size = 1 << 16
 // How many of a page's tiles a query compares at once.
 const window = 32
 
+// Whether the bytes follow the format above.
+pub spec fn is_sound(bytes: [u8]) -> Bool { has_right_size(bytes) and is_in_order(bytes) }
+
+// Whether a tile is in the set.
+pub spec fn holds(bytes: [u8], tile: u32) -> Bool {
+  require is_sound(bytes)
+
+  if page_count(bytes) == 0 {
+    return any i in 0..tile_count(bytes) { listed(bytes, i) == tile }
+  }
+
+  page = Int(tile) / page_size
+  page < page_count(bytes) and any i in page_start(bytes, page)..page_start(bytes, page + 1) {
+    low_bits(bytes, i) == u16.wrap(tile)
+  }
+}
+
 // Uses pages if that takes fewer bytes than the list.
 pub fn encode(tiles: [u32]) -> List<u8> {
   require 0 < tiles.size < 1 << 32
@@ -83,27 +100,74 @@ pub fn is_in_order(bytes: [u8]) -> Bool {
   true
 }
 
-pub inline fn has(bytes: [u8], tile: u32) -> Bool {
+// Where a set's parts are within a filter's bytes, so that a query needn't work that out. Its body
+// is what follows the header.
+pub data Index { tiles: u32, pages: u32, body_at: Offset, low_bits_at: Offset }
+
+// The formats' 32-bit counts keep an offset within this limit.
+pub type Offset = Int where 0 <= it < 1 << 41
+
+// The set's own bytes start at byte `at` of the filter's.
+pub fn Index.of(bytes: [u8], at: Size) -> Index {
+  Index {
+    tiles: u32(tile_count(bytes)),
+    pages: u32(page_count(bytes)),
+    body_at: at + header_size,
+    low_bits_at: at + low_bits_at(page_count(bytes), 0),
+  }
+}
+
+pub inline fn Index.has(self, filter: [u8], tile: u32) -> Bool {
   page = Int(tile) / page_size
-  if page >= page_count(bytes) { return page_count(bytes) == 0 and list_has(bytes, tile) }
+  if page >= @pages { return @pages == 0 and @list_has(filter, tile) }
 
   // A corridor's pages fit in one window, so for them no branch depends on the tiles.
   wanted = u16.wrap(tile)
-  var start = page_start(bytes, page), end = page_start(bytes, page + 1)
+  bounds = filter[@body_at + 4 * page..@body_at + 4 * page + 8]
+  var start = Int(bounds.load_le32(0)), end = Int(bounds.load_le32(4))
   while end - start > window {
     middle = (start + end) / 2
-    if low_bits(bytes, middle) <= wanted { start = middle } else { end = middle }
+    if filter.load_le16(@low_bits_at + 2 * middle) <= wanted {
+      start = middle
+    } else {
+      end = middle
+    }
   }
 
-  at = low_bits_at(page_count(bytes), start)
-  nearby = bytes[at..at + 2 * window]
+  at = @low_bits_at + 2 * start
+  nearby = filter[at..at + 2 * window]
   equal = masks.bitmask_x32(k => nearby.load_le16(2 * k) == wanted)
   masks.first_set_bit(equal) < end - start
 }
 
-fn list_has(bytes: [u8], tile: u32) -> Bool {
-  at = tile_count(bytes).partition_point(i => listed(bytes, i) < tile)
-  at < tile_count(bytes) and listed(bytes, at) == tile
+fn Index.list_has(self, filter: [u8], tile: u32) -> Bool {
+  at = Int(@tiles).partition_point(i => filter.load_le32(@body_at + 4 * i) < tile)
+  at < @tiles and filter.load_le32(@body_at + 4 * at) == tile
+}
+
+// Lowers the flag of each tile that's in the set.
+pub simd fn Index.unflag(self, filter: [u8], tiles: [u32], edit flags: [Bool]) {
+  require flags.size == tiles.size
+
+  // A branch on each flag couldn't be predicted, so they're read 64 at a time.
+  for group in 0..tiles.size / 64 {
+    @unflag_group(filter, tiles.chunk(group, 64), edit flags.chunk(group, 64))
+  }
+
+  for i in tiles.size / 64 * 64..tiles.size {
+    if flags[i] { flags[i] = not @has(filter, tiles[i]) }
+  }
+}
+
+inline fn Index.unflag_group(self, filter: [u8], tiles: [u32], edit flags: [Bool]) {
+  require tiles.size == 64, flags.size == 64
+
+  var raised = masks.bitmask_x64(k => flags[k])
+  while raised != 0 {
+    i = masks.first_set_bit(raised)
+    flags[i] = not @has(filter, tiles[i])
+    raised = masks.clear_first_set_bit(raised)
+  }
 }
 
 inline fn tile_count(bytes: [u8]) -> Size { Int(bytes.load_le32(0)) }

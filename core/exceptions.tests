@@ -2,7 +2,9 @@ fn expect_just(tiles: [u32], bytes: [u8], others: [u32]) {
   expect has_right_size(bytes) and is_in_order(bytes)
   members = Set.of(tiles)
   nearby = tiles.flat_map(tile => [tile, tile -% 1, tile +% 1, tile -% 65_536, tile +% 65_536])
-  for tile in nearby + others { expect has(bytes, tile) == members.has(tile) }
+  for tile in nearby + others {
+    expect Index.of(bytes, 0).has(bytes, tile) == members.has(tile)
+  }
 }
 
 test "the bytes have just the tiles that were encoded" (

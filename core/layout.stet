@@ -2,15 +2,17 @@
 // copy. Numbers are little-endian.
 //
 //   4 bytes              "RHRF"
-//   4 bytes              the format's version, which is 1
+//   4 bytes              the format's version, which is 2 if there are exceptions, or else 1
 //   4 bytes              the number of shards
 //   8 bytes per shard    its first block, and its seed. It ends where the next shard begins
 //   4 bytes              the number of blocks, which is where the last shard ends
 //   48 bytes per block   six words, one for each fingerprint bit of the block's 64 slots
+//   the rest             in version 2, the exceptions: tiles that aren't flagged (exceptions.stet)
 //   4 bytes              the CRC-32 of all the bytes before
 
 import crc
 import ./equation { Hasher, fingerprint_bits, key_of, min_blocks }
+import ./exceptions
 import ./shards as sharding
 import ./slots
 import ./solver { Solution }
@@ -19,6 +21,7 @@ part proofs/encoding
 
 const magic = "RHRF"
 const version = 1
+const version_with_exceptions = 2
 const table_at = 12
 pub const block_size = 8 * fingerprint_bits
 
@@ -28,7 +31,7 @@ Refusal is Shown {
   fn text(self) -> Text {
     match self {
       :not_a_filter => "this isn't a saved hazard filter"
-      :unknown_version(found) => "the filter has version {found} of the format, and not {version}"
+      :unknown_version(found) => "the filter has version {found} of the format, and not {version} or {version_with_exceptions}"
       :wrong_size => "the filter is damaged: its size isn't what its header says"
       :bad_checksum => "the filter is damaged: its checksum is wrong"
       :bad_shard(shard) => "the filter is damaged: shard {shard} has impossible bounds"
@@ -76,6 +79,14 @@ pub fn encode(shards: [Solution]) -> List<u8> {
   bytes
 }
 
+// Returns a filter that doesn't flag these tiles, and is otherwise the same. They have to ascend.
+pub fn with_exceptions(filter: [u8], tiles: [u32]) -> List<u8> {
+  var bytes = filter[..filter.size - 4] + exceptions.encode(tiles)
+  bytes.store_le32(4, version_with_exceptions)
+  bytes.put_le32(crc.crc32(0, bytes))
+  bytes
+}
+
 // The format counts blocks in 32 bits, which allows for 206 GB. A filter of every tile needs
 // under 4.
 pub fn too_large(blocks: Int) -> never {
@@ -88,24 +99,41 @@ pub fn too_large(blocks: Int) -> never {
 pub spec fn is_intact(bytes: [u8]) -> Bool {
   bytes.size >= table_at
     and bytes.starts_with(magic)
-    and bytes.load_le32(4) == version
     and has_sound_table(bytes)
+    and has_sound_exceptions(bytes)
     and bytes.load_le32(bytes.size - 4) == crc.crc32_of(0, bytes[..bytes.size - 4])
 }
 
-// Whether the size is what the table says, and each shard has its own blocks, at least two.
+// Whether there's room for what the table says, and each shard has its own blocks, at least two.
 spec fn has_sound_table(bytes: [u8]) -> Bool {
   if bytes.size < 12 { return false }
   shards = Int(bytes.load_le32(8))
   bytes.size >= 20 + 8 * shards
-    and bytes.size == 20 + 8 * shards + 48 * Int(bytes.load_le32(12 + 8 * shards))
+    and bytes.size >= 20 + 8 * shards + 48 * Int(bytes.load_le32(12 + 8 * shards))
     and every shard in 0..shards {
       Int(bytes.load_le32(12 + 8 * shard)) + 2 <= bytes.load_le32(20 + 8 * shard)
     }
 }
 
-// Whether a filter flags a tile, which is if its shard's slots solve its equation.
+spec fn has_sound_exceptions(bytes: [u8]) -> Bool {
+  require has_sound_table(bytes)
+
+  if has_exceptions(bytes) { return exceptions.is_sound(exceptions_in(bytes)) }
+  bytes.load_le32(4) == version and exceptions_in(bytes).is_empty()
+}
+
+// Whether a filter flags a tile.
 pub spec fn flags(bytes: [u8], tile: u32) -> Bool {
+  opaque
+
+  require is_intact(bytes)
+
+  matches(bytes, tile)
+    and not (has_exceptions(bytes) and exceptions.holds(exceptions_in(bytes), tile))
+}
+
+// Whether the slots of a tile's shard solve its equation.
+pub spec fn matches(bytes: [u8], tile: u32) -> Bool {
   opaque
 
   require is_intact(bytes)
@@ -152,11 +180,17 @@ pub fn check(bytes: [u8]) fails Refusal {
 
   if not bytes.starts_with(magic) { fail :not_a_filter }
   if bytes.size < table_at { fail :wrong_size }
-  if bytes.load_le32(4) != version { fail :unknown_version(bytes.load_le32(4)) }
+  if bytes.load_le32(4) != version and not has_exceptions(bytes) {
+    fail :unknown_version(bytes.load_le32(4))
+  }
 
   shards = shard_count(bytes)
   if bytes.size < total_size(shards, 0) { fail :wrong_size }
-  if bytes.size != total_size(shards, first_block(bytes, shards)) { fail :wrong_size }
+  if bytes.size < total_size(shards, first_block(bytes, shards)) { fail :wrong_size }
+
+  rest = exceptions_in(bytes)
+  fits = if has_exceptions(bytes) { exceptions.has_right_size(rest) } else { rest.is_empty() }
+  if not fits { fail :wrong_size }
 
   end = bytes.size - 4
   if bytes.load_le32(end) != crc.crc32(0, bytes[..end]) { fail :bad_checksum }
@@ -165,6 +199,21 @@ pub fn check(bytes: [u8]) fails Refusal {
   for shard in 0..Int(shards) {
     if block_count(bytes, shard) < min_blocks { fail :bad_shard(shard) }
   }
+
+  // No build writes these. A refusal of their own would break callers that match on every case.
+  if has_exceptions(bytes) and not exceptions.is_in_order(rest) { fail :not_a_filter }
+}
+
+pub fn exceptions_index(bytes: [u8]) -> exceptions.Index? {
+  if not has_exceptions(bytes) { return none }
+  exceptions.Index.of(exceptions_in(bytes), shard_at(bytes, shard_count(bytes)))
+}
+
+inline fn has_exceptions(bytes: [u8]) -> Bool { bytes.load_le32(4) == version_with_exceptions }
+
+// Returns what's between the last block and the checksum.
+inline fn exceptions_in(bytes: [u8]) -> [u8] {
+  bytes[shard_at(bytes, shard_count(bytes))..bytes.size - 4]
 }
 
 pub inline fn shard_count(bytes: [u8]) -> u32 { bytes.load_le32(8) }

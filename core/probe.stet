@@ -48,7 +48,7 @@ fn Entry.of(bytes: [u8], shard: Size) -> Entry {
 pub inline fn may_be_hazard(bytes: [u8], entries: [Entry], tile: u32) -> Bool {
   require 0 < entries.size < 1 << 32
   proved require describes(entries, bytes)
-  claim result == layout.flags(bytes, tile)
+  claim result == layout.matches(bytes, tile)
   claim never panics
 
   key = key_of(tile)

@@ -37,7 +37,7 @@ spec fn Group.is_for(self, entries: [Entry], tiles: [u32], first: Int) -> Bool {
 pub simd fn screen(bytes: [u8], entries: [Entry], tiles: [u32], edit flags: [Bool]) {
   require 0 < entries.size < 1 << 32, flags.size == tiles.size
   proved require probe.describes(entries, bytes)
-  claim every i in 0..tiles.size { flags[i] == layout.flags(bytes, tiles[i]) }
+  claim every i in 0..tiles.size { flags[i] == layout.matches(bytes, tiles[i]) }
   claim never panics
   claim terminates
 
@@ -55,7 +55,7 @@ pub simd fn screen(bytes: [u8], entries: [Entry], tiles: [u32], edit flags: [Boo
 
     // The answers lag `depth` groups behind the hashing.
     invariant every j in 0..(step - depth) * group_size {
-      flags[j] == layout.flags(bytes, tiles[j])
+      flags[j] == layout.matches(bytes, tiles[j])
     }
 
     // The oldest group is tested, and then replaced. The newest one's prefetches go between the
@@ -63,7 +63,7 @@ pub simd fn screen(bytes: [u8], entries: [Entry], tiles: [u32], edit flags: [Boo
     newest = (step + depth - 1) % depth
     for i in 0..group_size {
       invariant every j in 0..(step - depth) * group_size + i {
-        flags[j] == layout.flags(bytes, tiles[j])
+        flags[j] == layout.matches(bytes, tiles[j])
       }
 
       probe.prefetch(bytes, waiting[newest].ats[i])
@@ -84,7 +84,7 @@ pub simd fn screen(bytes: [u8], entries: [Entry], tiles: [u32], edit flags: [Boo
   }
 
   for i in groups * group_size..tiles.size {
-    invariant every j in 0..i { flags[j] == layout.flags(bytes, tiles[j]) }
+    invariant every j in 0..i { flags[j] == layout.matches(bytes, tiles[j]) }
 
     flags[i] = probe.may_be_hazard(bytes, entries, tiles[i])
   }

@@ -46,7 +46,7 @@ spec fn blended(first: u64, second: u64, in_first: u64) -> u64 {
 pub proof fn test_of_decides(bytes: [u8], entries: [Entry], tile: u32) {
   require describes(entries, bytes), entries.size > 0
   claim test_of(entries, tile).fits(bytes)
-  claim test_of(entries, tile).passes(bytes) == layout.flags(bytes, tile)
+  claim test_of(entries, tile).passes(bytes) == layout.matches(bytes, tile)
 
   key = key_of(tile)
   shard = shards.shard_of(key, u32(entries.size))
