@@ -1,0 +1,28 @@
+fn walked(runs: [Run], count: u32) -> List<u32> {
+  var walk = Walk.over(runs), tiles = List<u32>()
+  while not walk.is_finished() {
+    batch = walk.advance(count)
+    expect batch.size == count or (batch.size < count and walk.is_finished())
+    tiles.extend(batch)
+  }
+
+  tiles
+}
+
+test "a walk gives each tile of its runs once, in order" (ends: List<(u8, u8)>, extra: u8) {
+  // The runs are among the first 256 tiles, or the last.
+  base: u32 = each(0, 0xffff_ff00)
+  runs = ends.map(((first, last)) => Run { first: base + first, last: base + last })
+  covered = List
+    .filled_by(256, i => base + u32(i))
+    .filter(tile => runs.any(run => run.first <= tile <= run.last))
+
+  expect walked(runs, u32(extra) + 1) == covered
+}
+
+test "a walk over every tile lists only those that it's asked for" {
+  var walk = Walk.over([Run { first: 0, last: 0xffff_ffff }])
+  expect walk.advance(2) == [0, 1]
+  expect walk.advance(3) == [2, 3, 4]
+  expect not walk.is_finished()
+}
