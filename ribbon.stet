@@ -3,12 +3,15 @@
 //     filter = ribbon.Filter.build(hazards)
 //     if filter.may_be_hazard(tile) { … }
 //
-// It takes about 6.7 bits per hazard. It flags every hazard, and about 1 safe tile in 64.
+// It takes about 6.7 bits per hazard. It flags every hazard, and about 1 safe tile in 64, except
+// on ground that was cleared.
 
 pub module
 
+import parallel
 import ./core/building
 import ./core/exceptions
+import ./core/ground { Walk }
 import ./core/layout
 import ./core/probe
 import ./core/screening
@@ -18,8 +21,14 @@ import ./core/solver { OutOfRoom }
 // costs as much as it saves, and slows down what the caller does next.
 const tiles_per_part = 16_384
 
+// How many cleared tiles a build lists at a time. They take 4 MB, and keep all the cores busy.
+const tiles_per_batch = 1 << 20
+
 // A tile's number, such as `row * width + column`.
 pub type Tile = u32
+
+// The tiles from `first` to `last`, both included. If `first` is after `last`, there are none.
+pub type Run = ground.Run
 
 // Why saved bytes weren't loaded.
 pub type Refusal = layout.Refusal
@@ -47,7 +56,64 @@ pub fn Filter.build(hazards: [Tile]) -> Filter {
   Filter.load(bytes) catch _ { never }
 }
 
-// Returns true for every hazard, and for about 1 safe tile in 64. So false means that it's safe.
+// The conflicts are the hazards that lie on cleared ground, in ascending order, each once.
+pub data ClearedBuild { filter: Filter, conflicts: List<Tile> }
+
+// Builds a filter that has no false alarms on the cleared ground, and otherwise answers as
+// `build`'s does. The runs may come in any order, and may overlap.
+pub fn Filter.build_cleared(hazards: [Tile], cleared: [Run]) -> ClearedBuild {
+  uncleared = Filter.build(hazards)
+  flagged = uncleared.flagged_on(cleared)
+  (conflicts, false_alarms) = separate(flagged, hazards)
+  ClearedBuild { filter: uncleared.without(false_alarms), conflicts }
+}
+
+// Returns the tiles of these runs that are flagged, in ascending order.
+fn Filter.flagged_on(self, runs: [Run]) -> List<Tile> {
+  var walk = Walk.over(runs), flagged = List<Tile>()
+  while not walk.is_finished() {
+    tiles = walk.advance(tiles_per_batch)
+    flagged.append(@flagged_among(tiles))
+  }
+
+  flagged
+}
+
+fn Filter.flagged_among(self, tiles: [Tile]) -> List<Tile> {
+  flags = @screen(tiles)
+  var flagged = List<Tile>()
+  for i, tile in tiles {
+    if flags[i] { flagged.push(tile) }
+  }
+
+  flagged
+}
+
+// Returns the tiles that are hazards, and then the others.
+fn separate(tiles: [Tile], hazards: [Tile]) -> (List<Tile>, List<Tile>) {
+  if tiles.is_empty() { return ([], []) }
+
+  var sorted = copy hazards
+  parallel.sort_by_int(edit sorted, hazard => Int(hazard))
+  (
+    parallel.filter(tiles, tile => is_among(sorted, tile)),
+    parallel.filter(tiles, tile => not is_among(sorted, tile)),
+  )
+}
+
+fn is_among(sorted: [Tile], tile: Tile) -> Bool {
+  at = sorted.partition_point(other => other < tile)
+  at < sorted.size and sorted[at] == tile
+}
+
+// With nothing to remove, the bytes stay as earlier releases can load them.
+fn Filter.without(take self, false_alarms: [Tile]) -> Filter {
+  if false_alarms.is_empty() { return self }
+  Filter.load(layout.with_exceptions(@bytes, false_alarms)) catch _ { never }
+}
+
+// Returns true for every hazard, and for about 1 safe tile in 64 outside any cleared ground. So
+// false means that it's safe.
 pub simd fn Filter.may_be_hazard(self, tile: Tile) -> Bool {
   claim result == layout.flags(@bytes, tile)
   claim never panics

@@ -212,3 +212,27 @@ test "exceptions aren't flagged, and change no other answer" (seed: u32) {
   expect tiles.map(tile => filter.may_be_hazard(tile)) == expected
   expect filter.screen(tiles) == expected
 }
+
+test "clearing agrees with a plain version" (seed: u32) {
+  // The ground is at the start, across the edge of a page, or at the very end.
+  base = each(0, 62_000, (1 << 32) - 6000)
+  tiles = List.filled_by(6000, i => u32(base + i))
+  var rng = random.new(seed)
+  hazards = List.filled_by(rng.below(300), _ => tiles[rng.below(6000)])
+  runs = List.filled_by(rng.below(8), _ => {
+    Run { first: tiles[rng.below(6000)], last: tiles[rng.below(6000)] }
+  })
+
+  alone = Filter.load(plain.build(hazards))
+  cleared = tiles.filter(tile => runs.any(run => run.first <= tile <= run.last))
+  surveyed = Set.of(hazards)
+  removed = Set.of(cleared.filter(tile => alone.may_be_hazard(tile) and not surveyed.has(tile)))
+  expected = tiles.map(tile => alone.may_be_hazard(tile) and not removed.has(tile))
+
+  built = Filter.build_cleared(hazards, runs)
+  expect built.conflicts == cleared.filter(tile => surveyed.has(tile))
+  expect built.filter.saved() == plain.without(alone.saved(), removed.keys())
+  expect built.filter.saved().size <= alone.saved().size + 8 * removed.size + 64
+  expect built.filter.screen(tiles) == expected
+  expect tiles.map(tile => built.filter.may_be_hazard(tile)) == expected
+}

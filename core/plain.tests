@@ -116,3 +116,29 @@ pub fn build(hazards: [u32]) -> List<u8> {
   bytes.put_le32(crc.crc32(0, bytes))
   bytes
 }
+
+// Returns the bytes of a filter once these false alarms have been removed from it.
+pub fn without(saved: [u8], false_alarms: [u32]) -> List<u8> {
+  tiles = Set.of(false_alarms).keys().sorted()
+  last = tiles.last() else return saved.list()
+
+  var listed = List<u8>(), paged = List<u8>()
+  listed.put_le32(0)
+  for tile in tiles { listed.put_le32(tile) }
+
+  pages = last / 65_536 + 1
+  paged.put_le32(pages)
+  for page in 0..=pages {
+    paged.put_le32(u32(tiles.count(tile => tile / 65_536 < page)))
+  }
+
+  for tile in tiles { paged.put_le16(u16(tile % 65_536)) }
+  paged.extend([u8(0); 64])
+
+  var bytes = saved[..saved.size - 4].list()
+  bytes[4] = 2
+  bytes.put_le32(u32(tiles.size))
+  bytes.extend(if paged.size < listed.size { paged } else { listed })
+  bytes.put_le32(crc.crc32(0, bytes))
+  bytes
+}

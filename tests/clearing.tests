@@ -1,0 +1,68 @@
+import ribbon { Filter, Run, Tile }
+
+const hazards: List<Tile> = [17, 40_017, 999_999_999]
+
+fn run(first: Tile, last: Tile) -> Run { Run { first, last } }
+
+// Returns the tiles of a run that are flagged, having asked in every way.
+fn flagged(filter: Filter, among: Run) -> List<Tile> {
+  tiles = List.filled_by(Int(among.last - among.first) + 1, i => among.first + u32(i))
+  loaded = Filter.load(filter.saved())
+  flags = tiles.map(tile => filter.may_be_hazard(tile))
+  expect tiles.map(tile => loaded.may_be_hazard(tile)) == flags
+  expect filter.screen(tiles) == flags and loaded.screen(tiles) == flags
+  tiles.filter(tile => filter.may_be_hazard(tile))
+}
+
+test "both ends of a run are cleared" {
+  expect flagged(Filter.build(hazards), run(0, 999))
+    == [17, 30, 54, 119, 296, 553, 554, 588, 695, 761, 911, 935, 980]
+
+  built = Filter.build_cleared(hazards, [run(30, 553)])
+  expect flagged(built.filter, run(0, 999)) == [17, 554, 588, 695, 761, 911, 935, 980]
+  expect built.conflicts.is_empty()
+  expect built.filter.saved().size <= 228
+}
+
+test "how the ground and the hazards are listed changes no bytes" {
+  runs = [run(300, 553), run(30, 30), run(31, 400), run(300, 553), run(999, 600)]
+  backward = hazards.reversed().flat_map(tile => [tile, tile])
+  expect Filter.build_cleared(backward, runs).filter.saved()
+    == Filter.build_cleared(hazards, [run(30, 553)]).filter.saved()
+}
+
+test "hazards on cleared ground are flagged, and are the conflicts" {
+  built = Filter.build_cleared(hazards + [17], [run(40_017, 40_017), run(0, 999), run(10, 20)])
+  expect flagged(built.filter, run(0, 999)) == [17]
+  for hazard in hazards {
+    expect flagged(built.filter, run(hazard, hazard + 99)).has(hazard)
+  }
+
+  expect built.conflicts == [17, 40_017]
+}
+
+test "clearing that removes no false alarm changes no bytes" {
+  uncleared = Filter.build(hazards)
+  expect uncleared.saved().size == 124
+  runs: List<Run> = each([], [run(31, 53)], [run(553, 30)])
+  built = Filter.build_cleared(hazards, runs)
+  expect built.filter.saved() == uncleared.saved() and built.conflicts.is_empty()
+}
+
+test "a conflict alone changes no bytes" {
+  built = Filter.build_cleared(hazards, [run(0, 29)])
+  expect built.filter.saved() == Filter.build(hazards).saved() and built.conflicts == [17]
+}
+
+test "with no hazards there's nothing to clear" {
+  built = Filter.build_cleared([], [run(0, 999)])
+  expect built.filter.saved() == Filter.build([]).saved() and built.conflicts.is_empty()
+}
+
+test "the last tile can be cleared" {
+  end = run(4_294_967_000, 4_294_967_295)
+  expect flagged(Filter.build([158]), end) == [4_294_967_032, 4_294_967_200, 4_294_967_295]
+  built = Filter.build_cleared([158], [run(4_294_967_200, 4_294_967_295)])
+  expect flagged(built.filter, end) == [4_294_967_032]
+  expect flagged(built.filter, run(100, 199)).has(158)
+}
