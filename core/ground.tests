@@ -18,6 +18,7 @@ test "a walk gives each tile of its runs once, in order" (ends: List<(u8, u8)>, 
     .filter(tile => runs.any(run => run.first <= tile <= run.last))
 
   expect walked(runs, u32(extra) + 1) == covered
+  expect walked(runs.flat_map(run => [run, run]) + runs, u32(extra) + 1) == covered
 }
 
 test "a walk over every tile lists only those that it's asked for" {
@@ -25,4 +26,11 @@ test "a walk over every tile lists only those that it's asked for" {
   expect walk.advance(2) == [0, 1]
   expect walk.advance(3) == [2, 3, 4]
   expect not walk.is_finished()
+}
+
+test "most repeats are dropped before the sort, and no run is lost" {
+  runs = List.filled_by(50, i => Run { first: u32(i / 2), last: u32(100 + i % 7) })
+  kept = thinned(List.filled_by(50_000, i => runs[i % 50]))
+  expect kept.size < 5000
+  expect runs.all(run => kept.has(run))
 }
