@@ -1,7 +1,19 @@
 import crc
-import ribbon { Filter, Refusal, Tile }
+import ribbon { Filter, Refusal, Run, Tile }
 
 fn sample(count: Size) -> Filter { Filter.build(List.filled_by(count, i => u32(i * i))) }
+
+// Its five exceptions are in a plain list, whose header is at byte 120.
+fn listed_sample() -> Filter {
+  Filter.build_cleared([17, 40_017, 999_999_999], [Run { first: 30, last: 553 }]).filter
+}
+
+const paged_runs: List<Run> = [Run { first: 0, last: 2999 }, Run { first: 140_000, last: 140_999 }]
+
+// Its 64 exceptions are in three pages, whose header is at byte 168. The middle page is empty.
+fn paged_sample() -> Filter {
+  Filter.build_cleared(List.filled_by(100, i => u32(i * i)), paged_runs).filter
+}
 
 // Gives edited bytes a correct checksum, as someone who tampered with them would.
 fn resealed(take bytes: List<u8>) -> List<u8> {
@@ -24,7 +36,7 @@ test "a loaded filter gives the same answers" (hazards: List<Tile>, others: List
 }
 
 test "a flipped bit is refused, wherever it is" {
-  saved = sample(each(0, 100)).saved().list()
+  saved = each(sample(0), sample(100), listed_sample(), paged_sample()).saved().list()
   for bit in 0..8 * saved.size {
     var damaged = copy saved
     damaged[bit / 8] ^= u8(1) << (bit % 8)
@@ -33,7 +45,7 @@ test "a flipped bit is refused, wherever it is" {
 }
 
 test "a filter that's cut short or has extra bytes is refused" {
-  saved = sample(100).saved().list()
+  saved = each(sample(100), listed_sample(), paged_sample()).saved().list()
   for size in 0..4 { expect Filter.load(saved[..size]) fails :not_a_filter }
   for size in 4..saved.size { expect Filter.load(saved[..size]) fails :wrong_size }
   expect Filter.load(saved + [0]) fails :wrong_size
@@ -49,6 +61,44 @@ test "a refusal says what's wrong" {
   expect Filter.load(with_word(saved, 100, 0)) fails :bad_checksum
   expect Filter.load(resealed(with_word(saved, 20, 1))) fails :bad_shard(0)
   expect Filter.load(resealed(with_word(saved, 20, 0xffff_ffff))) fails :bad_shard(1)
+}
+
+test "a cleared filter is refused if any byte is changed, to any value" {
+  saved = listed_sample().saved().list()
+  for at in 0..saved.size {
+    for change in 1..256 {
+      var damaged = copy saved
+      damaged[at] ^= u8(change)
+      expect Filter.load(damaged) fails _
+    }
+  }
+}
+
+test "a cleared filter has a version that earlier releases refuse, and can't pass for theirs" {
+  saved = each(listed_sample(), paged_sample()).saved().list()
+  expect saved.load_le32(4) == 2
+  expect Filter.load(resealed(with_word(saved, 4, 1))) fails :wrong_size
+}
+
+test "exceptions that a query couldn't search are refused, even with a correct checksum" {
+  listed = listed_sample().saved().list()
+  expect Filter.load(resealed(with_word(listed, 120, 6))) fails :wrong_size
+  expect Filter.load(resealed(with_word(listed, 124, 0xffff_ffff))) fails :wrong_size
+  expect Filter.load(resealed(with_word(listed, 128, 55))) fails :not_a_filter
+
+  // A page ends before it starts, ends after the last tile, or has its tiles out of order.
+  paged = paged_sample().saved().list()
+  expect Filter.load(resealed(with_word(paged, 184, 51))) fails :not_a_filter
+  expect Filter.load(resealed(with_word(paged, 188, 65))) fails :not_a_filter
+  expect Filter.load(resealed(with_word(paged, 192, 1))) fails :not_a_filter
+}
+
+test "edited exceptions are refused, or else both kinds of query agree" (offset: u8, word: u32) {
+  (filter, start) = each((listed_sample(), 120), (paged_sample(), 168))
+  at = start + Int(offset) % (filter.saved().size - 4 - start)
+  loaded = Filter.load(resealed(with_word(filter.saved(), at, word))) catch _ { return }
+  tiles = List.filled_by(2000, i => u32(i / 2 + i % 2 * 140_000))
+  expect loaded.screen(tiles) == tiles.map(tile => loaded.may_be_hazard(tile))
 }
 
 test "a refusal reads as a sentence" {
@@ -71,4 +121,18 @@ test "a filter that the first release saved still flags its hazards, and is buil
   loaded = Filter.load(first_release)
   for i in 0..9000 { expect loaded.may_be_hazard(u32(i * i)) }
   expect sample(9000).saved() == first_release
+}
+
+// Never regenerate this one either.
+const first_cleared: [u8] = embed "version-2.filter"
+
+test "the first cleared filter that was saved still answers the same, and is built the same way" {
+  loaded = Filter.load(first_cleared)
+  for i in 0..100 { expect loaded.may_be_hazard(u32(i * i)) }
+  for tile in 0..3000 {
+    expect loaded.may_be_hazard(u32(tile)) == (tile.isqrt().pow(2) == tile)
+  }
+
+  for tile in 140_000..141_000 { expect not loaded.may_be_hazard(u32(tile)) }
+  expect paged_sample().saved() == first_cleared
 }
