@@ -1,13 +1,24 @@
-// Mission control builds a filter from a survey, and a rover loads it and looks around.
-import ribbon { Filter, Tile }
+// Mission control builds a filter from a survey and an inspected corridor, and a rover loads it and
+// looks around.
+import ribbon { Filter, Run, Tile }
 import ./terrain
+
+const map_columns = 72
+const map_rows = 20
+
+// The part of the terrain that's drawn.
+type View { left: Int, top: Int }
 
 fn main() { run_mission(10_000) }
 
 fn run_mission(craters: Size) {
   hazards = terrain.survey(craters, seed: 1)
-  uplink = Filter.build(hazards).saved().list()
+  view = View.near(hazards[0])
+  corridor = view.corridor()
+  built = Filter.build_cleared(hazards, corridor)
+  uplink = built.filter.saved().list()
   Console.print("{hazards.size.with_commas()} hazards fit in {uplink.size.with_commas()} bytes.")
+  Console.print("The cleared corridor's conflicts are {built.conflicts}.")
 
   // One bit flips on the way, so the rover has to ask for the filter again.
   var garbled = copy uplink
@@ -16,21 +27,42 @@ fn run_mission(craters: Size) {
 
   filter = Filter.load(uplink)
   Console.print("Second uplink: loaded. Near the first crater, # is a hazard and ? a false alarm.")
-  print_map(filter, hazards, hazards[0])
+  Console.print("In the corridor, = is safe and ! is a conflict.")
+  print_map(filter, hazards, corridor, view)
 }
 
-// The rover only has the filter. The survey is here to tell which of its warnings are false.
-fn print_map(filter: Filter, hazards: [Tile], center: Tile) {
+fn View.near(center: Tile) -> View {
+  View {
+    left: (Int(center) % terrain.columns - map_columns / 2).clamp(0, terrain.columns - map_columns),
+    top: (Int(center) / terrain.columns - 2).clamp(0, terrain.rows - map_rows),
+  }
+}
+
+// Four rows, across the middle of the map.
+fn View.corridor(self) -> List<Run> {
+  List.filled_by(4, i => {
+    first = terrain.tile_at(@left, @top + map_rows / 2 - 2 + i)
+    Run { first, last: first + map_columns - 1 }
+  })
+}
+
+table symbol(is_flagged: Bool, is_hazard: Bool, is_cleared: Bool) -> u8 {
+  false | _     | false => '.'
+  false | _     | true  => '='
+  true  | false | _     => '?'
+  true  | true  | false => '#'
+  true  | true  | true  => '!'
+}
+
+// The rover only has the filter. The survey and the corridor are here to label its answers.
+fn print_map(filter: Filter, hazards: [Tile], corridor: [Run], view: View) {
   surveyed = Set.of(hazards)
-  left = (Int(center) % terrain.columns - 36).clamp(0, terrain.columns - 72)
-  top = (Int(center) / terrain.columns - 2).clamp(0, terrain.rows - 20)
-  for row in top..top + 20 {
+  for row in view.top..view.top + map_rows {
     var line = ""
-    for column in left..left + 72 {
+    for column in view.left..view.left + map_columns {
       tile = terrain.tile_at(column, row)
-      line.push(
-        if not filter.may_be_hazard(tile) { '.' } else if surveyed.has(tile) { '#' } else { '?' }
-      )
+      is_cleared = corridor.any(run => run.first <= tile <= run.last)
+      line.push(symbol(filter.may_be_hazard(tile), surveyed.has(tile), is_cleared))
     }
 
     Console.print(line)
