@@ -1,7 +1,7 @@
 // A made-up terrain of a billion tiles. Its hazards are the rims of craters, and loose boulders.
 
 import random { Rng }
-import ribbon { Tile }
+import ribbon { Run, Tile }
 
 pub const columns = 40_000
 pub const rows = 25_000
@@ -38,6 +38,11 @@ fn add_rim(edit hazards: List<Tile>, column: Int, row: Int, radius: Int) {
       }
     }
   }
+}
+
+// Ten million tiles, in a strip that goes down the whole terrain.
+pub fn long_corridor() -> List<Run> {
+  List.filled_by(rows, row => Run { first: tile_at(20_000, row), last: tile_at(20_399, row) })
 }
 
 pub fn scattered(count: Size, edit rng: Rng) -> List<Tile> {

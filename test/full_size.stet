@@ -1,9 +1,9 @@
-// Builds a filter of about four million hazards on the billion-tile terrain, and checks its
-// answers, its size and its speed.
+// Builds filters of about four million hazards on the billion-tile terrain, with and without
+// cleared ground, and checks their answers, their size and their speed.
 import cores
 import crc
 import random
-import ribbon { Filter, Tile }
+import ribbon { Filter, Run, Tile }
 import ../demo/terrain
 
 const query_count = 10_000_000
@@ -15,6 +15,11 @@ const time_allowed = 10s
 const first_release: u64 = 0x70b9_af9d_7ae2_9f2c
 
 fn main() {
+  // The whole terrain comes first, while all the cores are still in use.
+  spaced = List.filled_by(4_000_000, i => u32(250 * i))
+  clear_whole_terrain(spaced)
+  with_corridor = clear_corridor(spaced)
+
   hazards = terrain.survey(10_500, seed: 7)
   surveyed = Set.of(hazards)
   var rng = random.new(8)
@@ -46,7 +51,56 @@ fn main() {
     check(Filter.build(repeated).saved() == built.saved(), "the bytes differ {on_cores}")
     check(loaded.screen(safe) == single_flags, "screening's answers differ {on_cores}")
     check(loaded.screen(hazards).all(flag => flag), "screening missed a hazard {on_cores}")
+    again = Filter.build_cleared(spaced, terrain.long_corridor()).filter
+    check(again.saved() == with_corridor.saved(), "the cleared bytes differ {on_cores}")
   }
+}
+
+// The hazards are the multiples of 250.
+fn clear_corridor(hazards: [Tile]) -> Filter {
+  runs = terrain.long_corridor()
+  alone = Filter.build(hazards)
+  built = timed("clear a corridor", () => Filter.build_cleared(hazards, runs))
+  check(alone.saved().size == 3_336_956, "the uncleared filter's size changed")
+  check(built.filter.saved().size <= 3_750_000, "the corridor takes over 7.5 bits per hazard")
+
+  inside = tiles_in_columns(List.filled_by(400, i => 20_000 + i))
+  outside = tiles_in_columns([0, 19_998, 19_999, 20_400, 20_401, 39_999])
+  conflicts = tiles_in_columns([20_000, 20_250])
+  check(flagged(alone, inside).size == 204_911, "the uncleared filter's answers changed")
+  check(built.conflicts == conflicts, "the corridor's conflicts are wrong")
+  for filter in [built.filter, Filter.load(built.filter.saved())] {
+    check(flagged(filter, hazards) == hazards, "clearing hid a hazard")
+    check(flagged(filter, inside) == conflicts, "the corridor has a false alarm")
+    check(flagged(filter, outside) == flagged(alone, outside), "an answer changed outside it")
+  }
+
+  repeated = List.filled_by(1000 * runs.size, i => runs[i * 7919 % runs.size])
+  again = timed("clear it a thousand times over", () => Filter.build_cleared(hazards, repeated))
+  check(again.filter.saved() == built.filter.saved(), "repeated runs changed the filter")
+  built.filter
+}
+
+fn clear_whole_terrain(hazards: [Tile]) {
+  runs = List.filled(1000, Run { first: 0, last: terrain.tile_count - 1 })
+  built = timed("clear the whole terrain", () => Filter.build_cleared(hazards, runs), allowed: 1m)
+  check(built.conflicts == hazards, "not every hazard is a conflict")
+  loaded = Filter.load(built.filter.saved())
+  check(flagged(loaded, hazards) == hazards, "clearing everything hid a hazard")
+  sample = List.filled_by(terrain.tile_count / 97, i => u32(97 * i))
+  check(flagged(loaded, sample).all(tile => tile % 250 == 0), "a false alarm is left")
+}
+
+fn tiles_in_columns(columns: [Int]) -> List<Tile> {
+  List.filled_by(terrain.rows * columns.size, i => {
+    terrain.tile_at(columns[i % columns.size], i / columns.size)
+  })
+}
+
+fn flagged(filter: Filter, tiles: [Tile]) -> List<Tile> {
+  singly = tiles.map(tile => filter.may_be_hazard(tile))
+  check(filter.screen(tiles) == singly, "screening differs from single queries")
+  tiles.filter(tile => filter.may_be_hazard(tile))
 }
 
 data CheckFailed { problem: Text }
@@ -55,11 +109,11 @@ fn check(holds: Bool, problem: Str) {
   if not holds { fail CheckFailed { problem } }
 }
 
-fn timed<R: Owned, E>(stage: Str, work: fn() -> R fails E) -> R {
+fn timed<R: Owned, E>(stage: Str, work: fn() -> R fails E, allowed: Duration = time_allowed) -> R {
   start = Clock.monotonic()
   outcome = work()
   elapsed = Clock.monotonic() - start
   Console.print("{stage}: {elapsed.ms()} ms")
-  check(elapsed < time_allowed, "too slow: {stage}")
+  check(elapsed < allowed, "too slow: {stage}")
   outcome
 }

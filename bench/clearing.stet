@@ -1,0 +1,70 @@
+// Times what clearing adds to a build of four million hazards, and to each kind of query.
+//
+//     stet build bench/clearing.stet -o tmp/clearing && tmp/clearing
+import random
+import ribbon { Filter, Run, Tile }
+import ../demo/terrain
+
+const query_count = 500_000
+
+fn main() {
+  hazards = List.filled_by(4_000_000, i => u32(250 * i))
+  corridor = terrain.long_corridor()
+  alone = time_build("nothing", hazards, [])
+  cleared = time_build("the corridor", hazards, corridor)
+  repeated = List.filled_by(1000 * corridor.size, i => corridor[i % corridor.size])
+  _ = time_build("the corridor, a thousand times", hazards, repeated)
+  _ = time_build("the terrain", hazards, [Run { first: 0, last: terrain.tile_count - 1 }])
+
+  var rng = random.new(1)
+  inside = List.filled_by(query_count, _ => {
+    run = corridor[rng.below(corridor.size)]
+    u32(rng.between(run.first, run.last))
+  })
+
+  compare("scattered tiles", terrain.scattered(query_count, edit rng), alone, cleared)
+  compare("a route", terrain.route(query_count, edit rng), alone, cleared)
+  compare("the corridor", inside, alone, cleared)
+  compare("hazards in order", hazards[..query_count], alone, cleared)
+  shuffled = List.filled_by(query_count, _ => hazards[rng.below(hazards.size)])
+  compare("hazards at random", shuffled, alone, cleared)
+}
+
+fn time_build(name: Str, hazards: [Tile], runs: [Run]) -> Filter {
+  start = Clock.monotonic()
+  filter = Filter.build_cleared(hazards, runs).filter
+  elapsed = Clock.monotonic() - start
+  Console.print("clearing {name}: {elapsed.ms()} ms, {filter.saved().size.with_commas()} bytes")
+  filter
+}
+
+// The two filters take turns and keep their best times, since the machine may be busy.
+fn compare(name: Str, tiles: [Tile], alone: Filter, cleared: Filter) {
+  for by_list in [false, true] {
+    var before = 1h, after = 1h
+    for _ in 0..25 {
+      before = min(before, time_queries(alone, tiles, by_list))
+      after = min(after, time_queries(cleared, tiles, by_list))
+    }
+
+    way = if by_list { "by list" } else { "singly" }
+    ratio = after.float_seconds() / before.float_seconds()
+    Console.print("asking about {name}, {way}: {ratio.to_fixed(2)} times as long")
+  }
+}
+
+fn time_queries(filter: Filter, tiles: [Tile], by_list: Bool) -> Duration {
+  start = Clock.monotonic()
+  var flagged = 0
+  for part in tiles.chunks(4000) {
+    flagged += if by_list {
+      filter.screen(part).count(flag => flag)
+    } else {
+      part.count(tile => filter.may_be_hazard(tile))
+    }
+  }
+
+  // Using the count keeps the compiler from dropping the queries.
+  if flagged == 0 { panic("nothing was flagged") }
+  Clock.monotonic() - start
+}
