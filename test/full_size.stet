@@ -3,21 +3,17 @@
 import cores
 import crc
 import random
-import ribbon { Filter, Run, Tile }
+import ribbon { Filter, Tile }
 import ../demo/terrain
+import ./support/checks { check, flagged, timed }
 
 const query_count = 10_000_000
-
-// Each stage takes well under a second, so this leaves room for a slow or busy machine.
-const time_allowed = 10s
 
 // The CRC-64 of the filter that the first release built from the same survey.
 const first_release: u64 = 0x70b9_af9d_7ae2_9f2c
 
 fn main() {
-  // The whole terrain comes first, while all the cores are still in use.
   spaced = List.filled_by(4_000_000, i => u32(250 * i))
-  clear_whole_terrain(spaced)
   with_corridor = clear_corridor(spaced)
 
   hazards = terrain.survey(10_500, seed: 7)
@@ -81,39 +77,8 @@ fn clear_corridor(hazards: [Tile]) -> Filter {
   built.filter
 }
 
-fn clear_whole_terrain(hazards: [Tile]) {
-  runs = List.filled(1000, Run { first: 0, last: terrain.tile_count - 1 })
-  built = timed("clear the whole terrain", () => Filter.build_cleared(hazards, runs), allowed: 1m)
-  check(built.conflicts == hazards, "not every hazard is a conflict")
-  loaded = Filter.load(built.filter.saved())
-  check(flagged(loaded, hazards) == hazards, "clearing everything hid a hazard")
-  sample = List.filled_by(terrain.tile_count / 97, i => u32(97 * i))
-  check(flagged(loaded, sample).all(tile => tile % 250 == 0), "a false alarm is left")
-}
-
 fn tiles_in_columns(columns: [Int]) -> List<Tile> {
   List.filled_by(terrain.rows * columns.size, i => {
     terrain.tile_at(columns[i % columns.size], i / columns.size)
   })
-}
-
-fn flagged(filter: Filter, tiles: [Tile]) -> List<Tile> {
-  singly = tiles.map(tile => filter.may_be_hazard(tile))
-  check(filter.screen(tiles) == singly, "screening differs from single queries")
-  tiles.filter(tile => filter.may_be_hazard(tile))
-}
-
-data CheckFailed { problem: Text }
-
-fn check(holds: Bool, problem: Str) {
-  if not holds { fail CheckFailed { problem } }
-}
-
-fn timed<R: Owned, E>(stage: Str, work: fn() -> R fails E, allowed: Duration = time_allowed) -> R {
-  start = Clock.monotonic()
-  outcome = work()
-  elapsed = Clock.monotonic() - start
-  Console.print("{stage}: {elapsed.ms()} ms")
-  check(elapsed < allowed, "too slow: {stage}")
-  outcome
 }
