@@ -1,7 +1,7 @@
 // What's proved about several calls together, from the build to the rover's questions.
 
 import crc
-import ./ribbon { Filter, Tile }
+import ./ribbon { Filter, Run, Tile }
 
 // The rule that the package exists for, by the calls that mission control and a rover make.
 pub fn the_rover_is_warned_of_every_hazard(hazards: [Tile], route: [Tile], step: Size) -> Bool {
@@ -10,6 +10,56 @@ pub fn the_rover_is_warned_of_every_hazard(hazards: [Tile], route: [Tile], step:
 
   filter = Filter.load(Filter.build(hazards).saved()) catch _ { return false }
   filter.may_be_hazard(route[step]) and filter.screen(route)[step]
+}
+
+pub fn clearing_hides_no_hazard(
+  hazards: [Tile],
+  cleared: [Run],
+  route: [Tile],
+  step: Size,
+) -> Bool {
+  require step < route.size, hazards.has(route[step])
+  claim result
+
+  always_answers(Filter.build_cleared(hazards, cleared).filter, route, step, true)
+}
+
+pub fn safe_cleared_ground_is_never_flagged(
+  hazards: [Tile],
+  cleared: [Run],
+  route: [Tile],
+  step: Size,
+) -> Bool {
+  require step < route.size, not hazards.has(route[step])
+  require cleared.any(run => run.first <= route[step] <= run.last)
+  claim result
+
+  always_answers(Filter.build_cleared(hazards, cleared).filter, route, step, false)
+}
+
+pub fn clearing_changes_no_other_answer(
+  hazards: [Tile],
+  cleared: [Run],
+  route: [Tile],
+  step: Size,
+) -> Bool {
+  require step < route.size, cleared.all(run => route[step] < run.first or route[step] > run.last)
+  claim result
+
+  before = Filter.build(hazards).may_be_hazard(route[step])
+  always_answers(Filter.build_cleared(hazards, cleared).filter, route, step, before)
+}
+
+// Whether a step gets this answer by single query and by list, before and after a save and a load.
+fn always_answers(filter: Filter, route: [Tile], step: Size, answer: Bool) -> Bool {
+  require step < route.size
+  claim result == (filter.may_be_hazard(route[step]) == answer)
+
+  loaded = Filter.load(filter.saved()) catch _ { return false }
+  filter.may_be_hazard(route[step]) == answer
+    and filter.screen(route)[step] == answer
+    and loaded.may_be_hazard(route[step]) == answer
+    and loaded.screen(route)[step] == answer
 }
 
 pub fn a_saved_filter_answers_the_same(filter: Filter, tile: Tile) -> Bool {

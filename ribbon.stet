@@ -10,7 +10,7 @@ pub module
 
 import parallel
 import ./core/building
-import ./core/exceptions
+import ./core/exceptions { ascend }
 import ./core/ground { Walk }
 import ./core/layout
 import ./core/probe
@@ -30,11 +30,17 @@ pub type Tile = u32
 // The tiles from `first` to `last`, both included. If `first` is after `last`, there are none.
 pub type Run = ground.Run
 
+// Whether any of these runs holds the tile.
+pub spec fn is_on(runs: [Run], tile: Tile) -> Bool { ground.covers(runs, tile) }
+
 // Why saved bytes weren't loaded.
 pub type Refusal = layout.Refusal
 
 pub type Filter { bytes: List<u8>, entries: probe.Entries, exceptions: exceptions.Index? }
-  claim probe.describes(@entries, @bytes), @exceptions == layout.exceptions_index(@bytes)
+  claim probe.describes(@entries, @bytes), layout.is_indexed_by(@bytes, @exceptions)
+
+// Whether false alarms were removed from it, which takes version 2 of the format.
+pub spec fn Filter.has_exceptions(self) -> Bool { layout.has_exceptions(@bytes) }
 
 // Builds a filter, on all cores. The order of the hazards and any repeats make no difference to it.
 pub fn Filter.build(hazards: [Tile]) -> Filter {
@@ -42,6 +48,9 @@ pub fn Filter.build(hazards: [Tile]) -> Filter {
   claim if hazards.is_empty() {
     every tile: Tile { not result.may_be_hazard(tile) }
   }
+
+  // Every release can load it.
+  claim not result.has_exceptions()
 
   // Either of these takes a filter of over 200 GB.
   claim never panics except [OutOfRoom.give_up, layout.too_large]
@@ -51,7 +60,7 @@ pub fn Filter.build(hazards: [Tile]) -> Filter {
   bytes = layout.encode(solutions)
 
   // Each hazard's equation is solved in its shard, and the bytes read back as those shards.
-  prove every hazard in hazards { layout.flags(bytes, hazard) }
+  prove every hazard in hazards { layout.matches(bytes, hazard) }
 
   Filter.load(bytes) catch _ { never }
 }
@@ -62,16 +71,77 @@ pub data ClearedBuild { filter: Filter, conflicts: List<Tile> }
 // Builds a filter that has no false alarms on the cleared ground, and otherwise answers as
 // `build`'s does. The runs may come in any order, and may overlap.
 pub fn Filter.build_cleared(hazards: [Tile], cleared: [Run]) -> ClearedBuild {
+  claim every hazard in hazards { result.filter.may_be_hazard(hazard) }
+
+  // On cleared ground just the hazards are flagged, and elsewhere no answer changes.
+  claim every tile: Tile {
+    result.filter.may_be_hazard(tile)
+      == if is_on(cleared, tile) {
+        hazards.has(tile)
+      } else {
+        Filter.build(hazards).may_be_hazard(tile)
+      }
+  }
+
+  claim every tile: Tile {
+    result.conflicts.has(tile) == (hazards.has(tile) and is_on(cleared, tile))
+  }
+
+  claim every i in 1..result.conflicts.size { result.conflicts[i - 1] < result.conflicts[i] }
+  claim never panics except [OutOfRoom.give_up, layout.too_large]
+  claim terminates
+
   uncleared = Filter.build(hazards)
+  spec before = uncleared.bytes
   flagged = uncleared.flagged_on(cleared)
   (conflicts, false_alarms) = separate(flagged, hazards)
-  ClearedBuild { filter: uncleared.without(false_alarms), conflicts }
+
+  prove every tile: Tile {
+    if hazards.has(tile) { uncleared.may_be_hazard(tile) }
+  }
+
+  prove every tile: Tile {
+    false_alarms.has(tile)
+      == (is_on(cleared, tile) and uncleared.may_be_hazard(tile) and not hazards.has(tile))
+  }
+
+  // The format can count them, since a filter that flags anything has a hazard, which isn't one.
+  prove false_alarms.size < 1 << 32 by {
+    if not false_alarms.is_empty() {
+      prove uncleared.may_be_hazard(false_alarms[0])
+      exceptions.fewer_than_all(false_alarms, hazards[0])
+    }
+  }
+
+  filter = uncleared.without(false_alarms)
+  prove every tile: Tile {
+    layout.flags(filter.bytes, tile)
+      == if is_on(cleared, tile) { hazards.has(tile) } else { layout.flags(before, tile) }
+  }
+
+  ClearedBuild { filter, conflicts }
 }
 
 // Returns the tiles of these runs that are flagged, in ascending order.
 fn Filter.flagged_on(self, runs: [Run]) -> List<Tile> {
+  claim ascend(result)
+  claim every tile: Tile {
+    result.has(tile) == (is_on(runs, tile) and @may_be_hazard(tile))
+  }
+
+  claim never panics
+  claim terminates
+
   var walk = Walk.over(runs), flagged = List<Tile>()
   while not walk.is_finished() {
+    invariant every tile: Tile { walk.covers(tile) == is_on(runs, tile) }
+    invariant ascend(flagged), flagged.size <= walk.next
+    invariant every tile: Tile {
+      flagged.has(tile) == (tile < walk.next and is_on(runs, tile) and @may_be_hazard(tile))
+    }
+
+    decreases (1 << 32) - walk.next + Int(not walk.is_finished())
+
     tiles = walk.advance(tiles_per_batch)
     flagged.append(@flagged_among(tiles))
   }
@@ -80,9 +150,16 @@ fn Filter.flagged_on(self, runs: [Run]) -> List<Tile> {
 }
 
 fn Filter.flagged_among(self, tiles: [Tile]) -> List<Tile> {
+  claim result == tiles.filter(tile => @may_be_hazard(tile))
+  claim if ascend(tiles) { ascend(result) }
+  claim never panics
+  claim terminates
+
   flags = @screen(tiles)
   var flagged = List<Tile>()
   for i, tile in tiles {
+    invariant flagged == tiles[..i].filter(each => @may_be_hazard(each))
+
     if flags[i] { flagged.push(tile) }
   }
 
@@ -91,6 +168,18 @@ fn Filter.flagged_among(self, tiles: [Tile]) -> List<Tile> {
 
 // Returns the tiles that are hazards, and then the others.
 fn separate(tiles: [Tile], hazards: [Tile]) -> (List<Tile>, List<Tile>) {
+  claim every tile: Tile {
+    result.0.has(tile) == (tiles.has(tile) and hazards.has(tile))
+  }
+
+  claim every tile: Tile {
+    result.1.has(tile) == (tiles.has(tile) and not hazards.has(tile))
+  }
+
+  claim if ascend(tiles) { ascend(result.0) and ascend(result.1) }
+  claim never panics
+  claim terminates
+
   if tiles.is_empty() { return ([], []) }
 
   var sorted = copy hazards
@@ -102,12 +191,24 @@ fn separate(tiles: [Tile], hazards: [Tile]) -> (List<Tile>, List<Tile>) {
 }
 
 fn is_among(sorted: [Tile], tile: Tile) -> Bool {
+  claim if sorted.sorted((a, b) => a < b) { result == sorted.has(tile) }
+  claim never panics
+  claim terminates
+
   at = sorted.partition_point(other => other < tile)
   at < sorted.size and sorted[at] == tile
 }
 
 // With nothing to remove, the bytes stay as earlier releases can load them.
 fn Filter.without(take self, false_alarms: [Tile]) -> Filter {
+  proved require not @has_exceptions(), ascend(false_alarms), false_alarms.size < 1 << 32
+  claim every tile: Tile {
+    result.may_be_hazard(tile) == ((old self).may_be_hazard(tile) and not false_alarms.has(tile))
+  }
+
+  claim never panics
+  claim terminates
+
   if false_alarms.is_empty() { return self }
   Filter.load(layout.with_exceptions(@bytes, false_alarms)) catch _ { never }
 }
@@ -140,12 +241,21 @@ pub fn Filter.screen(self, tiles: [Tile]) -> List<Bool> {
 
   var flags = List.filled(tiles.size, false)
   flags.parallel_chunks(tiles_per_part, (start, edit part) => {
-    asked = tiles[start..start + part.size]
-    screening.screen(@bytes, @entries, asked, edit part)
-    if @exceptions is some(index) { index.unflag(@bytes, asked, edit part) }
+    @screen_part(tiles[start..start + part.size], edit part)
   })
 
+  prove every i in 0..tiles.size { flags[i] == layout.flags(@bytes, tiles[i]) }
   flags
+}
+
+fn Filter.screen_part(self, tiles: [Tile], edit flags: [Bool]) {
+  require not @entries.is_empty(), flags.size == tiles.size
+  claim every i in 0..tiles.size { flags[i] == layout.flags(@bytes, tiles[i]) }
+  claim never panics
+  claim terminates
+
+  screening.screen(@bytes, @entries, tiles, edit flags)
+  if @exceptions is some(index) { index.unflag(@bytes, tiles, edit flags) }
 }
 
 // Returns the bytes to save. They're also nearly all the memory that the filter uses.

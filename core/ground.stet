@@ -2,6 +2,7 @@
 
 import parallel
 import splitmix
+import ./exceptions { ascend }
 
 // `thinned` remembers one run for every this many. If each is listed a thousand times, few then
 // share a slot.
@@ -10,11 +11,24 @@ const runs_per_slot = 32
 // Both ends are included. If `first` is after `last`, the run holds no tiles.
 pub data Run { first: u32, last: u32 }
 
+pub spec fn covers(runs: [Run], tile: u32) -> Bool {
+  any run in runs { run.first <= tile <= run.last }
+}
+
 // Gives each tile of some runs once, in ascending order, however they overlap. It has finished with
 // the first `done` runs, and with the tiles before `next`.
-pub type Walk { runs: List<Run>, done: Size = 0, next: Size = 0 }
+pub type Walk { runs: List<Run>, done: Size = 0, pub readonly next: Size = 0 }
+  claim @done <= @runs.size, @next <= 1 << 32
+  claim @runs.sorted((a, b) => Int(a.first) < Int(b.first))
+  claim every i in 0..@done { @runs[i].last < @next }
+
+pub spec fn Walk.covers(self, tile: u32) -> Bool { covers(@runs, tile) }
 
 pub fn Walk.over(runs: [Run]) -> Walk {
+  claim result.next == 0, every tile: u32 { result.covers(tile) == covers(runs, tile) }
+  claim never panics
+  claim terminates
+
   var sorted = thinned(runs)
   parallel.sort_by_int(edit sorted, run => Int(run.first))
   Walk { runs: sorted }
@@ -22,9 +36,19 @@ pub fn Walk.over(runs: [Run]) -> Walk {
 
 // Drops most repeats of a run that's listed many times, which costs much less than sorting them.
 fn thinned(runs: [Run]) -> List<Run> {
+  claim every run in result { runs.has(run) }
+  claim every run in runs { run.first > run.last or result.has(run) }
+  claim never panics
+  claim terminates
+
   slots = runs.size / runs_per_slot + 1
   var recent = List.filled(slots, Run { first: 1, last: 0 }), kept = List<Run>()
-  for run in runs {
+  for i, run in runs {
+    invariant recent.size == slots,
+      every each in recent { each.first > each.last or kept.has(each) }
+    invariant every each in runs[..i] { each.first > each.last or kept.has(each) }
+    invariant every each in kept { runs.has(each) }, kept.size <= i
+
     slot = slot_of(run, slots)
     if recent[slot] != run {
       recent[slot] = run
@@ -36,24 +60,81 @@ fn thinned(runs: [Run]) -> List<Run> {
 }
 
 inline fn slot_of(run: Run, slots: Size) -> Size {
+  claim if slots > 0 { result < slots }
+  claim never panics
+
   Int(splitmix.mix((u64(run.last) << 32) | u64(run.first)).mul_high(u64(slots)))
 }
 
-pub fn Walk.is_finished(self) -> Bool { @done == @runs.size }
+pub fn Walk.is_finished(self) -> Bool {
+  claim if result {
+    every tile: u32 {
+      if @covers(tile) { tile < @next }
+    }
+  }
+
+  @done == @runs.size
+}
 
 // Returns the next `count` tiles, or all that are left.
 pub fn Walk.advance(edit self, count: u32) -> List<u32> {
   require count > 0
+  claim ascend(result)
+  claim every tile: u32 {
+    result.has(tile) == (@covers(tile) and old @next <= tile < @next)
+  }
+
+  claim every tile: u32 { @covers(tile) == (old self).covers(tile) }
+  claim @next >= old @next + result.size, @next > old @next or @is_finished()
+  claim never panics
+  claim terminates
 
   var tiles = List<u32>()
   while @done < @runs.size and tiles.size < count {
+    invariant @runs == old @runs, @done <= @runs.size, old @next + tiles.size <= @next <= 1 << 32
+    invariant every i in 0..@done { @runs[i].last < @next }
+    invariant ascend(tiles)
+    invariant every tile: u32 {
+      tiles.has(tile) == (covers(@runs, tile) and old @next <= tile < @next)
+    }
+
+    decreases @runs.size - @done + (1 << 32) - @next
+
     run = @runs[@done]
     start = max(@next, Int(run.first))
     end = min(Int(run.last) + 1, start + count - tiles.size)
-    for tile in start..end { tiles.push(u32(tile)) }
+    prove every tile: u32 {
+      if @next <= tile < start { not covers(@runs, tile) }
+    }
+
+    push_range(edit tiles, start, end)
     @next = max(start, end)
     if @next > run.last { @done += 1 }
   }
 
   tiles
+}
+
+inline fn push_range(edit tiles: List<u32>, start: Size, end: Int) {
+  proved require end <= 1 << 32,
+    tiles.size <= start,
+    ascend(tiles),
+    every tile in tiles { tile < start }
+  claim ascend(tiles), tiles.size == old tiles.size + max(end - start, 0)
+  claim every tile: u32 {
+    tiles.has(tile) == ((old tiles).has(tile) or start <= tile < end)
+  }
+
+  claim never panics
+
+  for tile in start..end {
+    invariant ascend(tiles),
+      tiles.size == old tiles.size + tile - start,
+      every each in tiles { each < tile }
+    invariant every each: u32 {
+      tiles.has(each) == ((old tiles).has(each) or start <= each < tile)
+    }
+
+    tiles.push(u32(tile))
+  }
 }

@@ -41,7 +41,7 @@ Refusal is Shown {
 
 pub fn encode(shards: [Solution]) -> List<u8> {
   require shards.size < 1 << 31  // Each has two blocks or more, so no more could fit.
-  claim is_intact(result), shard_count(result) == shards.size
+  claim is_intact(result), not has_exceptions(result), shard_count(result) == shards.size
   claim every i, shard in shards {
     hasher_of(result, i) == shard.hasher() and words_of(result, i) == shard.words
   }
@@ -81,9 +81,26 @@ pub fn encode(shards: [Solution]) -> List<u8> {
 
 // Returns a filter that doesn't flag these tiles, and is otherwise the same. They have to ascend.
 pub fn with_exceptions(filter: [u8], tiles: [u32]) -> List<u8> {
-  var bytes = filter[..filter.size - 4] + exceptions.encode(tiles)
+  require 0 < tiles.size < 1 << 32
+  proved require is_intact(filter), not has_exceptions(filter), exceptions.ascend(tiles)
+  claim is_intact(result), has_exceptions(result), result.size <= filter.size + 8 + 4 * tiles.size
+  claim every tile: u32 {
+    flags(result, tile) == (flags(filter, tile) and not tiles.has(tile))
+  }
+
+  claim never panics
+  claim terminates
+
+  set = exceptions.encode(tiles)
+  var bytes = List<u8>()
+  bytes.reserve_exact(filter.size + set.size)
+  bytes.extend(filter[..filter.size - 4])
   bytes.store_le32(4, version_with_exceptions)
+  bytes.extend(set)
+  spec body = bytes
   bytes.put_le32(crc.crc32(0, bytes))
+  prove bytes[..bytes.size - 4] == body
+  proof adding_exceptions(filter, set, bytes)
   bytes
 }
 
@@ -97,7 +114,7 @@ pub fn too_large(blocks: Int) -> never {
 
 // Whether the bytes follow the format above.
 pub spec fn is_intact(bytes: [u8]) -> Bool {
-  bytes.size >= table_at
+  table_at <= bytes.size < 1 << 40  // The 32-bit counts allow no more.
     and bytes.starts_with(magic)
     and has_sound_table(bytes)
     and has_sound_exceptions(bytes)
@@ -204,12 +221,24 @@ pub fn check(bytes: [u8]) fails Refusal {
   if has_exceptions(bytes) and not exceptions.is_in_order(rest) { fail :not_a_filter }
 }
 
+// Whether this says where a filter's exceptions are, or that it has none.
+pub spec fn is_indexed_by(bytes: [u8], found: exceptions.Index?) -> Bool {
+  require is_intact(bytes)
+
+  index = found else return not has_exceptions(bytes)
+  has_exceptions(bytes) and index.is_for(bytes) and index.set_in(bytes) == exceptions_in(bytes)
+}
+
 pub fn exceptions_index(bytes: [u8]) -> exceptions.Index? {
+  proved require is_intact(bytes)
+  claim is_indexed_by(bytes, result)
+  claim never panics
+
   if not has_exceptions(bytes) { return none }
   exceptions.Index.of(exceptions_in(bytes), shard_at(bytes, shard_count(bytes)))
 }
 
-inline fn has_exceptions(bytes: [u8]) -> Bool { bytes.load_le32(4) == version_with_exceptions }
+pub inline fn has_exceptions(bytes: [u8]) -> Bool { bytes.load_le32(4) == version_with_exceptions }
 
 // Returns what's between the last block and the checksum.
 inline fn exceptions_in(bytes: [u8]) -> [u8] {

@@ -84,7 +84,7 @@ proof fn appending_a_shard(before: [u8], after: [u8], shards: [Solution], shard:
 proof fn sealing(body: [u8], bytes: [u8], shards: [Solution]) {
   require shards.size < 1 << 31, has_shards(body, shards, shards.size), body.is_prefix_of(bytes)
   require bytes.size == body.size + 4, bytes.load_le32(body.size) == crc.crc32_of(0, body)
-  claim is_intact(bytes), shard_count(bytes) == shards.size
+  claim is_intact(bytes), not has_exceptions(bytes), shard_count(bytes) == shards.size
   claim every i, shard in shards {
     hasher_of(bytes, i) == shard.hasher() and words_of(bytes, i) == shard.words
   }
@@ -97,5 +97,47 @@ proof fn sealing(body: [u8], bytes: [u8], shards: [Solution]) {
     hasher_of(bytes, i) == shards[i].hasher() and words_of(bytes, i) == shards[i].words
   } by {
     appending_keeps_words(body, bytes, offset_of(shards, i), shards[i].words)
+  }
+}
+
+// Whether the bytes have a filter's table and blocks, in the same place.
+spec fn has_same_shards(bytes: [u8], filter: [u8]) -> Bool {
+  bytes.size >= filter.size and every i in 8..filter.size - 4 { bytes[i] == filter[i] }
+}
+
+proof fn adding_exceptions(filter: [u8], set: [u8], bytes: [u8]) {
+  require is_intact(filter), not has_exceptions(filter), exceptions.is_sound(set)
+  require bytes.size == filter.size + set.size, bytes.starts_with(magic), has_exceptions(bytes)
+  require has_same_shards(bytes, filter), bytes[filter.size - 4..bytes.size - 4] == set
+  require bytes.load_le32(bytes.size - 4) == crc.crc32_of(0, bytes[..bytes.size - 4])
+  claim is_intact(bytes)
+  claim every tile: u32 {
+    flags(bytes, tile) == (flags(filter, tile) and not exceptions.holds(set, tile))
+  }
+
+  prove every at in 8..filter.size - 7 { bytes.load_le32(at) == filter.load_le32(at) }
+  prove shard_count(bytes) == shard_count(filter)
+  prove has_sound_table(bytes)
+  prove exceptions_in(bytes) == set
+  prove is_intact(bytes)
+  prove every tile: u32 { matches(bytes, tile) == matches(filter, tile) } by {
+    if shard_count(filter) > 0 {
+      keeping_a_shard(filter, bytes, sharding.shard_of(key_of(tile), shard_count(filter)))
+    }
+  }
+}
+
+proof fn keeping_a_shard(filter: [u8], bytes: [u8], shard: Size) {
+  require is_intact(filter), is_intact(bytes), has_same_shards(bytes, filter)
+  require shard < shard_count(filter), shard_count(bytes) == shard_count(filter)
+  claim hasher_of(bytes, shard) == hasher_of(filter, shard)
+  claim words_of(bytes, shard) == words_of(filter, shard)
+
+  bound_is_within_blocks(filter, shard + 1)
+  prove first_block(bytes, shard) == first_block(filter, shard)
+  prove first_block(bytes, shard + 1) == first_block(filter, shard + 1)
+  prove seed(bytes, shard) == seed(filter, shard)
+  prove every i in 0..words_of(filter, shard).size {
+    words_of(bytes, shard)[i] == words_of(filter, shard)[i]
   }
 }
