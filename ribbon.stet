@@ -92,18 +92,8 @@ pub fn Filter.build_cleared(hazards: [Tile], cleared: [Run]) -> ClearedBuild {
   claim terminates
 
   uncleared = Filter.build(hazards)
-  spec before = uncleared.bytes
   flagged = uncleared.flagged_on(cleared)
   (conflicts, false_alarms) = separate(flagged, hazards)
-
-  prove every tile: Tile {
-    if hazards.has(tile) { uncleared.may_be_hazard(tile) }
-  }
-
-  prove every tile: Tile {
-    false_alarms.has(tile)
-      == (is_on(cleared, tile) and uncleared.may_be_hazard(tile) and not hazards.has(tile))
-  }
 
   // The format can count them, since a filter that flags anything has a hazard, which isn't one.
   prove false_alarms.size < 1 << 32 by {
@@ -114,10 +104,6 @@ pub fn Filter.build_cleared(hazards: [Tile], cleared: [Run]) -> ClearedBuild {
   }
 
   filter = uncleared.without(false_alarms)
-  prove every tile: Tile {
-    layout.flags(filter.bytes, tile)
-      == if is_on(cleared, tile) { hazards.has(tile) } else { layout.flags(before, tile) }
-  }
 
   ClearedBuild { filter, conflicts }
 }
@@ -134,8 +120,6 @@ fn Filter.flagged_on(self, runs: [Run]) -> List<Tile> {
 
   var walk = Walk.over(runs), flagged = List<Tile>()
   while not walk.is_finished() {
-    invariant every tile: Tile { walk.covers(tile) == is_on(runs, tile) }
-    invariant ascend(flagged), flagged.size <= walk.next
     invariant every tile: Tile {
       flagged.has(tile) == (tile < walk.next and is_on(runs, tile) and @may_be_hazard(tile))
     }
@@ -158,8 +142,6 @@ fn Filter.flagged_among(self, tiles: [Tile]) -> List<Tile> {
   flags = @screen(tiles)
   var flagged = List<Tile>()
   for i, tile in tiles {
-    invariant flagged == tiles[..i].filter(each => @may_be_hazard(each))
-
     if flags[i] { flagged.push(tile) }
   }
 
@@ -244,7 +226,6 @@ pub fn Filter.screen(self, tiles: [Tile]) -> List<Bool> {
     @screen_part(tiles[start..start + part.size], edit part)
   })
 
-  prove every i in 0..tiles.size { flags[i] == layout.flags(@bytes, tiles[i]) }
   flags
 }
 

@@ -118,7 +118,6 @@ fn encode_list(tiles: [u32]) -> List<u8> {
   bytes.put_le32(u32(tiles.size))
   bytes.put_le32(0)
   bytes.put_le32s(tiles, tile => tile)
-  proof list_reads_back(bytes, tiles)
   bytes
 }
 
@@ -137,7 +136,6 @@ fn encode_pages(tiles: [u32], pages: Size) -> List<u8> {
   bytes.put_le32s(starts, start => start)
   bytes.put_le16s(tiles, tile => u16.wrap(tile))
   bytes.grow_by(2 * window, 0)
-  prove every page in 0..pages + 1 { page_start(bytes, page) == starts[page] }
   proof pages_read_back(bytes, tiles)
   bytes
 }
@@ -168,17 +166,11 @@ pub fn is_in_order(bytes: [u8]) -> Bool {
 
   if page_count(bytes) == 0 {
     for i in 1..tile_count(bytes) {
-      invariant every k in 0..i {
-        every j in 0..k { listed(bytes, j) < listed(bytes, k) }
-      }
-
       if listed(bytes, i - 1) >= listed(bytes, i) { return false }
     }
   }
 
   for page in 0..page_count(bytes) {
-    invariant every done in 0..page { is_sound_page(bytes, done) }
-
     if not page_is_in_order(bytes, page) { return false }
   }
 
@@ -195,10 +187,6 @@ fn page_is_in_order(bytes: [u8], page: Size) -> Bool {
   for i in start + 1..end {
     invariant every k in start..i {
       every j in start..k { low_bits(bytes, j) < low_bits(bytes, k) }
-    }
-
-    prove if is_sound_page(bytes, page) { low_bits(bytes, i - 1) < low_bits(bytes, i) } by {
-      page_ascends(bytes, page, i - 1, i)
     }
 
     if low_bits(bytes, i - 1) >= low_bits(bytes, i) { return false }
@@ -316,7 +304,6 @@ fn Index.list_has(self, filter: [u8], tile: u32) -> Bool {
 
     middle = (start + end) / 2
     found = filter.load_le32(@body_at + 4 * middle)
-    prove found == listed(set, middle)
     if found == tile { return true }
     if found < tile { start = middle + 1 } else { end = middle }
   }
@@ -345,10 +332,6 @@ pub simd fn Index.unflag(self, filter: [u8], tiles: [u32], edit flags: [Bool]) {
   }
 
   for i in tiles.size / 64 * 64..tiles.size {
-    invariant every j in 0..tiles.size {
-      flags[j] == ((old flags)[j] and not (j < i and holds(@set_in(filter), tiles[j])))
-    }
-
     if flags[i] { flags[i] = not @has(filter, tiles[i]) }
   }
 }

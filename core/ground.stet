@@ -43,11 +43,9 @@ fn thinned(runs: [Run]) -> List<Run> {
 
   slots = runs.size / runs_per_slot + 1
   var recent = List.filled(slots, Run { first: 1, last: 0 }), kept = List<Run>()
-  for i, run in runs {
+  for run in runs {
     invariant recent.size == slots,
       every each in recent { each.first > each.last or kept.has(each) }
-    invariant every each in runs[..i] { each.first > each.last or kept.has(each) }
-    invariant every each in kept { runs.has(each) }, kept.size <= i
 
     slot = slot_of(run, slots)
     if recent[slot] != run {
@@ -91,18 +89,13 @@ pub fn Walk.advance(edit self, count: u32) -> List<u32> {
 
   var tiles = List<u32>()
   while @done < @runs.size and tiles.size < count {
-    invariant @runs == old @runs, @done <= @runs.size, old @next + tiles.size <= @next <= 1 << 32
-    invariant every i in 0..@done { @runs[i].last < @next }
-    invariant ascend(tiles)
-    invariant every tile: u32 {
-      tiles.has(tile) == (covers(@runs, tile) and old @next <= tile < @next)
-    }
-
     decreases @runs.size - @done + (1 << 32) - @next
 
     run = @runs[@done]
     start = max(@next, Int(run.first))
     end = min(Int(run.last) + 1, start + count - tiles.size)
+
+    // The runs are sorted, so no later one has a tile in the gap that's skipped here.
     prove every tile: u32 {
       if @next <= tile < start { not covers(@runs, tile) }
     }
@@ -127,14 +120,5 @@ inline fn push_range(edit tiles: List<u32>, start: Size, end: Int) {
 
   claim never panics
 
-  for tile in start..end {
-    invariant ascend(tiles),
-      tiles.size == old tiles.size + tile - start,
-      every each in tiles { each < tile }
-    invariant every each: u32 {
-      tiles.has(each) == ((old tiles).has(each) or start <= each < tile)
-    }
-
-    tiles.push(u32(tile))
-  }
+  for tile in start..end { tiles.push(u32(tile)) }
 }

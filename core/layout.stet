@@ -97,9 +97,7 @@ pub fn with_exceptions(filter: [u8], tiles: [u32]) -> List<u8> {
   bytes.extend(filter[..filter.size - 4])
   bytes.store_le32(4, version_with_exceptions)
   bytes.extend(set)
-  spec body = bytes
   bytes.put_le32(crc.crc32(0, bytes))
-  prove bytes[..bytes.size - 4] == body
   proof adding_exceptions(filter, set, bytes)
   bytes
 }

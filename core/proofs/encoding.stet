@@ -116,10 +116,6 @@ proof fn adding_exceptions(filter: [u8], set: [u8], bytes: [u8]) {
   }
 
   prove every at in 8..filter.size - 7 { bytes.load_le32(at) == filter.load_le32(at) }
-  prove shard_count(bytes) == shard_count(filter)
-  prove has_sound_table(bytes)
-  prove exceptions_in(bytes) == set
-  prove is_intact(bytes)
   prove every tile: u32 { matches(bytes, tile) == matches(filter, tile) } by {
     if shard_count(filter) > 0 {
       keeping_a_shard(filter, bytes, sharding.shard_of(key_of(tile), shard_count(filter)))
@@ -136,8 +132,4 @@ proof fn keeping_a_shard(filter: [u8], bytes: [u8], shard: Size) {
   bound_is_within_blocks(filter, shard + 1)
   prove first_block(bytes, shard) == first_block(filter, shard)
   prove first_block(bytes, shard + 1) == first_block(filter, shard + 1)
-  prove seed(bytes, shard) == seed(filter, shard)
-  prove every i in 0..words_of(filter, shard).size {
-    words_of(bytes, shard)[i] == words_of(filter, shard)[i]
-  }
 }

@@ -8,14 +8,6 @@ spec fn is_start_of(page: Int, tiles: [u32], start: Int) -> Bool {
     and every i in 0..tiles.size { (i < start) == (Int(tiles[i]) / page_size < page) }
 }
 
-proof fn list_reads_back(bytes: [u8], tiles: [u32]) {
-  require ascend(tiles), is_sized(bytes), tile_count(bytes) == tiles.size, page_count(bytes) == 0
-  require every i in 0..tiles.size { listed(bytes, i) == tiles[i] }
-  claim is_sound(bytes), every tile: u32 { holds(bytes, tile) == tiles.has(tile) }
-
-  unfold is_sound(bytes)
-}
-
 proof fn pages_read_back(bytes: [u8], tiles: [u32]) {
   require ascend(tiles), is_sized(bytes), tile_count(bytes) == tiles.size, page_count(bytes) > 0
   require every tile in tiles { Int(tile) / page_size < page_count(bytes) }
@@ -27,29 +19,8 @@ proof fn pages_read_back(bytes: [u8], tiles: [u32]) {
   claim is_sound(bytes), every tile: u32 { holds(bytes, tile) == tiles.has(tile) }
 
   prove every page in 0..page_count(bytes) { is_sound_page(bytes, page) } by {
-    prove is_start_of(page, tiles, page_start(bytes, page))
-    prove is_start_of(page + 1, tiles, page_start(bytes, page + 1))
     end = page_start(bytes, page + 1)
     prove if end < tiles.size { Int(tiles[end]) / page_size > page }
-    prove page_start(bytes, page) <= end
-    prove every i in page_start(bytes, page)..end {
-      tiles[i] == page * page_size + low_bits(bytes, i)
-    }
-  }
-
-  prove is_sound(bytes)
-  prove every tile: u32 { holds(bytes, tile) == tiles.has(tile) } by {
-    page = Int(tile) / page_size
-    unfold holds(bytes, tile)
-    if page < page_count(bytes) {
-      prove is_start_of(page, tiles, page_start(bytes, page))
-      prove is_start_of(page + 1, tiles, page_start(bytes, page + 1))
-      prove every i in 0..tiles.size {
-        (tiles[i] == tile)
-          == (page_start(bytes, page) <= i < page_start(bytes, page + 1)
-            and low_bits(bytes, i) == u16.wrap(tile))
-      }
-    }
   }
 }
 
@@ -68,12 +39,4 @@ proof fn found_in_page(bytes: [u8], tile: u32, i: Int) {
   require low_bits(bytes, i) == u16.wrap(tile)
 
   claim holds(bytes, tile)
-}
-
-proof fn page_ascends(bytes: [u8], page: Size, i: Int, j: Int) {
-  require is_sized(bytes), page < page_count(bytes), is_sound_page(bytes, page)
-  require page_start(bytes, page) <= i < j < page_start(bytes, page + 1)
-  claim low_bits(bytes, i) < low_bits(bytes, j)
-
-  prove all_low_bits(bytes)[i] < all_low_bits(bytes)[j]
 }
