@@ -103,9 +103,7 @@ pub fn Filter.build_cleared(hazards: [Tile], cleared: [Run]) -> ClearedBuild {
     }
   }
 
-  filter = uncleared.without(false_alarms)
-
-  ClearedBuild { filter, conflicts }
+  ClearedBuild { filter: uncleared.without(false_alarms), conflicts }
 }
 
 // Returns the tiles of these runs that are flagged, in ascending order.
@@ -204,9 +202,10 @@ pub simd fn Filter.may_be_hazard(self, tile: Tile) -> Bool {
   claim never allocates
 
   if @entries.is_empty() { return false }
-  matches = probe.may_be_hazard(@bytes, @entries, tile)
-  index = @exceptions else return matches
-  matches and not index.has(@bytes, tile)
+
+  // The paths part before the probe, so that a filter with no exceptions keeps nothing for later.
+  index = @exceptions else return probe.may_be_hazard(@bytes, @entries, tile)
+  probe.may_be_hazard(@bytes, @entries, tile) and not index.has(@bytes, tile)
 }
 
 // Returns `may_be_hazard` for each tile. With a large filter it's about twice as fast as asking one
