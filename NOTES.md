@@ -1,7 +1,9 @@
 # Notes
 
 ## Open questions
-None.
+- Queries on the corridor's filter may take one and a half times as long. Which queries? I took it to
+  mean a rover's: routes, scattered tiles and the corridor itself, which take up to 1.25 times. Asking
+  mostly about hazards or removed false alarms, in random order, takes 1.5 to 1.7 times.
 
 ## Rules that must always hold
 1. A tile that I gave as a hazard is never reported safe, even if I listed it twice, and whatever I

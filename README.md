@@ -1,6 +1,7 @@
 # ribbon
 A compact filter that tells a rover which of a billion terrain tiles might be hazardous. It takes
-about 6.7 bits per hazard, flags every hazard, and wrongly flags about 1 safe tile in 64.
+about 6.7 bits per hazard, flags every hazard, and wrongly flags about 1 safe tile in 64. Ground that
+mission control has cleared gets no false alarms.
 
 Add it to a program with `stet add PATH/TO/THIS/FOLDER rover/ribbon`. A tile is any `u32`.
 
@@ -22,13 +23,34 @@ fn main() {
 | Call | What it does |
 |-|-|
 | `Filter.build(hazards)` | Builds a filter, on all cores. Order and repeats make no difference. |
-| `filter.may_be_hazard(tile)` | True for every hazard, and for about 1 safe tile in 64. |
+| `Filter.build_cleared(hazards, runs)` | The same, with no false alarms on those runs of tiles. It gives a `filter` and its `conflicts`. |
+| `filter.may_be_hazard(tile)` | True for every hazard, and for about 1 safe tile in 64 outside any cleared ground. |
 | `filter.screen(tiles)` | The same for a list of tiles, about twice as fast on a large filter. Over 16,384 tiles are shared among the cores. |
 | `filter.saved()` | The bytes to save. They're also nearly all the memory that the filter uses. |
 | `Filter.load(bytes)` | Checks saved bytes and takes them over, or fails and says what's wrong. |
 
-The demo surveys a made-up terrain, sends its filter to a rover, and draws what the rover sees near
-a crater: `stet build demo/main.stet -o tmp/demo && tmp/demo`.
+The demo surveys a made-up terrain, clears a corridor across a crater, sends its filter to a rover,
+and draws what the rover sees: `stet build demo/main.stet -o tmp/demo && tmp/demo`.
+
+## Cleared ground
+```stet
+import rover/ribbon { Filter, Run }
+
+fn main() {
+  built = Filter.build_cleared([17, 40_017, 999_999_999], [Run { first: 0, last: 999 }])
+  Console.print("{built.conflicts}")  // [17]
+
+  filter = Filter.load(built.filter.saved())
+  Console.print("{filter.screen([17, 30])}")  // [true, false]. Uncleared, 30 is a false alarm.
+}
+```
+A run includes both its ends, and holds no tiles if its first is after its last. Runs may come in any
+order, touch, overlap or repeat. A hazard on cleared ground is still flagged, and is listed in
+`conflicts`, in ascending order and once. Answers outside the cleared ground don't change.
+
+The bytes depend only on which tiles are hazards and which are cleared. If no false alarm was removed,
+they're the same as `build`'s. Otherwise they're version 2 of the format, which earlier releases
+refuse, so update the rover first. Filters that were saved earlier still load.
 
 ## How it works
 The hazards are divided by a hash among shards of about 8,192 (core/shards.stet), after they've been
@@ -41,6 +63,10 @@ room (core/solver.stet). From the fifth attempt on, the seed comes from a digest
 hazards, so that they can't be chosen to defeat one seed after another. A query reads its shard's
 table entry and 96 neighboring bytes (core/probe.stet), and a list is hashed eight tiles at a time
 (core/screening.stet). The format is described in core/layout.stet.
+
+To clear ground, a build screens each cleared tile once, a batch at a time (core/ground.stet). The
+false alarms that it finds are saved after the slots, as exceptions (core/exceptions.stet). A query
+only searches those if the slots flag its tile.
 
 The proofs meet in core/slots.stet, which says what it means for slots to solve an equation. A build
 is proved to write such slots, and both kinds of query to test just that. The longer lemmas are in
@@ -64,12 +90,36 @@ hazard that's listed, and about 4 more for each repeat.
 The benchmark builds, saves and loads twenty such filters, and asks each about ten million tiles. It
 spends about 3.5 s in the package: `stet build bench/main.stet -o tmp/bench && tmp/bench`.
 
+### What clearing costs
+About 1 cleared tile in 64 is a false alarm. Each one that's removed adds at most 4 bytes, plus 8 in
+all, and nearer 2 when there are many. Queries search the saved bytes, so the rover needs no other
+memory for them. With 4 million hazards:
+
+| Cleared | Filter | Bits per hazard | Build |
+|-|-:|-:|-:|
+| Nothing | 3.34 MB | 6.7 | 35 ms |
+| A corridor of 10 million tiles, in 25,000 runs | 3.71 MB | 7.4 | 0.12 s, or 0.35 s on one core |
+| The same, listed 1,000 times | 3.71 MB | 7.4 | 0.3 s |
+| All billion tiles | 34.5 MB | 69 | 6 s, or 13 s on one core |
+
+A build that clears also sorts a copy of the hazards, which takes 8 bytes each, and lists the flagged
+tiles. Clearing the billion peaks at about 270 MB.
+
+With the corridor, queries about routes or scattered tiles take 1.0 to 1.25 times as long. The worst
+case is asking only about hazards or removed false alarms, in random order, which takes about 1.5
+times as long singly and 1.7 through `screen`. To time all this, run
+`stet build bench/clearing.stet -o tmp/clearing && tmp/clearing`.
+
 ## How far you can rely on it
 **Proved** (the claims are in ribbon.stet and proved.stet):
 - A built filter flags every hazard, however often it was listed, through `may_be_hazard` and
   through `screen`, and also once it's saved and loaded. This covers dropping the repeats, dividing
   the hazards among shards, elimination, back substitution, the retries and writing the bytes.
   Nothing has to be checked at run time for it to hold.
+- Whatever is cleared, every hazard is still flagged, no other cleared tile is, and every remaining
+  tile answers as in the filter of the hazards alone. That too holds for both kinds of query, before
+  and after a save and a load.
+- The conflicts are just the hazards on cleared ground, in ascending order, each once.
 - A filter of no hazards flags nothing.
 - On any filter that loads, `screen` gives each tile the answer that `may_be_hazard` does. The two
   formulas for where a band starts always agree (core/equation.stet).
@@ -77,7 +127,8 @@ spends about 3.5 s in the package: `stet build bench/main.stet -o tmp/bench && t
   each retry has a different seed or more room than the attempt before it (core/solver.stet).
 - A build never panics, unless its filter would outgrow the format's limit of 206 GB.
 - A saved filter always loads, and then gives the same answer for every tile.
-- A saved filter is refused if any one byte is changed, if it's cut short, or if bytes are added.
+- A saved filter, cleared or not, is refused if any one byte is changed, if it's cut short, or if
+  bytes are added.
 - No bytes can make `load` panic or hang. On a filter that loaded, neither can `may_be_hazard` or
   `screen`. The compiler also checks that `may_be_hazard` never allocates, but only in this
   package's own native builds, and not in yours.
@@ -101,8 +152,12 @@ spends about 3.5 s in the package: `stet build bench/main.stet -o tmp/bench && t
 - The size, the rate of false alarms and the speed, with 4 million hazards (test/full_size.stet).
 - Which seed each retry gets, and that a few thousand hazards which are chosen to force retries
   still take under 7.5 bits each (ribbon.tests).
-- That the hazards' order, their repeats and the number of cores change none of a filter's bytes.
-- That later changes keep the hashing and the format. A filter from the first release has to flag
+- What clearing adds to a filter's size, and that it changes no bytes if it removes no false alarm.
+  Its times are measured by hand, and the tests only set loose limits. slow/whole_terrain.stet clears
+  the billion and asks about every tile, and has to be run by hand too.
+- That how the hazards and the cleared ground are listed, and the number of cores, change none of a
+  filter's bytes.
+- That later changes keep the hashing and the format. A saved filter of each version has to flag
   its hazards still (tests/saving.tests), and a build's bytes and a query's answers are compared
   with plain versions (core/plain.tests).
 - Which reason a refusal gives.
