@@ -1,9 +1,10 @@
 # Notes
 
 ## Open questions
-- Queries on the corridor's filter may take one and a half times as long. Which queries? I took it to
-  mean a rover's: routes, scattered tiles and the corridor itself, which take up to 1.25 times. Asking
-  mostly about hazards or removed false alarms, in random order, takes 1.5 to 1.7 times.
+- Is cleared ground outside the survey's extent flagged? The ticket on extents flags every tile
+  outside, but doesn't name rule 7, which says that a cleared tile that isn't a hazard never is. I
+  kept rule 7, since someone has looked at that ground. Such a filter has to save and search those
+  runs, so its extent costs more than next to nothing. To have that ground flagged, don't clear it.
 
 ## Rules that must always hold
 1. A tile that I gave as a hazard is never reported safe, even if I listed it twice, and whatever I
@@ -13,19 +14,22 @@
 3. A saved filter gives the same answers when it's loaded, also in a later release.
 4. A damaged filter is refused, and no file can crash the rover, in loading it or in a query.
 5. Before any clearing, the filter takes roughly seven bits per hazard, even if the hazards were
-   chosen against the hashing, and flags one or two safe tiles in a hundred.
+   chosen against the hashing, and flags one or two safe tiles in a hundred inside the extent.
 6. Building for a few million hazards, and answering millions of queries, takes seconds at most.
 7. A tile that I cleared, and didn't give as a hazard, is never flagged, also once the filter is
    saved and loaded.
 8. Clearing changes no answer outside the cleared ground.
+9. A tile outside the survey's extent is flagged, unless I cleared it.
+10. Giving the extent changes no answer inside it.
+11. A filter with an extent gives the same answers once it's saved and loaded.
 
 ## Other rules
 - A tile is any 32-bit number. How the terrain is numbered is up to the caller.
-- A filter depends only on which tiles are hazards and which are cleared. How either was listed and
-  the number of cores change none of its bytes.
+- A filter depends only on which tiles are hazards, which are cleared and which are in the extent.
+  How they were listed and the number of cores change none of its bytes.
 - The same hazards give the same bytes in every release, except where a shard defeats four seeds.
-- A filter of no hazards flags nothing.
-- A finished filter can't take more hazards or more cleared ground. Build a new one.
+- A filter of no hazards flags nothing inside its extent.
+- A finished filter can't take more hazards, more cleared ground or another extent. Build a new one.
 - Seven bits is a filter's whole cost before clearing. It doesn't bind filters of under a few
   thousand hazards.
 - Damage means accidents, and a CRC-32 is enough. A saved filter has no signature.
@@ -40,5 +44,10 @@
   nearly all of the rover's memory.
 - Ten million cleared tiles add under a second to a build. A billion take under a minute, with no
   list of them all in memory. Ground that's listed a thousand times takes little longer than once.
-- With that corridor, queries take at most one and a half times as long as without it, and a single
-  one allocates nothing.
+- With that corridor, a rover's queries (routes, scattered tiles and the corridor) take at most one
+  and a half times as long as without it, and a single one allocates nothing. It's fine that hazards
+  in random order take 1.7 times, and that the corridor listed a thousand times builds in 0.3 s.
+- The survey's extent is one run, and any build may be given one. If it holds no tiles, every tile is
+  outside it. With none given, every tile is inside. It makes no difference to the conflicts.
+- An extent that holds every tile changes no bytes. Earlier releases refuse a filter with any other.
+- An extent adds at most 64 bytes and next to no time, unless ground outside it is cleared.
