@@ -11,6 +11,20 @@ const runs_per_slot = 32
 // Both ends are included. If `first` is after `last`, the run holds no tiles.
 pub data Run { first: u32, last: u32 }
 
+pub const all_tiles = Run { first: 0, last: 0xffff_ffff }
+pub const no_tiles = Run { first: 1, last: 0 }
+
+pub inline fn Run.has(self, tile: u32) -> Bool { @first <= tile <= @last }
+
+pub inline fn Run.is_empty(self) -> Bool { @first > @last }
+
+// Whether each run holds a tile, and ends before the next one starts.
+pub spec fn are_in_order(runs: [Run]) -> Bool {
+  every j in 0..runs.size {
+    runs[j].first <= runs[j].last and every i in 0..j { runs[i].last < runs[j].first }
+  }
+}
+
 pub spec fn covers(runs: [Run], tile: u32) -> Bool {
   any run in runs { run.first <= tile <= run.last }
 }
@@ -42,7 +56,7 @@ fn thinned(runs: [Run]) -> List<Run> {
   claim terminates
 
   slots = runs.size / runs_per_slot + 1
-  var recent = List.filled(slots, Run { first: 1, last: 0 }), kept = List<Run>()
+  var recent = List.filled(slots, no_tiles), kept = List<Run>()
   for run in runs {
     invariant recent.size == slots,
       every each in recent { each.first > each.last or kept.has(each) }

@@ -1,0 +1,157 @@
+// The ground that someone has looked at, as bytes that a query can search where they are. That's
+// the survey's extent, and any ground outside it that was cleared. Numbers are little-endian.
+//
+//   8 bytes           the extent's first and last tiles, which are 1 and 0 if it holds none
+//   4 bytes           the number of cleared runs outside it
+//   8 bytes per run   its first and last tiles. Each run ends before the next one starts
+
+import ./exceptions { Offset }
+import ./ground { Run, no_tiles }
+
+const header_size = 12
+const run_size = 8
+
+// Whether the bytes follow the format above.
+pub spec fn is_sound(bytes: [u8]) -> Bool {
+  opaque
+
+  claim if result { is_sized(bytes) }
+
+  is_sized(bytes) and ground.are_in_order(runs_in(bytes))
+}
+
+pub spec fn is_sized(bytes: [u8]) -> Bool {
+  header_size <= bytes.size < 1 << 36 and bytes.size == header_size + run_size * run_count(bytes)
+}
+
+spec fn runs_in(bytes: [u8]) -> [Run] {
+  opaque
+
+  require is_sized(bytes)
+  claim result.size == run_count(bytes)
+  claim every i in 0..result.size { result[i] == listed(bytes, i) }
+
+  range_list(0, run_count(bytes)).map(i => listed(bytes, i))
+}
+
+// Whether someone has looked at a tile.
+pub spec fn holds(bytes: [u8], tile: u32) -> Bool {
+  opaque
+
+  require is_sound(bytes)
+
+  run_at(bytes, 0).has(tile) or ground.covers(runs_in(bytes), tile)
+}
+
+pub fn encode(extent: Run, cleared: [Run]) -> List<u8> {
+  require cleared.size < 1 << 32
+  proved require ground.are_in_order(cleared)
+  claim is_sound(result), result.size == header_size + run_size * cleared.size
+  claim every tile: u32 {
+    holds(result, tile) == (extent.has(tile) or ground.covers(cleared, tile))
+  }
+
+  claim never panics
+  claim terminates
+
+  var bytes = List<u8>()
+  bytes.put_le64(word_of(if extent.is_empty() { no_tiles } else { extent }))
+  bytes.put_le32(u32(cleared.size))
+  bytes.put_le64s(cleared, word_of)
+  bytes
+}
+
+fn word_of(run: Run) -> u64 { u64(run.first) + (u64(run.last) << 32) }
+
+// Returns the size of the coverage that these bytes start with. If they're cut short, that's more
+// than they have.
+pub fn size_at_start(bytes: [u8]) -> Size {
+  if bytes.size < header_size { header_size } else { header_size + run_size * run_count(bytes) }
+}
+
+// Whether each run holds a tile, and ends before the next one starts. A search relies on both.
+pub fn is_in_order(bytes: [u8]) -> Bool {
+  proved require is_sized(bytes)
+  claim result == is_sound(bytes)
+  claim never panics
+  claim terminates
+
+  for i in 0..run_count(bytes) {
+    if listed(bytes, i).is_empty() { return false }
+    if i > 0 and listed(bytes, i - 1).last >= listed(bytes, i).first { return false }
+  }
+
+  true
+}
+
+// The extent, and where the cleared runs are within a filter's bytes.
+pub data Index { extent: Run, runs: u32, runs_at: Offset }
+
+// The coverage's own bytes start at byte `at` of the filter's.
+pub fn Index.of(bytes: [u8], at: Size) -> Index {
+  require bytes.size >= header_size, at < 1 << 40
+
+  Index { extent: run_at(bytes, 0), runs: u32(run_count(bytes)), runs_at: at + header_size }
+}
+
+// The coverage's own bytes.
+pub spec fn Index.bytes_in(self, filter: [u8]) -> [u8] {
+  at = @runs_at - header_size
+  end = @runs_at + run_size * @runs
+  if 0 <= at and end <= filter.size { filter[at..end] } else { [] }
+}
+
+// Whether this index describes a sound coverage within a filter's bytes.
+pub spec fn Index.is_for(self, filter: [u8]) -> Bool {
+  bytes = @bytes_in(filter)
+  is_sound(bytes) and @extent == run_at(bytes, 0) and @runs == run_count(bytes)
+}
+
+pub inline fn Index.has(self, filter: [u8], tile: u32) -> Bool {
+  proved require @is_for(filter)
+  claim result == holds(@bytes_in(filter), tile)
+  claim never panics
+  claim terminates
+
+  if @extent.has(tile) { return true }
+  if @runs == 0 { return false }
+
+  // This keeps half of the runs whichever way it goes, so no branch depends on the tile.
+  var start = 0, count = Int(@runs)
+  while count > 1 {
+    decreases count
+
+    half = count / 2
+    if run_at(filter, @runs_at + run_size * (start + half)).first <= tile { start += half }
+    count -= half
+  }
+
+  run_at(filter, @runs_at + run_size * start).has(tile)
+}
+
+// Raises the flag of each tile that nobody has looked at.
+pub simd fn Index.flag_unseen(self, filter: [u8], tiles: [u32], edit flags: [Bool]) {
+  require flags.size == tiles.size
+  proved require @is_for(filter)
+  claim every i in 0..tiles.size {
+    flags[i] == ((old flags)[i] or not holds(@bytes_in(filter), tiles[i]))
+  }
+
+  claim never panics
+  claim terminates
+
+  // With no runs to search, the loop becomes vector code.
+  if @runs == 0 {
+    for i, tile in tiles { flags[i] |= not @extent.has(tile) }
+  } else {
+    for i, tile in tiles { flags[i] |= not @has(filter, tile) }
+  }
+}
+
+fn run_count(bytes: [u8]) -> Size { Int(bytes.load_le32(8)) }
+
+fn listed(bytes: [u8], i: Int) -> Run { run_at(bytes, header_size + run_size * i) }
+
+inline fn run_at(bytes: [u8], at: Int) -> Run {
+  Run { first: bytes.load_le32(at), last: bytes.load_le32(at + 4) }
+}
