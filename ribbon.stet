@@ -10,6 +10,7 @@ pub module
 
 import parallel
 import ./core/building
+import ./core/coverage
 import ./core/exceptions { ascend }
 import ./core/ground { Walk }
 import ./core/layout
@@ -36,11 +37,20 @@ pub spec fn is_on(runs: [Run], tile: Tile) -> Bool { ground.covers(runs, tile) }
 // Why saved bytes weren't loaded.
 pub type Refusal = layout.Refusal
 
-pub type Filter { bytes: List<u8>, entries: probe.Entries, exceptions: exceptions.Index? }
+pub type Filter {
+  bytes: List<u8>,
+  entries: probe.Entries,
+  exceptions: exceptions.Index?,
+  coverage: coverage.Index?,
+}
   claim probe.describes(@entries, @bytes), layout.is_indexed_by(@bytes, @exceptions)
+  claim layout.is_covered_by(@bytes, @coverage)
 
-// Whether false alarms were removed from it, which takes version 2 of the format.
+// Whether false alarms were removed from it, which version 1 of the format can't say.
 pub spec fn Filter.has_exceptions(self) -> Bool { layout.has_exceptions(@bytes) }
+
+// Whether its extent leaves out any tile, which versions 1 and 2 can't say.
+pub spec fn Filter.has_extent(self) -> Bool { layout.has_extent(@bytes) }
 
 // Builds a filter, on all cores. The order of the hazards and any repeats make no difference to it.
 pub fn Filter.build(hazards: [Tile]) -> Filter {
@@ -50,7 +60,7 @@ pub fn Filter.build(hazards: [Tile]) -> Filter {
   }
 
   // Every release can load it.
-  claim not result.has_exceptions()
+  claim not result.has_exceptions(), not result.has_extent()
 
   // Either of these takes a filter of over 200 GB.
   claim never panics except [OutOfRoom.give_up, layout.too_large]
@@ -181,7 +191,9 @@ fn is_among(sorted: [Tile], tile: Tile) -> Bool {
 
 // With nothing to remove, the bytes stay as earlier releases can load them.
 fn Filter.without(take self, false_alarms: [Tile]) -> Filter {
-  proved require not @has_exceptions(), ascend(false_alarms), false_alarms.size < 1 << 32
+  proved require not @has_exceptions(), not @has_extent()
+  proved require ascend(false_alarms), false_alarms.size < 1 << 32
+  claim not result.has_extent()
   claim every tile: Tile {
     result.may_be_hazard(tile) == ((old self).may_be_hazard(tile) and not false_alarms.has(tile))
   }
@@ -201,6 +213,7 @@ pub simd fn Filter.may_be_hazard(self, tile: Tile) -> Bool {
   claim terminates
   claim never allocates
 
+  if @coverage is some(seen) and not seen.has(@bytes, tile) { return true }
   if @entries.is_empty() { return false }
 
   // The paths part before the probe, so that a filter with no exceptions keeps nothing for later.
@@ -236,6 +249,7 @@ fn Filter.screen_part(self, tiles: [Tile], edit flags: [Bool]) {
 
   screening.screen(@bytes, @entries, tiles, edit flags)
   if @exceptions is some(index) { index.unflag(@bytes, tiles, edit flags) }
+  if @coverage is some(seen) { seen.flag_unseen(@bytes, tiles, edit flags) }
 }
 
 // Returns the bytes to save. They're also nearly all the memory that the filter uses.
@@ -252,6 +266,7 @@ pub fn Filter.load(take saved: List<u8>) -> Filter fails Refusal {
   Filter {
     entries: probe.entries_of(saved),
     exceptions: layout.exceptions_index(saved),
+    coverage: layout.coverage_index(saved),
     bytes: saved,
   }
 }

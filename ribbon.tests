@@ -236,3 +236,16 @@ test "clearing agrees with a plain version" (seed: u32) {
   expect built.filter.screen(tiles) == expected
   expect tiles.map(tile => built.filter.may_be_hazard(tile)) == expected
 }
+
+test "a saved extent flags what's outside it and its runs, and changes no other answer" (
+  seed: u32,
+) {
+  tiles = List.filled_by(600, i => u32(i))
+  alone = each(forged(seed), Filter.build([]).saved().list(), Filter.build(tiles).saved().list())
+  before = Filter.load(each(alone, layout.with_exceptions(alone, [5, 15, 200, 550])))
+  runs = [Run { first: 10, last: 19 }]
+  filter = Filter.load(layout.with_extent(before.saved(), Run { first: 100, last: 499 }, runs))
+  expected = tiles.map(tile => before.may_be_hazard(tile) or tile is not 10..=19 | 100..=499)
+  expect tiles.map(tile => filter.may_be_hazard(tile)) == expected
+  expect filter.screen(tiles) == expected
+}

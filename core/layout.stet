@@ -2,17 +2,20 @@
 // copy. Numbers are little-endian.
 //
 //   4 bytes              "RHRF"
-//   4 bytes              the format's version, which is 2 if there are exceptions, or else 1
+//   4 bytes              the version: 1, or 2 with exceptions, 3 with an extent and 4 with both
 //   4 bytes              the number of shards
 //   8 bytes per shard    its first block, and its seed. It ends where the next shard begins
 //   4 bytes              the number of blocks, which is where the last shard ends
 //   48 bytes per block   six words, one for each fingerprint bit of the block's 64 slots
-//   the rest             in version 2, the exceptions: tiles that aren't flagged (exceptions.stet)
+//   12 bytes or more     with an extent, the ground that someone has looked at (coverage.stet)
+//   the rest             any exceptions, which are tiles that aren't flagged (exceptions.stet)
 //   4 bytes              the CRC-32 of all the bytes before
 
 import crc
+import ./coverage
 import ./equation { Hasher, fingerprint_bits, key_of, min_blocks }
 import ./exceptions
+import ./ground { Run }
 import ./shards as sharding
 import ./slots
 import ./solver { Solution }
@@ -22,6 +25,8 @@ part proofs/encoding
 const magic = "RHRF"
 const version = 1
 const version_with_exceptions = 2
+const version_with_extent = 3
+const version_with_both = 4
 const table_at = 12
 pub const block_size = 8 * fingerprint_bits
 
@@ -31,7 +36,8 @@ Refusal is Shown {
   fn text(self) -> Text {
     match self {
       :not_a_filter => "this isn't a saved hazard filter"
-      :unknown_version(found) => "the filter has version {found} of the format, and not {version} or {version_with_exceptions}"
+      :unknown_version(found) =>
+        "the filter has version {found} of the format, and not {version} to {version_with_both}"
       :wrong_size => "the filter is damaged: its size isn't what its header says"
       :bad_checksum => "the filter is damaged: its checksum is wrong"
       :bad_shard(shard) => "the filter is damaged: shard {shard} has impossible bounds"
@@ -41,7 +47,8 @@ Refusal is Shown {
 
 pub fn encode(shards: [Solution]) -> List<u8> {
   require shards.size < 1 << 31  // Each has two blocks or more, so no more could fit.
-  claim is_intact(result), not has_exceptions(result), shard_count(result) == shards.size
+  claim is_intact(result), not has_exceptions(result), not has_extent(result)
+  claim shard_count(result) == shards.size
   claim every i, shard in shards {
     hasher_of(result, i) == shard.hasher() and words_of(result, i) == shard.words
   }
@@ -82,8 +89,10 @@ pub fn encode(shards: [Solution]) -> List<u8> {
 // Returns a filter that doesn't flag these tiles, and is otherwise the same. They have to ascend.
 pub fn with_exceptions(filter: [u8], tiles: [u32]) -> List<u8> {
   require 0 < tiles.size < 1 << 32
-  proved require is_intact(filter), not has_exceptions(filter), exceptions.ascend(tiles)
+  proved require is_intact(filter), not has_exceptions(filter), not has_extent(filter)
+  proved require exceptions.ascend(tiles)
   claim is_intact(result), has_exceptions(result), result.size <= filter.size + 8 + 4 * tiles.size
+  claim not has_extent(result)
   claim every tile: u32 {
     flags(result, tile) == (flags(filter, tile) and not tiles.has(tile))
   }
@@ -102,6 +111,31 @@ pub fn with_exceptions(filter: [u8], tiles: [u32]) -> List<u8> {
   bytes
 }
 
+// Returns a filter that also flags every tile that's neither in the extent nor in a cleared run.
+pub fn with_extent(filter: [u8], extent: Run, cleared: [Run]) -> List<u8> {
+  require cleared.size < 1 << 32
+  proved require is_intact(filter), not has_extent(filter), ground.are_in_order(cleared)
+  claim is_intact(result), has_extent(result), has_exceptions(result) == has_exceptions(filter)
+  claim result.size == filter.size + 12 + 8 * cleared.size
+  claim every tile: u32 {
+    flags(result, tile)
+      == (flags(filter, tile) or not (extent.has(tile) or ground.covers(cleared, tile)))
+  }
+
+  claim never panics
+  claim terminates
+
+  seen = coverage.encode(extent, cleared)
+  var bytes = List<u8>()
+  bytes.reserve_exact(filter.size + seen.size)
+  bytes.extend(filter[..coverage_at(filter)])
+  bytes.store_le32(4, if has_exceptions(filter) { version_with_both } else { version_with_extent })
+  bytes.extend(seen)
+  bytes.extend(exceptions_in(filter))
+  bytes.put_le32(crc.crc32(0, bytes))
+  bytes
+}
+
 // The format counts blocks in 32 bits, which allows for 206 GB. A filter of every tile needs
 // under 4.
 pub fn too_large(blocks: Int) -> never {
@@ -114,7 +148,9 @@ pub fn too_large(blocks: Int) -> never {
 pub spec fn is_intact(bytes: [u8]) -> Bool {
   table_at <= bytes.size < 1 << 40  // The 32-bit counts allow no more.
     and bytes.starts_with(magic)
+    and version <= bytes.load_le32(4) <= version_with_both
     and has_sound_table(bytes)
+    and has_sound_coverage(bytes)
     and has_sound_exceptions(bytes)
     and bytes.load_le32(bytes.size - 4) == crc.crc32_of(0, bytes[..bytes.size - 4])
 }
@@ -130,11 +166,18 @@ spec fn has_sound_table(bytes: [u8]) -> Bool {
     }
 }
 
-spec fn has_sound_exceptions(bytes: [u8]) -> Bool {
+spec fn has_sound_coverage(bytes: [u8]) -> Bool {
   require has_sound_table(bytes)
 
+  if not has_extent(bytes) { return true }
+  exceptions_at(bytes) <= bytes.size - 4 and coverage.is_sound(coverage_in(bytes))
+}
+
+spec fn has_sound_exceptions(bytes: [u8]) -> Bool {
+  require has_sound_table(bytes), has_sound_coverage(bytes)
+
   if has_exceptions(bytes) { return exceptions.is_sound(exceptions_in(bytes)) }
-  bytes.load_le32(4) == version and exceptions_in(bytes).is_empty()
+  exceptions_in(bytes).is_empty()
 }
 
 // Whether a filter flags a tile.
@@ -143,6 +186,7 @@ pub spec fn flags(bytes: [u8], tile: u32) -> Bool {
 
   require is_intact(bytes)
 
+  if has_extent(bytes) and not coverage.holds(coverage_in(bytes), tile) { return true }
   matches(bytes, tile)
     and not (has_exceptions(bytes) and exceptions.holds(exceptions_in(bytes), tile))
 }
@@ -195,13 +239,14 @@ pub fn check(bytes: [u8]) fails Refusal {
 
   if not bytes.starts_with(magic) { fail :not_a_filter }
   if bytes.size < table_at { fail :wrong_size }
-  if bytes.load_le32(4) != version and not has_exceptions(bytes) {
+  if not version <= bytes.load_le32(4) <= version_with_both {
     fail :unknown_version(bytes.load_le32(4))
   }
 
   shards = shard_count(bytes)
   if bytes.size < total_size(shards, 0) { fail :wrong_size }
   if bytes.size < total_size(shards, first_block(bytes, shards)) { fail :wrong_size }
+  if bytes.size - 4 < exceptions_at(bytes) { fail :wrong_size }
 
   rest = exceptions_in(bytes)
   fits = if has_exceptions(bytes) { exceptions.has_right_size(rest) } else { rest.is_empty() }
@@ -217,6 +262,7 @@ pub fn check(bytes: [u8]) fails Refusal {
 
   // No build writes these. A refusal of their own would break callers that match on every case.
   if has_exceptions(bytes) and not exceptions.is_in_order(rest) { fail :not_a_filter }
+  if has_extent(bytes) and not coverage.is_in_order(coverage_in(bytes)) { fail :not_a_filter }
 }
 
 // Whether this says where a filter's exceptions are, or that it has none.
@@ -233,14 +279,44 @@ pub fn exceptions_index(bytes: [u8]) -> exceptions.Index? {
   claim never panics
 
   if not has_exceptions(bytes) { return none }
-  exceptions.Index.of(exceptions_in(bytes), shard_at(bytes, shard_count(bytes)))
+  exceptions.Index.of(exceptions_in(bytes), exceptions_at(bytes))
 }
 
-pub inline fn has_exceptions(bytes: [u8]) -> Bool { bytes.load_le32(4) == version_with_exceptions }
+// Whether this says where a filter's coverage is, or that it has no extent.
+pub spec fn is_covered_by(bytes: [u8], found: coverage.Index?) -> Bool {
+  require is_intact(bytes)
 
-// Returns what's between the last block and the checksum.
-inline fn exceptions_in(bytes: [u8]) -> [u8] {
-  bytes[shard_at(bytes, shard_count(bytes))..bytes.size - 4]
+  index = found else return not has_extent(bytes)
+  has_extent(bytes) and index.is_for(bytes) and index.bytes_in(bytes) == coverage_in(bytes)
+}
+
+pub fn coverage_index(bytes: [u8]) -> coverage.Index? {
+  proved require is_intact(bytes)
+  claim is_covered_by(bytes, result)
+  claim never panics
+
+  if not has_extent(bytes) { return none }
+  coverage.Index.of(coverage_in(bytes), coverage_at(bytes))
+}
+
+pub inline fn has_exceptions(bytes: [u8]) -> Bool {
+  bytes.load_le32(4) == version_with_exceptions or bytes.load_le32(4) == version_with_both
+}
+
+pub inline fn has_extent(bytes: [u8]) -> Bool {
+  bytes.load_le32(4) == version_with_extent or bytes.load_le32(4) == version_with_both
+}
+
+inline fn coverage_in(bytes: [u8]) -> [u8] { bytes[coverage_at(bytes)..exceptions_at(bytes)] }
+
+inline fn exceptions_in(bytes: [u8]) -> [u8] { bytes[exceptions_at(bytes)..bytes.size - 4] }
+
+// This is where the last block ends.
+inline fn coverage_at(bytes: [u8]) -> Size { shard_at(bytes, shard_count(bytes)) }
+
+inline fn exceptions_at(bytes: [u8]) -> Size {
+  at = coverage_at(bytes)
+  if has_extent(bytes) { at + coverage.size_at_start(bytes[at..]) } else { at }
 }
 
 pub inline fn shard_count(bytes: [u8]) -> u32 { bytes.load_le32(8) }

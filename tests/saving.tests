@@ -55,8 +55,9 @@ test "a filter that's cut short or has extra bytes is refused" {
 test "a refusal says what's wrong" {
   saved = sample(9000).saved().list()  // It has two shards.
   expect Filter.load(copy "a list of craters".bytes) fails :not_a_filter
-  expect Filter.load(resealed(with_word(saved, 4, 3))) fails :unknown_version(3)
-  expect Filter.load(resealed(with_word(saved, 4, 2))) fails :wrong_size
+  expect Filter.load(resealed(with_word(saved, 4, 0))) fails :unknown_version(0)
+  expect Filter.load(resealed(with_word(saved, 4, 5))) fails :unknown_version(5)
+  expect Filter.load(resealed(with_word(saved, 4, each(2, 3, 4)))) fails :wrong_size
   expect Filter.load(resealed(with_word(saved, 8, 0xffff_ffff))) fails :wrong_size
   expect Filter.load(with_word(saved, 100, 0)) fails :bad_checksum
   expect Filter.load(resealed(with_word(saved, 20, 1))) fails :bad_shard(0)
@@ -104,7 +105,7 @@ test "edited exceptions are refused, or else both kinds of query agree" (offset:
 test "a refusal reads as a sentence" {
   (refusal, words) = each(
     (Refusal.not_a_filter, "this isn't a saved hazard filter"),
-    (Refusal.unknown_version(3), "the filter has version 3 of the format, and not 1 or 2"),
+    (Refusal.unknown_version(5), "the filter has version 5 of the format, and not 1 to 4"),
     (Refusal.wrong_size, "the filter is damaged: its size isn't what its header says"),
     (Refusal.bad_checksum, "the filter is damaged: its checksum is wrong"),
     (Refusal.bad_shard(3), "the filter is damaged: shard 3 has impossible bounds"),
