@@ -136,3 +136,49 @@ inline fn push_range(edit tiles: List<u32>, start: Size, end: Int) {
 
   for tile in start..end { tiles.push(u32(tile)) }
 }
+
+// Returns the walk's ground that's outside an extent. No two of these runs touch, so they don't
+// depend on how that ground was listed.
+pub fn Walk.outside(self, extent: Run) -> List<Run> {
+  claim are_in_order(result), result.size < 1 << 32
+  claim every tile: u32 {
+    covers(result, tile) == (@covers(tile) and not extent.has(tile))
+  }
+
+  claim never panics
+  claim terminates
+
+  if extent.is_empty() { return @within(all_tiles) }
+
+  var runs = List<Run>()
+  if extent.first > 0 {
+    runs.append(@within(Run { first: 0, last: extent.first - 1 }))
+  }
+
+  if extent.last < all_tiles.last {
+    runs.append(@within(Run { first: extent.last + 1, last: all_tiles.last }))
+  }
+
+  runs
+}
+
+// Cuts the walk's runs down to some bounds, and joins those that touch or overlap.
+fn Walk.within(self, bounds: Run) -> List<Run> {
+  claim are_in_order(result)
+  claim every tile: u32 { covers(result, tile) == (@covers(tile) and bounds.has(tile)) }
+  claim never panics
+  claim terminates
+
+  var joined = List<Run>()
+  for run in @runs {
+    part = Run { first: max(run.first, bounds.first), last: min(run.last, bounds.last) }
+    if part.is_empty() { continue }
+    if edit joined.last() is some(previous) and part.first <= Int(previous.last) + 1 {
+      previous.last = max(previous.last, part.last)
+    } else {
+      joined.push(part)
+    }
+  }
+
+  joined
+}

@@ -34,3 +34,28 @@ test "most repeats are dropped before the sort, and no run is lost" {
   expect kept.size < 5000
   expect runs.all(run => kept.has(run))
 }
+
+test "the ground outside an extent is given as the fewest runs" (
+  ends: List<(u8, u8)>,
+  extent_ends: (u8, u8),
+) {
+  base: u32 = each(0, 0xffff_ff00)
+  runs = ends.map(((first, last)) => Run { first: base + first, last: base + last })
+  extent = Run { first: base + extent_ends.0, last: base + extent_ends.1 }
+  tiles = List
+    .filled_by(256, i => base + u32(i))
+    .filter(tile => runs.any(run => run.first <= tile <= run.last))
+    .filter(tile => tile < extent.first or tile > extent.last)
+
+  outside = Walk.over(runs).outside(extent)
+  expect outside.flat_map(run => walked([run], 256)) == tiles
+  expect outside.size == tiles.count(tile => tile == 0 or not tiles.has(tile - 1))
+}
+
+test "an extent splits a run that passes through it, even at the first and last tiles" {
+  walk = Walk.over([all_tiles])
+  expect walk.outside(all_tiles).is_empty()
+  expect walk.outside(Run { first: 999, last: 600 }) == [all_tiles]
+  expect walk.outside(Run { first: 1, last: 0xffff_fffe })
+    == [Run { first: 0, last: 0 }, Run { first: 0xffff_ffff, last: 0xffff_ffff }]
+}
