@@ -4,7 +4,8 @@
 //     if filter.may_be_hazard(tile) { … }
 //
 // It takes about 6.7 bits per hazard. It flags every hazard, and about 1 safe tile in 64, except
-// on ground that was cleared.
+// on ground that was cleared. If it's told the survey's extent, it also flags the tiles outside
+// that weren't cleared.
 
 pub module
 
@@ -12,7 +13,7 @@ import parallel
 import ./core/building
 import ./core/coverage
 import ./core/exceptions { ascend }
-import ./core/ground { Walk }
+import ./core/ground { Walk, all_tiles }
 import ./core/layout
 import ./core/probe
 import ./core/screening
@@ -53,16 +54,35 @@ pub spec fn Filter.has_exceptions(self) -> Bool { layout.has_exceptions(@bytes) 
 pub spec fn Filter.has_extent(self) -> Bool { layout.has_extent(@bytes) }
 
 // Builds a filter, on all cores. The order of the hazards and any repeats make no difference to it.
-pub fn Filter.build(hazards: [Tile]) -> Filter {
+// It flags every tile outside the survey's extent, since nobody has looked there.
+pub fn Filter.build(hazards: [Tile], extent: Run = all_tiles) -> Filter {
+  claim every hazard in hazards { result.may_be_hazard(hazard) }
+  claim every tile: Tile {
+    result.may_be_hazard(tile) == (not extent.has(tile) or solved(hazards).may_be_hazard(tile))
+  }
+
+  claim if hazards.is_empty() {
+    every tile: Tile { result.may_be_hazard(tile) == not extent.has(tile) }
+  }
+
+  // Every release can load it, unless the extent leaves out a tile.
+  claim not result.has_exceptions(), result.has_extent() == (extent != all_tiles)
+
+  // Either of these takes a filter of over 200 GB.
+  claim never panics except [OutOfRoom.give_up, layout.too_large]
+  claim terminates
+
+  solved(hazards).limited_to(extent, [])
+}
+
+// Returns the filter of the hazards alone.
+fn solved(hazards: [Tile]) -> Filter {
   claim every hazard in hazards { result.may_be_hazard(hazard) }
   claim if hazards.is_empty() {
     every tile: Tile { not result.may_be_hazard(tile) }
   }
 
-  // Every release can load it.
   claim not result.has_exceptions(), not result.has_extent()
-
-  // Either of these takes a filter of over 200 GB.
   claim never panics except [OutOfRoom.give_up, layout.too_large]
   claim terminates
 
@@ -79,8 +99,13 @@ pub fn Filter.build(hazards: [Tile]) -> Filter {
 pub data ClearedBuild { filter: Filter, conflicts: List<Tile> }
 
 // Builds a filter that has no false alarms on the cleared ground, and otherwise answers as
-// `build`'s does. The runs may come in any order, and may overlap.
-pub fn Filter.build_cleared(hazards: [Tile], cleared: [Run]) -> ClearedBuild {
+// `build`'s does. The runs may come in any order, and may overlap. Ground that's cleared stays so
+// even outside the extent.
+pub fn Filter.build_cleared(
+  hazards: [Tile],
+  cleared: [Run],
+  extent: Run = all_tiles,
+) -> ClearedBuild {
   claim every hazard in hazards { result.filter.may_be_hazard(hazard) }
 
   // On cleared ground just the hazards are flagged, and elsewhere no answer changes.
@@ -89,7 +114,7 @@ pub fn Filter.build_cleared(hazards: [Tile], cleared: [Run]) -> ClearedBuild {
       == if is_on(cleared, tile) {
         hazards.has(tile)
       } else {
-        Filter.build(hazards).may_be_hazard(tile)
+        Filter.build(hazards, extent).may_be_hazard(tile)
       }
   }
 
@@ -98,11 +123,14 @@ pub fn Filter.build_cleared(hazards: [Tile], cleared: [Run]) -> ClearedBuild {
   }
 
   claim every i in 1..result.conflicts.size { result.conflicts[i - 1] < result.conflicts[i] }
+  claim result.filter.has_extent() == (extent != all_tiles)
   claim never panics except [OutOfRoom.give_up, layout.too_large]
   claim terminates
 
-  uncleared = Filter.build(hazards)
-  flagged = uncleared.flagged_on(cleared)
+  uncleared = solved(hazards)
+  walk = Walk.over(cleared)
+  cleared_outside = walk.outside(extent)
+  flagged = uncleared.flagged_on(walk)
   (conflicts, false_alarms) = separate(flagged, hazards)
 
   // The format can count them, since a filter that flags anything has a hazard, which isn't one.
@@ -113,23 +141,27 @@ pub fn Filter.build_cleared(hazards: [Tile], cleared: [Run]) -> ClearedBuild {
     }
   }
 
-  ClearedBuild { filter: uncleared.without(false_alarms), conflicts }
+  ClearedBuild {
+    filter: uncleared.without(false_alarms).limited_to(extent, cleared_outside),
+    conflicts,
+  }
 }
 
-// Returns the tiles of these runs that are flagged, in ascending order.
-fn Filter.flagged_on(self, runs: [Run]) -> List<Tile> {
+// Returns the tiles of a whole walk that are flagged, in ascending order.
+fn Filter.flagged_on(self, take walk: Walk) -> List<Tile> {
+  proved require walk.next == 0
   claim ascend(result)
   claim every tile: Tile {
-    result.has(tile) == (is_on(runs, tile) and @may_be_hazard(tile))
+    result.has(tile) == ((old walk).covers(tile) and @may_be_hazard(tile))
   }
 
   claim never panics
   claim terminates
 
-  var walk = Walk.over(runs), flagged = List<Tile>()
+  var flagged = List<Tile>()
   while not walk.is_finished() {
     invariant every tile: Tile {
-      flagged.has(tile) == (tile < walk.next and is_on(runs, tile) and @may_be_hazard(tile))
+      flagged.has(tile) == (tile < walk.next and (old walk).covers(tile) and @may_be_hazard(tile))
     }
 
     decreases (1 << 32) - walk.next + Int(not walk.is_finished())
@@ -205,8 +237,26 @@ fn Filter.without(take self, false_alarms: [Tile]) -> Filter {
   Filter.load(layout.with_exceptions(@bytes, false_alarms)) catch _ { never }
 }
 
-// Returns true for every hazard, and for about 1 safe tile in 64 outside any cleared ground. So
-// false means that it's safe.
+// Flags every tile that's neither in the extent nor cleared. If the extent holds them all, the
+// bytes stay as earlier releases can load them.
+fn Filter.limited_to(take self, extent: Run, cleared: [Run]) -> Filter {
+  proved require not @has_extent(), ground.are_in_order(cleared), cleared.size < 1 << 32
+  claim result.has_exceptions() == (old self).has_exceptions()
+  claim result.has_extent() == (extent != all_tiles)
+  claim every tile: Tile {
+    result.may_be_hazard(tile)
+      == ((old self).may_be_hazard(tile) or not (extent.has(tile) or is_on(cleared, tile)))
+  }
+
+  claim never panics
+  claim terminates
+
+  if extent == all_tiles { return self }
+  Filter.load(layout.with_extent(@bytes, extent, cleared)) catch _ { never }
+}
+
+// Returns true for every hazard. Of the other tiles that weren't cleared, it does for all that are
+// outside the extent, and for about 1 in 64 inside. So false means that it's safe.
 pub simd fn Filter.may_be_hazard(self, tile: Tile) -> Bool {
   claim result == layout.flags(@bytes, tile)
   claim never panics

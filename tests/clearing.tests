@@ -1,18 +1,7 @@
 import ribbon { Filter, Run, Tile }
+import ./asking { flagged, run }
 
 const hazards: List<Tile> = [17, 40_017, 999_999_999]
-
-fn run(first: Tile, last: Tile) -> Run { Run { first, last } }
-
-// Returns the tiles of a run that are flagged, having asked in every way.
-fn flagged(filter: Filter, among: Run) -> List<Tile> {
-  tiles = List.filled_by(Int(among.last - among.first) + 1, i => among.first + u32(i))
-  loaded = Filter.load(filter.saved())
-  flags = tiles.map(tile => filter.may_be_hazard(tile))
-  expect tiles.map(tile => loaded.may_be_hazard(tile)) == flags
-  expect filter.screen(tiles) == flags and loaded.screen(tiles) == flags
-  tiles.filter(tile => filter.may_be_hazard(tile))
-}
 
 test "both ends of a run are cleared" {
   expect flagged(Filter.build(hazards), run(0, 999))

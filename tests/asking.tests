@@ -1,0 +1,19 @@
+// What the tests of clearing and of extents share.
+
+import ribbon { Filter, Run, Tile }
+
+pub fn run(first: Tile, last: Tile) -> Run { Run { first, last } }
+
+pub fn tiles_of(among: Run) -> List<Tile> {
+  List.filled_by(Int(among.last - among.first) + 1, i => among.first + u32(i))
+}
+
+// Returns the tiles of a run that are flagged, having asked in every way.
+pub fn flagged(filter: Filter, among: Run) -> List<Tile> {
+  tiles = tiles_of(among)
+  loaded = Filter.load(filter.saved())
+  flags = tiles.map(tile => filter.may_be_hazard(tile))
+  expect tiles.map(tile => loaded.may_be_hazard(tile)) == flags
+  expect filter.screen(tiles) == flags and loaded.screen(tiles) == flags
+  tiles.filter(tile => filter.may_be_hazard(tile))
+}

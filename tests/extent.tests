@@ -1,0 +1,72 @@
+import ribbon { Filter, Run, Tile }
+import ./asking { flagged, run, tiles_of }
+
+const hazards: List<Tile> = [17, 40_017, 999_999_999]
+const last_tile: Tile = 4_294_967_295
+
+// What the filter of those hazards alone flags, of tiles 0 to 1,002.
+const thirteen: List<Tile> = [17, 30, 54, 119, 296, 553, 554, 588, 695, 761, 911, 935, 980]
+
+// With nothing cleared, both builds have to give the same filter.
+fn built(surveyed: [Tile], extent: Run) -> Filter {
+  filter = Filter.build(surveyed, extent)
+  expect Filter.build_cleared(surveyed, [], extent).filter.saved() == filter.saved()
+  filter
+}
+
+fn flags_all(filter: Filter, among: Run) -> Bool { flagged(filter, among) == tiles_of(among) }
+
+test "both ends of the extent are inside it" {
+  filter = built(hazards, run(10, 999))
+  expect flagged(filter, run(0, 1002)) == tiles_of(run(0, 9)) + thirteen + [1000, 1001, 1002]
+  for tile in [40_017, 999_999_999, last_tile] { expect flags_all(filter, run(tile - 9, tile)) }
+}
+
+test "an extent that holds every tile changes no bytes" {
+  filter = built(hazards, run(0, last_tile))
+  expect filter.saved() == Filter.build(hazards).saved() and filter.saved().size == 124
+  expect flagged(filter, run(0, 1)) == [] and flagged(filter, run(last_tile - 1, last_tile)) == []
+  expect Filter.build_cleared(hazards, [run(30, 553)], run(0, last_tile)).filter.saved()
+    == Filter.build_cleared(hazards, [run(30, 553)]).filter.saved()
+}
+
+test "an extent can leave out just the first and last tiles" {
+  filter = built(hazards, run(1, last_tile - 1))
+  expect flagged(filter, run(0, 1)) == [0]
+  expect flagged(filter, run(last_tile - 1, last_tile)) == [last_tile]
+}
+
+test "with nothing surveyed yet, every tile is flagged" {
+  filter = built(hazards, run(999, 600))
+  expect flags_all(filter, run(0, 1002)) and flags_all(filter, run(last_tile - 99, last_tile))
+  expect filter.saved() == built(hazards, each(run(1, 0), run(last_tile, 0))).saved()
+}
+
+test "a filter of no hazards flags the tiles outside its extent" {
+  expect flagged(built([], run(100, 100)), run(0, 999))
+    == tiles_of(run(0, 99)) + tiles_of(run(101, 999))
+}
+
+test "ground inside the extent can be cleared" {
+  cleared = Filter.build_cleared(hazards, [run(15, 553)], extent: run(10, 999))
+  expect flagged(cleared.filter, run(0, 1002))
+    == tiles_of(run(0, 9)) + [17, 554, 588, 695, 761, 911, 935, 980, 1000, 1001, 1002]
+  expect cleared.conflicts == [17]
+}
+
+test "on cleared ground outside the extent, just the hazards are flagged" {
+  cleared = Filter.build_cleared(hazards, [run(3, 1000)], each(run(100, 599), run(999, 600)))
+  expect flagged(cleared.filter, run(0, 1002)) == [0, 1, 2, 17, 1001, 1002]
+  expect cleared.conflicts == [17]
+}
+
+test "cleared ground outside the extent isn't flagged, even if it had no false alarm" {
+  cleared = Filter.build_cleared(each(hazards, []), [run(31, 53)], run(0, 9))
+  expect flagged(cleared.filter, run(30, 54)) == [30, 54]
+}
+
+test "how the ground outside the extent is listed changes no bytes" {
+  runs = [run(300, 553), run(30, 30), run(31, 400), run(300, 553), run(999, 600)]
+  expect Filter.build_cleared(hazards, runs, run(100, 199)).filter.saved()
+    == Filter.build_cleared(hazards, [run(30, 553)], run(100, 199)).filter.saved()
+}
