@@ -249,3 +249,37 @@ test "a saved extent flags what's outside it and its runs, and changes no other 
   expect tiles.map(tile => filter.may_be_hazard(tile)) == expected
   expect filter.screen(tiles) == expected
 }
+
+test "a build with an extent agrees with a plain version" (seed: u32) {
+  // The ground is at the start, across the edge of a page, or at the very end.
+  base = each(0, 64_000, (1 << 32) - 3000)
+  tiles = List.filled_by(3000, i => u32(base + i))
+  var rng = random.new(seed)
+  hazards = List.filled_by(rng.below(200), _ => tiles[rng.below(3000)])
+
+  // With few places to end, the runs often touch each other, the extent, or the ground's edge.
+  ends = tiles.filter(tile => (Int(tile) - base) % 300 is 0 | 299)
+  runs = List.filled_by(rng.between(1, 8), _ => {
+    Run { first: ends[rng.below(ends.size)], last: ends[rng.below(ends.size)] }
+  })
+
+  (extent, cleared_runs) = (runs[0], runs[1..])
+  cleared = tiles.filter(tile => cleared_runs.any(run => run.first <= tile <= run.last))
+  (surveyed, known) = (Set.of(hazards), Set.of(cleared))
+  alone = Filter.load(plain.build(hazards))
+  expected = tiles.map(tile => {
+    if known.has(tile) { return surveyed.has(tile) }
+    tile < extent.first or tile > extent.last or alone.may_be_hazard(tile)
+  })
+
+  built = Filter.build_cleared(hazards, cleared_runs, extent)
+  expect built.conflicts == cleared.filter(tile => surveyed.has(tile))
+  expect built.filter.screen(tiles) == expected
+  expect tiles.map(tile => built.filter.may_be_hazard(tile)) == expected
+
+  removed = cleared.filter(tile => alone.may_be_hazard(tile) and not surveyed.has(tile))
+  bounds = (extent.first, extent.last)
+  expect built.filter.saved()
+    == plain.with_extent(plain.without(alone.saved(), removed), bounds, cleared)
+  expect Filter.build(hazards, extent).saved() == plain.with_extent(alone.saved(), bounds, [])
+}

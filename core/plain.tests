@@ -142,3 +142,28 @@ pub fn without(saved: [u8], false_alarms: [u32]) -> List<u8> {
   bytes.put_le32(crc.crc32(0, bytes))
   bytes
 }
+
+// Returns the bytes of a filter once it's been given an extent, which is a first and a last tile.
+// The cleared tiles have to ascend.
+pub fn with_extent(saved: [u8], extent: (u32, u32), cleared: [u32]) -> List<u8> {
+  (first, last) = if extent.0 <= extent.1 { extent } else { (u32(1), u32(0)) }
+  if first == 0 and last == 0xffff_ffff { return saved.list() }
+
+  var ends = List<u32>()
+  for tile in cleared.filter(tile => tile < first or tile > last) {
+    if ends.last() is some(end) and end + 1 == tile {
+      ends[ends.size - 1] = tile
+    } else {
+      ends.extend([tile, tile])
+    }
+  }
+
+  table_end = 16 + 8 * Int(saved.load_le32(8))
+  blocks_end = table_end + 48 * Int(saved.load_le32(table_end - 4))
+  var bytes = saved[..blocks_end].list()
+  bytes[4] += 2
+  for word in [first, last, u32(ends.size / 2)] + ends { bytes.put_le32(word) }
+  bytes.extend(saved[blocks_end..saved.size - 4])
+  bytes.put_le32(crc.crc32(0, bytes))
+  bytes
+}
