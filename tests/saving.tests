@@ -1,5 +1,6 @@
 import crc
 import ribbon { Filter, Refusal, Run, Tile }
+import ./asking { flagged, run, tiles_of }
 
 fn sample(count: Size) -> Filter { Filter.build(List.filled_by(count, i => u32(i * i))) }
 
@@ -14,6 +15,15 @@ const paged_runs: List<Run> = [Run { first: 0, last: 2999 }, Run { first: 140_00
 fn paged_sample() -> Filter {
   Filter.build_cleared(List.filled_by(100, i => u32(i * i)), paged_runs).filter
 }
+
+fn extent_sample() -> Filter { Filter.build([17, 40_017, 999_999_999], run(10, 999)) }
+
+fn cleared_sample(extent: Run) -> Filter {
+  Filter.build_cleared([17, 40_017, 999_999_999], [run(15, 553)], extent).filter
+}
+
+// Its extent is at byte 120, and the cleared runs on either side of that are at bytes 132 and 140.
+fn straddling_sample() -> Filter { cleared_sample(run(100, 199)) }
 
 // Gives edited bytes a correct checksum, as someone who tampered with them would.
 fn resealed(take bytes: List<u8>) -> List<u8> {
@@ -45,7 +55,15 @@ test "a flipped bit is refused, wherever it is" {
 }
 
 test "a filter that's cut short or has extra bytes is refused" {
-  saved = each(sample(100), listed_sample(), paged_sample()).saved().list()
+  filter = each(
+    sample(100),
+    listed_sample(),
+    paged_sample(),
+    extent_sample(),
+    cleared_sample(run(10, 999)),
+    straddling_sample(),
+  )
+  saved = filter.saved().list()
   for size in 0..4 { expect Filter.load(saved[..size]) fails :not_a_filter }
   for size in 4..saved.size { expect Filter.load(saved[..size]) fails :wrong_size }
   expect Filter.load(saved + [0]) fails :wrong_size
@@ -64,8 +82,9 @@ test "a refusal says what's wrong" {
   expect Filter.load(resealed(with_word(saved, 20, 0xffff_ffff))) fails :bad_shard(1)
 }
 
-test "a cleared filter is refused if any byte is changed, to any value" {
-  saved = listed_sample().saved().list()
+test "a filter with cleared ground or an extent is refused if any byte is changed, to any value" {
+  filter = each(listed_sample(), extent_sample(), cleared_sample(run(10, 999)), straddling_sample())
+  saved = filter.saved().list()
   for at in 0..saved.size {
     for change in 1..256 {
       var damaged = copy saved
@@ -99,6 +118,27 @@ test "edited exceptions are refused, or else both kinds of query agree" (offset:
   at = start + Int(offset) % (filter.saved().size - 4 - start)
   loaded = Filter.load(resealed(with_word(filter.saved(), at, word))) catch _ { return }
   tiles = List.filled_by(2000, i => u32(i / 2 + i % 2 * 140_000))
+  expect loaded.screen(tiles) == tiles.map(tile => loaded.may_be_hazard(tile))
+}
+
+test "an extent takes a version that earlier releases refuse, and can't pass for theirs" {
+  (filter, version) = each((extent_sample(), 3), (cleared_sample(run(10, 999)), 4))
+  expect filter.saved().load_le32(4) == version
+  expect Filter.load(resealed(with_word(filter.saved(), 4, each(1, 2)))) fails :wrong_size
+}
+
+test "cleared runs that a query couldn't search are refused, even with a correct checksum" {
+  saved = straddling_sample().saved().list()
+  expect Filter.load(resealed(with_word(saved, 128, each(1, 3, 0xffff_ffff)))) fails :wrong_size
+
+  // The first run is empty, or reaches the second.
+  expect Filter.load(resealed(with_word(saved, 136, each(14, 200)))) fails :not_a_filter
+}
+
+test "an edited extent is refused, or else both kinds of query agree" (offset: u8, word: u32) {
+  edited = with_word(straddling_sample().saved(), 120 + Int(offset) % 28, word)
+  loaded = Filter.load(resealed(edited)) catch _ { return }
+  tiles = tiles_of(run(0, 999))
   expect loaded.screen(tiles) == tiles.map(tile => loaded.may_be_hazard(tile))
 }
 
@@ -136,4 +176,16 @@ test "the first cleared filter that was saved still answers the same, and is bui
 
   for tile in 140_000..141_000 { expect not loaded.may_be_hazard(u32(tile)) }
   expect paged_sample().saved() == first_cleared
+}
+
+// Nor these.
+const first_with_extent: [u8] = embed "version-3.filter"
+const first_with_both: [u8] = embed "version-4.filter"
+
+test "the first saved filters with an extent still answer the same, and are built the same way" {
+  expect flagged(Filter.load(first_with_extent), run(8, 99)) == [8, 9, 17, 30, 54]
+  expect flagged(Filter.load(first_with_extent), run(970, 1001)) == [980, 1000, 1001]
+  expect flagged(Filter.load(first_with_both), run(13, 555)) == [13, 14, 17, 554, 555]
+  expect extent_sample().saved() == first_with_extent
+  expect straddling_sample().saved() == first_with_both
 }
