@@ -4,6 +4,7 @@
 import random
 import ribbon { Filter, Run, Tile }
 import ../demo/terrain
+import ./timing { compare }
 
 const query_count = 500_000
 
@@ -36,35 +37,4 @@ fn time_build(name: Str, hazards: [Tile], runs: [Run]) -> Filter {
   elapsed = Clock.monotonic() - start
   Console.print("clearing {name}: {elapsed.ms()} ms, {filter.saved().size.with_commas()} bytes")
   filter
-}
-
-// The two filters take turns and keep their best times, since the machine may be busy.
-fn compare(name: Str, tiles: [Tile], alone: Filter, cleared: Filter) {
-  for by_list in [false, true] {
-    var before = 1h, after = 1h
-    for _ in 0..25 {
-      before = min(before, time_queries(alone, tiles, by_list))
-      after = min(after, time_queries(cleared, tiles, by_list))
-    }
-
-    way = if by_list { "by list" } else { "singly" }
-    ratio = after.float_seconds() / before.float_seconds()
-    Console.print("asking about {name}, {way}: {ratio.to_fixed(2)} times as long")
-  }
-}
-
-fn time_queries(filter: Filter, tiles: [Tile], by_list: Bool) -> Duration {
-  start = Clock.monotonic()
-  var flagged = 0
-  for part in tiles.chunks(4000) {
-    flagged += if by_list {
-      filter.screen(part).count(flag => flag)
-    } else {
-      part.count(tile => filter.may_be_hazard(tile))
-    }
-  }
-
-  // Using the count keeps the compiler from dropping the queries.
-  if flagged == 0 { panic("nothing was flagged") }
-  Clock.monotonic() - start
 }

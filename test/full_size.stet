@@ -1,9 +1,9 @@
 // Builds filters of about four million hazards on the billion-tile terrain, with and without
-// cleared ground, and checks their answers, their size and their speed.
+// cleared ground or an extent, and checks their answers, their size and their speed.
 import cores
 import crc
 import random
-import ribbon { Filter, Tile }
+import ribbon { Filter, Run, Tile }
 import ../demo/terrain
 import ./support/checks { check, flagged, timed }
 
@@ -15,6 +15,8 @@ const first_release: u64 = 0x70b9_af9d_7ae2_9f2c
 fn main() {
   spaced = List.filled_by(4_000_000, i => u32(250 * i))
   with_corridor = clear_corridor(spaced)
+  flag_past_the_edge(spaced, with_corridor)
+  survey_the_middle_rows(spaced, with_corridor)
 
   hazards = terrain.survey(10_500, seed: 7)
   surveyed = Set.of(hazards)
@@ -75,6 +77,50 @@ fn clear_corridor(hazards: [Tile]) -> Filter {
   again = timed("clear it a thousand times over", () => Filter.build_cleared(hazards, repeated))
   check(again.filter.saved() == built.filter.saved(), "repeated runs changed the filter")
   built.filter
+}
+
+// The extent is the terrain, and `unlimited` is the corridor's filter without one.
+fn flag_past_the_edge(hazards: [Tile], unlimited: Filter) {
+  extent = Run { first: 0, last: terrain.tile_count - 1 }
+  built = timed("clear a corridor, with an extent", () => {
+    Filter.build_cleared(hazards, terrain.long_corridor(), extent)
+  })
+
+  past_edge = List.filled_by(40_000, i => u32(terrain.tile_count + i))
+  check(unlimited.saved().size == 3_707_890, "the size without an extent changed")
+  check(flagged(unlimited, past_edge).size == 619, "the answers without an extent changed")
+  check(built.filter.saved().size <= 3_707_954, "the extent takes over 64 bytes")
+  check(built.conflicts == tiles_in_columns([20_000, 20_250]), "the extent changed the conflicts")
+
+  var rng = random.new(9)
+  inside = hazards
+    + tiles_in_columns([0, 19_999, 20_001, 20_399, 20_400, 39_999])
+    + terrain.scattered(2_000_000, edit rng)
+  expected = flagged(unlimited, inside)
+  for filter in [built.filter, Filter.load(built.filter.saved())] {
+    check(flagged(filter, past_edge) == past_edge, "a tile past the edge was reported safe")
+    check(flagged(filter, inside) == expected, "an answer changed inside the extent")
+  }
+}
+
+// The extent starts and ends within the corridor, which goes on past it both ways.
+fn survey_the_middle_rows(hazards: [Tile], unlimited: Filter) {
+  extent = Run { first: terrain.tile_at(20_100, 5000), last: terrain.tile_at(20_100, 15_000) }
+  built = timed("clear a corridor that leaves the extent", () => {
+    Filter.build_cleared(hazards, terrain.long_corridor(), extent)
+  })
+
+  tiles = tiles_in_columns([0, 19_999, 20_000, 20_001, 20_099, 20_101, 20_250, 20_399, 20_400])
+  expected = tiles.filter(tile => {
+    if 20_000 <= tile % terrain.columns <= 20_399 { return tile % 250 == 0 }
+    tile < extent.first or tile > extent.last or unlimited.may_be_hazard(tile)
+  })
+
+  check(built.conflicts == tiles_in_columns([20_000, 20_250]), "the extent changed the conflicts")
+  for filter in [built.filter, Filter.load(built.filter.saved())] {
+    check(flagged(filter, hazards) == hazards, "the extent hid a hazard")
+    check(flagged(filter, tiles) == expected, "an answer is wrong in or beside the corridor")
+  }
 }
 
 fn tiles_in_columns(columns: [Int]) -> List<Tile> {

@@ -1,0 +1,46 @@
+// Times what an extent adds to a build of four million hazards, and to a rover's queries.
+//
+//     stet build bench/extent.stet -o tmp/extent && tmp/extent
+import random
+import ribbon { Filter, Run, Tile }
+import ../demo/terrain
+import ./timing { compare }
+
+const query_count = 500_000
+
+fn main() {
+  hazards = List.filled_by(4_000_000, i => u32(250 * i))
+  corridor = terrain.long_corridor()
+  var rng = random.new(1)
+  scattered = terrain.scattered(query_count, edit rng)
+  route = terrain.route(query_count, edit rng)
+  inside = List.filled_by(query_count, _ => {
+    run = corridor[rng.below(corridor.size)]
+    u32(rng.between(run.first, run.last))
+  })
+
+  for cleared in [[], corridor] {
+    Console.print("With {cleared.size.with_commas()} cleared runs")
+    unlimited = time_build("every tile", hazards, cleared, Run { first: 0, last: 0xffff_ffff })
+    for rows in [terrain.rows, terrain.rows / 2] {
+      extent = Run { first: 0, last: u32(rows * terrain.columns - 1) }
+      limited = time_build("{rows.with_commas()} rows", hazards, cleared, extent)
+      compare("scattered tiles", scattered, unlimited, limited)
+      compare("a route", route, unlimited, limited)
+      compare("the corridor", inside, unlimited, limited)
+    }
+  }
+}
+
+// This keeps the best time, since the machine may be busy.
+fn time_build(name: Str, hazards: [Tile], cleared: [Run], extent: Run) -> Filter {
+  var best = 1h, filter = Filter.build([])
+  for _ in 0..10 {
+    start = Clock.monotonic()
+    filter = Filter.build_cleared(hazards, cleared, extent).filter
+    best = min(best, Clock.monotonic() - start)
+  }
+
+  Console.print("an extent of {name}: {best.ms()} ms, {filter.saved().size.with_commas()} bytes")
+  filter
+}
