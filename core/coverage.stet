@@ -5,11 +5,18 @@
 //   4 bytes           the number of cleared runs outside it
 //   8 bytes per run   its first and last tiles. Each run ends before the next one starts
 
+import masks
 import ./exceptions { Offset }
 import ./ground { Run, no_tiles }
 
 const header_size = 12
 const run_size = 8
+
+// How many runs a query compares at once.
+const window = 8
+
+// There's at most one page for this many runs. Along a corridor, a page's then fit in one window.
+const runs_per_page = 2
 
 // Whether the bytes follow the format above.
 pub spec fn is_sound(bytes: [u8]) -> Bool {
@@ -85,14 +92,55 @@ pub fn is_in_order(bytes: [u8]) -> Bool {
 }
 
 // The extent, and where the cleared runs are within a filter's bytes.
-pub data Index { extent: Run, runs: u32, runs_at: Offset }
+pub data Index { extent: Run, runs: u32, runs_at: Offset, pages: Pages }
 
 // The coverage's own bytes start at byte `at` of the filter's.
 pub fn Index.of(bytes: [u8], at: Size) -> Index {
   require bytes.size >= header_size, at < 1 << 40
 
-  Index { extent: run_at(bytes, 0), runs: u32(run_count(bytes)), runs_at: at + header_size }
+  Index {
+    extent: run_at(bytes, 0),
+    runs: u32(run_count(bytes)),
+    runs_at: at + header_size,
+    pages: Pages.of(bytes),
+  }
 }
+
+// Tiles that differ only in their low `bits` share a page. Only the `width` runs from a page's
+// start on can reach into it, so a query searches just those.
+data Pages { bits: PageBits, starts: List<u32>, width: Size }
+
+type PageBits = Int where 0 <= it <= 32
+
+fn Pages.of(bytes: [u8]) -> Pages {
+  runs = run_count(bytes)
+  if runs < window { return Pages { bits: 0, starts: [], width: 0 } }
+
+  bits = page_bits(listed(bytes, runs - 1).last, runs)
+  var starts = List<u32>(), width = 1
+  for i in 0..runs {
+    run = listed(bytes, i)
+    starts.grow_to(page_of(run.last, bits) + 1, u32(i))
+    width = max(width, i + 1 - starts[page_of(run.first, bits)])
+  }
+
+  Pages { bits, starts: starts.map(start => min(start, u32(runs - width))), width }
+}
+
+// A tile past the last run counts as being in the last page, which saves a branch.
+inline fn Pages.start_for(self, tile: u32) -> Size {
+  Int(@starts[min(page_of(tile, @bits), @starts.size - 1)])
+}
+
+fn page_bits(last: u32, runs: Size) -> PageBits {
+  for bits in 0..32 {
+    if page_of(last, bits) * runs_per_page < runs { return bits }
+  }
+
+  32
+}
+
+inline fn page_of(tile: u32, bits: PageBits) -> Size { Int(tile) >> bits }
 
 // The coverage's own bytes.
 pub spec fn Index.bytes_in(self, filter: [u8]) -> [u8] {
@@ -113,20 +161,35 @@ pub inline fn Index.has(self, filter: [u8], tile: u32) -> Bool {
   claim never panics
   claim terminates
 
-  if @extent.has(tile) { return true }
-  if @runs == 0 { return false }
+  @extent.has(tile) or @is_cleared(filter, tile)
+}
+
+inline fn Index.is_cleared(self, filter: [u8], tile: u32) -> Bool {
+  runs = filter[@runs_at..@runs_at + run_size * @runs]
+  if @runs < window { return any_has(runs, @runs, tile) }
 
   // This keeps half of the runs whichever way it goes, so no branch depends on the tile.
-  var start = 0, count = Int(@runs)
-  while count > 1 {
+  var start = @pages.start_for(tile), count = @pages.width
+  while count > window {
     decreases count
 
     half = count / 2
-    if run_at(filter, @runs_at + run_size * (start + half)).first <= tile { start += half }
+    if run_at(runs, run_size * (start + half)).first <= tile { start += half }
     count -= half
   }
 
-  run_at(filter, @runs_at + run_size * start).has(tile)
+  at = run_size * min(start, @runs - window)
+  any_has(runs[at..at + run_size * window], window, tile)
+}
+
+inline fn any_has(runs: [u8], count: Size, tile: u32) -> Bool {
+  var found = false
+  for k in 0..count {
+    word = runs.load_le64(8 * k)
+    found |= ((word & 0xffff_ffff) <= u64(tile)) & (u64(tile) <= (word >> 32))
+  }
+
+  found
 }
 
 // Raises the flag of each tile that nobody has looked at.
@@ -143,8 +206,25 @@ pub simd fn Index.flag_unseen(self, filter: [u8], tiles: [u32], edit flags: [Boo
   // With no runs to search, the loop becomes vector code.
   if @runs == 0 {
     for i, tile in tiles { flags[i] |= not @extent.has(tile) }
-  } else {
-    for i, tile in tiles { flags[i] |= not @has(filter, tile) }
+    return
+  }
+
+  // A branch on the extent couldn't be predicted, so the tiles outside it are found 64 at a time.
+  for group in 0..tiles.size / 64 {
+    @flag_group(filter, tiles.chunk(group, 64), edit flags.chunk(group, 64))
+  }
+
+  for i in tiles.size / 64 * 64..tiles.size { flags[i] |= not @has(filter, tiles[i]) }
+}
+
+inline fn Index.flag_group(self, filter: [u8], tiles: [u32], edit flags: [Bool]) {
+  require tiles.size == 64, flags.size == 64
+
+  var outside = masks.bitmask_x64(k => not @extent.has(tiles[k]))
+  while outside != 0 {
+    i = masks.first_set_bit(outside)
+    flags[i] |= not @is_cleared(filter, tiles[i])
+    outside = masks.clear_first_set_bit(outside)
   }
 }
 
