@@ -263,7 +263,20 @@ pub simd fn Filter.may_be_hazard(self, tile: Tile) -> Bool {
   claim terminates
   claim never allocates
 
-  if @coverage is some(seen) and not seen.has(@bytes, tile) { return true }
+  // Asking this first gives a filter with neither its own copy of the code, which saves no
+  // registers.
+  if @coverage is none and @exceptions is none { return @flags_if_seen(tile) }
+  if @coverage is some(seen) and not seen.extent.has(tile) { return @flags_outside(seen, tile) }
+  @flags_if_seen(tile)
+}
+
+// This is a function of its own, so that its search takes no registers from other queries.
+simd fn Filter.flags_outside(self, seen: coverage.Index, tile: Tile) -> Bool {
+  not seen.is_cleared(@bytes, tile) or @flags_if_seen(tile)
+}
+
+// What the slots and the exceptions say about a tile.
+inline fn Filter.flags_if_seen(self, tile: Tile) -> Bool {
   if @entries.is_empty() { return false }
 
   // The paths part before the probe, so that a filter with no exceptions keeps nothing for later.

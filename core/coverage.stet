@@ -164,7 +164,7 @@ pub inline fn Index.has(self, filter: [u8], tile: u32) -> Bool {
   @extent.has(tile) or @is_cleared(filter, tile)
 }
 
-inline fn Index.is_cleared(self, filter: [u8], tile: u32) -> Bool {
+pub inline fn Index.is_cleared(self, filter: [u8], tile: u32) -> Bool {
   runs = filter[@runs_at..@runs_at + run_size * @runs]
   if @runs < window { return any_has(runs, @runs, tile) }
 
