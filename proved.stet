@@ -4,29 +4,36 @@ import crc
 import ./ribbon { Filter, Run, Tile }
 
 // The rule that the package exists for, by the calls that mission control and a rover make.
-pub fn the_rover_is_warned_of_every_hazard(hazards: [Tile], route: [Tile], step: Size) -> Bool {
-  require step < route.size, hazards.has(route[step])
-  claim result
-
-  filter = Filter.load(Filter.build(hazards).saved()) catch _ { return false }
-  filter.may_be_hazard(route[step]) and filter.screen(route)[step]
-}
-
-pub fn clearing_hides_no_hazard(
+pub fn the_rover_is_warned_of_every_hazard(
   hazards: [Tile],
-  cleared: [Run],
+  extent: Run,
   route: [Tile],
   step: Size,
 ) -> Bool {
   require step < route.size, hazards.has(route[step])
   claim result
 
-  always_answers(Filter.build_cleared(hazards, cleared).filter, route, step, true)
+  filter = Filter.load(Filter.build(hazards, extent).saved()) catch _ { return false }
+  filter.may_be_hazard(route[step]) and filter.screen(route)[step]
+}
+
+pub fn clearing_hides_no_hazard(
+  hazards: [Tile],
+  cleared: [Run],
+  extent: Run,
+  route: [Tile],
+  step: Size,
+) -> Bool {
+  require step < route.size, hazards.has(route[step])
+  claim result
+
+  always_answers(Filter.build_cleared(hazards, cleared, extent).filter, route, step, true)
 }
 
 pub fn safe_cleared_ground_is_never_flagged(
   hazards: [Tile],
   cleared: [Run],
+  extent: Run,
   route: [Tile],
   step: Size,
 ) -> Bool {
@@ -34,20 +41,58 @@ pub fn safe_cleared_ground_is_never_flagged(
   require cleared.any(run => run.first <= route[step] <= run.last)
   claim result
 
-  always_answers(Filter.build_cleared(hazards, cleared).filter, route, step, false)
+  always_answers(Filter.build_cleared(hazards, cleared, extent).filter, route, step, false)
 }
 
 pub fn clearing_changes_no_other_answer(
   hazards: [Tile],
   cleared: [Run],
+  extent: Run,
   route: [Tile],
   step: Size,
 ) -> Bool {
   require step < route.size, cleared.all(run => route[step] < run.first or route[step] > run.last)
   claim result
 
-  before = Filter.build(hazards).may_be_hazard(route[step])
-  always_answers(Filter.build_cleared(hazards, cleared).filter, route, step, before)
+  before = Filter.build(hazards, extent).may_be_hazard(route[step])
+  always_answers(Filter.build_cleared(hazards, cleared, extent).filter, route, step, before)
+}
+
+// The harm that an extent is there to prevent.
+pub fn ground_that_nobody_looked_at_is_flagged(
+  hazards: [Tile],
+  cleared: [Run],
+  extent: Run,
+  route: [Tile],
+  step: Size,
+) -> Bool {
+  require step < route.size, route[step] < extent.first or route[step] > extent.last
+  require cleared.all(run => route[step] < run.first or route[step] > run.last)
+  claim result
+
+  always_answers(Filter.build(hazards, extent), route, step, true)
+    and always_answers(Filter.build_cleared(hazards, cleared, extent).filter, route, step, true)
+}
+
+pub fn an_extent_changes_no_answer_inside_it(
+  hazards: [Tile],
+  cleared: [Run],
+  extent: Run,
+  route: [Tile],
+  step: Size,
+) -> Bool {
+  require step < route.size, extent.first <= route[step] <= extent.last
+  claim result
+
+  alone = Filter.build(hazards).may_be_hazard(route[step])
+  once_cleared = Filter.build_cleared(hazards, cleared).filter.may_be_hazard(route[step])
+  always_answers(Filter.build(hazards, extent), route, step, alone)
+    and always_answers(
+      Filter.build_cleared(hazards, cleared, extent).filter,
+      route,
+      step,
+      once_cleared,
+    )
 }
 
 // Whether a step gets this answer by single query and by list, before and after a save and a load.

@@ -272,11 +272,20 @@ pub simd fn Filter.may_be_hazard(self, tile: Tile) -> Bool {
 
 // This is a function of its own, so that its search takes no registers from other queries.
 simd fn Filter.flags_outside(self, seen: coverage.Index, tile: Tile) -> Bool {
+  proved require layout.is_covered_by(@bytes, seen), not seen.extent.has(tile)
+  claim result == layout.flags(@bytes, tile)
+  claim never panics
+  claim terminates
+
   not seen.is_cleared(@bytes, tile) or @flags_if_seen(tile)
 }
 
 // What the slots and the exceptions say about a tile.
 inline fn Filter.flags_if_seen(self, tile: Tile) -> Bool {
+  claim result == layout.flags_if_seen(@bytes, tile)
+  claim never panics
+  claim terminates
+
   if @entries.is_empty() { return false }
 
   // The paths part before the probe, so that a filter with no exceptions keeps nothing for later.

@@ -96,7 +96,11 @@ pub data Index { extent: Run, runs: u32, runs_at: Offset, pages: Pages }
 
 // The coverage's own bytes start at byte `at` of the filter's.
 pub fn Index.of(bytes: [u8], at: Size) -> Index {
-  require bytes.size >= header_size, at < 1 << 40
+  require at < 1 << 40
+  proved require is_sound(bytes)
+  claim result.describes(bytes), result.runs_at == at + header_size
+  claim never panics
+  claim terminates
 
   Index {
     extent: run_at(bytes, 0),
@@ -112,14 +116,50 @@ data Pages { bits: PageBits, starts: List<u32>, width: Size }
 
 type PageBits = Int where 0 <= it <= 32
 
+// Whether these pages lead a search to each of the runs. If they fit in a window, it needs none.
+spec fn Pages.lead_to(self, runs: [Run]) -> Bool {
+  opaque
+
+  if runs.size < window { return true }
+  @starts.size > 0
+    and every start in @starts { start + @width <= runs.size }
+    and every i in 0..runs.size {
+      page_of(runs[i].last, @bits) < @starts.size
+        and every page in page_of(runs[i].first, @bits)..page_of(runs[i].last, @bits) + 1 {
+          @starts[page] <= i < @starts[page] + @width
+        }
+    }
+}
+
 fn Pages.of(bytes: [u8]) -> Pages {
+  proved require is_sound(bytes)
+  claim result.lead_to(runs_in(bytes))
+  claim never panics
+  claim terminates
+
   runs = run_count(bytes)
   if runs < window { return Pages { bits: 0, starts: [], width: 0 } }
 
   bits = page_bits(listed(bytes, runs - 1).last, runs)
   var starts = List<u32>(), width = 1
+  spec all = runs_in(bytes)
   for i in 0..runs {
+    invariant 1 <= width <= max(i, 1), every start in starts { start < i }
+    invariant starts.size == if i == 0 { 0 } else { page_of(all[i - 1].last, bits) + 1 }
+    invariant every q in 0..starts.size {
+      every p in 0..q { starts[p] <= starts[q] }
+    }
+
+    invariant every j in 0..i {
+      page_of(all[j].last, bits) < starts.size
+        and every page in page_of(all[j].first, bits)..page_of(all[j].last, bits) + 1 {
+          starts[page] <= j < starts[page] + width
+        }
+    }
+
     run = listed(bytes, i)
+    proof pages_ascend(run.first, run.last, bits)
+    proof if i > 0 { pages_ascend(all[i - 1].last, run.last, bits) }
     starts.grow_to(page_of(run.last, bits) + 1, u32(i))
     width = max(width, i + 1 - starts[page_of(run.first, bits)])
   }
@@ -129,6 +169,8 @@ fn Pages.of(bytes: [u8]) -> Pages {
 
 // A tile past the last run counts as being in the last page, which saves a branch.
 inline fn Pages.start_for(self, tile: u32) -> Size {
+  proved require @starts.size > 0
+
   Int(@starts[min(page_of(tile, @bits), @starts.size - 1)])
 }
 
@@ -142,6 +184,26 @@ fn page_bits(last: u32, runs: Size) -> PageBits {
 
 inline fn page_of(tile: u32, bits: PageBits) -> Size { Int(tile) >> bits }
 
+proof fn pages_ascend(low: u32, high: u32, bits: PageBits) {
+  require low <= high
+  claim page_of(low, bits) <= page_of(high, bits)
+}
+
+proof fn search_starts_nearby(pages: Pages, runs: [Run], tile: u32) {
+  require runs.size >= window, pages.lead_to(runs)
+  claim pages.starts.size > 0, pages.start_for(tile) + pages.width <= runs.size
+  claim every i in 0..runs.size {
+    if runs[i].has(tile) {
+      pages.start_for(tile) <= i < pages.start_for(tile) + pages.width
+    }
+  } by {
+    if runs[i].has(tile) {
+      pages_ascend(runs[i].first, tile, pages.bits)
+      pages_ascend(tile, runs[i].last, pages.bits)
+    }
+  }
+}
+
 // The coverage's own bytes.
 pub spec fn Index.bytes_in(self, filter: [u8]) -> [u8] {
   at = @runs_at - header_size
@@ -150,9 +212,13 @@ pub spec fn Index.bytes_in(self, filter: [u8]) -> [u8] {
 }
 
 // Whether this index describes a sound coverage within a filter's bytes.
-pub spec fn Index.is_for(self, filter: [u8]) -> Bool {
-  bytes = @bytes_in(filter)
-  is_sound(bytes) and @extent == run_at(bytes, 0) and @runs == run_count(bytes)
+pub spec fn Index.is_for(self, filter: [u8]) -> Bool { @describes(@bytes_in(filter)) }
+
+pub spec fn Index.describes(self, bytes: [u8]) -> Bool {
+  is_sound(bytes)
+    and @extent == run_at(bytes, 0)
+    and @runs == run_count(bytes)
+    and @pages.lead_to(runs_in(bytes))
 }
 
 pub inline fn Index.has(self, filter: [u8], tile: u32) -> Bool {
@@ -165,12 +231,26 @@ pub inline fn Index.has(self, filter: [u8], tile: u32) -> Bool {
 }
 
 pub inline fn Index.is_cleared(self, filter: [u8], tile: u32) -> Bool {
-  runs = filter[@runs_at..@runs_at + run_size * @runs]
-  if @runs < window { return any_has(runs, @runs, tile) }
+  proved require @is_for(filter), not @extent.has(tile)
+  claim result == holds(@bytes_in(filter), tile)
+  claim never panics
+  claim terminates
+
+  runs = filter[@runs_at..@runs_at + run_size * Int(@runs)]
+  spec all = runs_in(@bytes_in(filter))
+  prove every i in 0..all.size { all[i] == run_at(runs, run_size * i) }
+  if @runs < window { return any_has(runs, 0, @runs, tile) }
+
+  proof search_starts_nearby(@pages, all, tile)
 
   // This keeps half of the runs whichever way it goes, so no branch depends on the tile.
   var start = @pages.start_for(tile), count = @pages.width
   while count > window {
+    invariant 0 <= start, start + count <= @runs
+    invariant every i in 0..all.size {
+      if all[i].has(tile) { start <= i < start + count }
+    }
+
     decreases count
 
     half = count / 2
@@ -178,14 +258,23 @@ pub inline fn Index.is_cleared(self, filter: [u8], tile: u32) -> Bool {
     count -= half
   }
 
-  at = run_size * min(start, @runs - window)
-  any_has(runs[at..at + run_size * window], window, tile)
+  any_has(runs, min(start, @runs - window), window, tile)
 }
 
-inline fn any_has(runs: [u8], count: Size, tile: u32) -> Bool {
+// Whether a tile is in any of the `count` runs from `start` on. This becomes vector code.
+inline fn any_has(runs: [u8], start: Size, count: Size, tile: u32) -> Bool {
+  proved require run_size * (start + count) <= runs.size
+  claim result == any i in start..start + count { run_at(runs, run_size * i).has(tile) }
+  claim never panics
+
+  nearby = runs[run_size * start..run_size * (start + count)]
   var found = false
   for k in 0..count {
-    word = runs.load_le64(8 * k)
+    invariant found == any i in start..start + k { run_at(runs, run_size * i).has(tile) }
+
+    word = nearby.load_le64(run_size * k)
+    prove (word & 0xffff_ffff) == run_at(runs, run_size * (start + k)).first
+    prove (word >> 32) == run_at(runs, run_size * (start + k)).last
     found |= ((word & 0xffff_ffff) <= u64(tile)) & (u64(tile) <= (word >> 32))
   }
 
@@ -211,6 +300,10 @@ pub simd fn Index.flag_unseen(self, filter: [u8], tiles: [u32], edit flags: [Boo
 
   // A branch on the extent couldn't be predicted, so the tiles outside it are found 64 at a time.
   for group in 0..tiles.size / 64 {
+    invariant every j in 0..tiles.size {
+      flags[j] == ((old flags)[j] or (j < 64 * group and not holds(@bytes_in(filter), tiles[j])))
+    }
+
     @flag_group(filter, tiles.chunk(group, 64), edit flags.chunk(group, 64))
   }
 
@@ -219,12 +312,32 @@ pub simd fn Index.flag_unseen(self, filter: [u8], tiles: [u32], edit flags: [Boo
 
 inline fn Index.flag_group(self, filter: [u8], tiles: [u32], edit flags: [Bool]) {
   require tiles.size == 64, flags.size == 64
+  proved require @is_for(filter)
+  claim every i in 0..tiles.size {
+    flags[i] == ((old flags)[i] or not holds(@bytes_in(filter), tiles[i]))
+  }
+
+  claim never panics
+  claim terminates
 
   var outside = masks.bitmask_x64(k => not @extent.has(tiles[k]))
+  spec var from = 0
   while outside != 0 {
+    invariant 0 <= from <= 64,
+      every k in 0..64 {
+        has_bit(outside, k) == (k >= from and not @extent.has(tiles[k]))
+      }
+
+    invariant every k in 0..tiles.size {
+      flags[k] == ((old flags)[k] or (k < from and not holds(@bytes_in(filter), tiles[k])))
+    }
+
+    decreases 64 - from
+
     i = masks.first_set_bit(outside)
     flags[i] |= not @is_cleared(filter, tiles[i])
     outside = masks.clear_first_set_bit(outside)
+    spec from = i + 1
   }
 }
 

@@ -164,13 +164,24 @@ pub fn Walk.outside(self, extent: Run) -> List<Run> {
 
 // Cuts the walk's runs down to some bounds, and joins those that touch or overlap.
 fn Walk.within(self, bounds: Run) -> List<Run> {
-  claim are_in_order(result)
+  claim are_in_order(result), 2 * result.size <= max(Int(bounds.last) - bounds.first + 2, 0)
   claim every tile: u32 { covers(result, tile) == (@covers(tile) and bounds.has(tile)) }
   claim never panics
   claim terminates
 
   var joined = List<Run>()
-  for run in @runs {
+  for done, run in @runs {
+    invariant are_in_order(joined)
+    invariant every tile: u32 {
+      covers(joined, tile) == (covers(@runs[..done], tile) and bounds.has(tile))
+    }
+
+    invariant if joined.last() is some(latest) {
+      bounds.first + 2 * (joined.size - 1) <= latest.first
+        and latest.last <= bounds.last
+        and every i in done..@runs.size { latest.first <= max(@runs[i].first, bounds.first) }
+    }
+
     part = Run { first: max(run.first, bounds.first), last: min(run.last, bounds.last) }
     if part.is_empty() { continue }
     if edit joined.last() is some(previous) and part.first <= Int(previous.last) + 1 {

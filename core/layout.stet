@@ -133,6 +133,7 @@ pub fn with_extent(filter: [u8], extent: Run, cleared: [Run]) -> List<u8> {
   bytes.extend(seen)
   bytes.extend(exceptions_in(filter))
   bytes.put_le32(crc.crc32(0, bytes))
+  proof adding_coverage(filter, seen, bytes)
   bytes
 }
 
@@ -187,6 +188,13 @@ pub spec fn flags(bytes: [u8], tile: u32) -> Bool {
   require is_intact(bytes)
 
   if has_extent(bytes) and not coverage.holds(coverage_in(bytes), tile) { return true }
+  flags_if_seen(bytes, tile)
+}
+
+// Whether it would flag a tile that someone has looked at.
+pub spec fn flags_if_seen(bytes: [u8], tile: u32) -> Bool {
+  require is_intact(bytes)
+
   matches(bytes, tile)
     and not (has_exceptions(bytes) and exceptions.holds(exceptions_in(bytes), tile))
 }

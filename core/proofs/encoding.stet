@@ -102,12 +102,15 @@ proof fn sealing(body: [u8], bytes: [u8], shards: [Solution]) {
 
 // Whether the bytes have a filter's table and blocks, in the same place.
 spec fn has_same_shards(bytes: [u8], filter: [u8]) -> Bool {
-  bytes.size >= filter.size and every i in 8..filter.size - 4 { bytes[i] == filter[i] }
+  require is_intact(filter)
+
+  bytes.size >= filter.size and every i in 8..coverage_at(filter) { bytes[i] == filter[i] }
 }
 
 proof fn adding_exceptions(filter: [u8], set: [u8], bytes: [u8]) {
-  require is_intact(filter), not has_exceptions(filter), exceptions.is_sound(set)
-  require bytes.size == filter.size + set.size, bytes.starts_with(magic), has_exceptions(bytes)
+  require is_intact(filter), not has_exceptions(filter), not has_extent(filter)
+  require exceptions.is_sound(set), bytes.size == filter.size + set.size
+  require bytes.starts_with(magic), bytes.load_le32(4) == version_with_exceptions
   require has_same_shards(bytes, filter), bytes[filter.size - 4..bytes.size - 4] == set
   require bytes.load_le32(bytes.size - 4) == crc.crc32_of(0, bytes[..bytes.size - 4])
   claim is_intact(bytes)
@@ -115,7 +118,47 @@ proof fn adding_exceptions(filter: [u8], set: [u8], bytes: [u8]) {
     flags(bytes, tile) == (flags(filter, tile) and not exceptions.holds(set, tile))
   }
 
-  prove every at in 8..filter.size - 7 { bytes.load_le32(at) == filter.load_le32(at) }
+  keeping_the_table(filter, bytes)
+  prove exceptions_in(bytes) == set
+  prove is_intact(bytes)
+  keeping_the_shards(filter, bytes)
+}
+
+proof fn adding_coverage(filter: [u8], seen: [u8], bytes: [u8]) {
+  require is_intact(filter), not has_extent(filter), coverage.is_sound(seen)
+  require bytes.size == filter.size + seen.size, bytes.starts_with(magic)
+  require has_extent(bytes), has_exceptions(bytes) == has_exceptions(filter)
+  require has_same_shards(bytes, filter)
+  require bytes[coverage_at(filter)..coverage_at(filter) + seen.size] == seen
+  require bytes[coverage_at(filter) + seen.size..bytes.size - 4] == exceptions_in(filter)
+  require bytes.load_le32(bytes.size - 4) == crc.crc32_of(0, bytes[..bytes.size - 4])
+  claim is_intact(bytes)
+  claim every tile: u32 {
+    flags(bytes, tile) == (flags(filter, tile) or not coverage.holds(seen, tile))
+  }
+
+  keeping_the_table(filter, bytes)
+  prove bytes[coverage_at(filter)..].load_le32(8) == seen.load_le32(8)
+  prove exceptions_at(bytes) == coverage_at(filter) + seen.size
+  prove coverage_in(bytes) == seen
+  prove exceptions_in(bytes) == exceptions_in(filter)
+  prove is_intact(bytes)
+  keeping_the_shards(filter, bytes)
+}
+
+proof fn keeping_the_table(filter: [u8], bytes: [u8]) {
+  require is_intact(filter), has_same_shards(bytes, filter)
+  claim has_sound_table(bytes), shard_count(bytes) == shard_count(filter)
+  claim coverage_at(bytes) == coverage_at(filter)
+
+  prove every at in 8..coverage_at(filter) - 3 { bytes.load_le32(at) == filter.load_le32(at) }
+}
+
+proof fn keeping_the_shards(filter: [u8], bytes: [u8]) {
+  require is_intact(filter), is_intact(bytes), has_same_shards(bytes, filter)
+  claim every tile: u32 { matches(bytes, tile) == matches(filter, tile) }
+
+  keeping_the_table(filter, bytes)
   prove every tile: u32 { matches(bytes, tile) == matches(filter, tile) } by {
     if shard_count(filter) > 0 {
       keeping_a_shard(filter, bytes, sharding.shard_of(key_of(tile), shard_count(filter)))
