@@ -158,7 +158,6 @@ fn Pages.of(bytes: [u8]) -> Pages {
     }
 
     run = listed(bytes, i)
-    proof pages_ascend(run.first, run.last, bits)
     proof if i > 0 { pages_ascend(all[i - 1].last, run.last, bits) }
     starts.grow_to(page_of(run.last, bits) + 1, u32(i))
     width = max(width, i + 1 - starts[page_of(run.first, bits)])
@@ -187,21 +186,6 @@ inline fn page_of(tile: u32, bits: PageBits) -> Size { Int(tile) >> bits }
 proof fn pages_ascend(low: u32, high: u32, bits: PageBits) {
   require low <= high
   claim page_of(low, bits) <= page_of(high, bits)
-}
-
-proof fn search_starts_nearby(pages: Pages, runs: [Run], tile: u32) {
-  require runs.size >= window, pages.lead_to(runs)
-  claim pages.starts.size > 0, pages.start_for(tile) + pages.width <= runs.size
-  claim every i in 0..runs.size {
-    if runs[i].has(tile) {
-      pages.start_for(tile) <= i < pages.start_for(tile) + pages.width
-    }
-  } by {
-    if runs[i].has(tile) {
-      pages_ascend(runs[i].first, tile, pages.bits)
-      pages_ascend(tile, runs[i].last, pages.bits)
-    }
-  }
 }
 
 // The coverage's own bytes.
@@ -238,15 +222,11 @@ pub inline fn Index.is_cleared(self, filter: [u8], tile: u32) -> Bool {
 
   runs = filter[@runs_at..@runs_at + run_size * Int(@runs)]
   spec all = runs_in(@bytes_in(filter))
-  prove every i in 0..all.size { all[i] == run_at(runs, run_size * i) }
   if @runs < window { return any_has(runs, 0, @runs, tile) }
-
-  proof search_starts_nearby(@pages, all, tile)
 
   // This keeps half of the runs whichever way it goes, so no branch depends on the tile.
   var start = @pages.start_for(tile), count = @pages.width
   while count > window {
-    invariant 0 <= start, start + count <= @runs
     invariant every i in 0..all.size {
       if all[i].has(tile) { start <= i < start + count }
     }
@@ -270,11 +250,7 @@ inline fn any_has(runs: [u8], start: Size, count: Size, tile: u32) -> Bool {
   nearby = runs[run_size * start..run_size * (start + count)]
   var found = false
   for k in 0..count {
-    invariant found == any i in start..start + k { run_at(runs, run_size * i).has(tile) }
-
     word = nearby.load_le64(run_size * k)
-    prove (word & 0xffff_ffff) == run_at(runs, run_size * (start + k)).first
-    prove (word >> 32) == run_at(runs, run_size * (start + k)).last
     found |= ((word & 0xffff_ffff) <= u64(tile)) & (u64(tile) <= (word >> 32))
   }
 

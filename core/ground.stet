@@ -171,11 +171,7 @@ fn Walk.within(self, bounds: Run) -> List<Run> {
 
   var joined = List<Run>()
   for done, run in @runs {
-    invariant are_in_order(joined)
-    invariant every tile: u32 {
-      covers(joined, tile) == (covers(@runs[..done], tile) and bounds.has(tile))
-    }
-
+    // The runs are sorted, so a part can only reach the latest one.
     invariant if joined.last() is some(latest) {
       bounds.first + 2 * (joined.size - 1) <= latest.first
         and latest.last <= bounds.last

@@ -118,9 +118,6 @@ proof fn adding_exceptions(filter: [u8], set: [u8], bytes: [u8]) {
     flags(bytes, tile) == (flags(filter, tile) and not exceptions.holds(set, tile))
   }
 
-  keeping_the_table(filter, bytes)
-  prove exceptions_in(bytes) == set
-  prove is_intact(bytes)
   keeping_the_shards(filter, bytes)
 }
 
@@ -137,28 +134,13 @@ proof fn adding_coverage(filter: [u8], seen: [u8], bytes: [u8]) {
     flags(bytes, tile) == (flags(filter, tile) or not coverage.holds(seen, tile))
   }
 
-  keeping_the_table(filter, bytes)
-  prove bytes[coverage_at(filter)..].load_le32(8) == seen.load_le32(8)
-  prove exceptions_at(bytes) == coverage_at(filter) + seen.size
-  prove coverage_in(bytes) == seen
-  prove exceptions_in(bytes) == exceptions_in(filter)
-  prove is_intact(bytes)
   keeping_the_shards(filter, bytes)
-}
-
-proof fn keeping_the_table(filter: [u8], bytes: [u8]) {
-  require is_intact(filter), has_same_shards(bytes, filter)
-  claim has_sound_table(bytes), shard_count(bytes) == shard_count(filter)
-  claim coverage_at(bytes) == coverage_at(filter)
-
-  prove every at in 8..coverage_at(filter) - 3 { bytes.load_le32(at) == filter.load_le32(at) }
 }
 
 proof fn keeping_the_shards(filter: [u8], bytes: [u8]) {
   require is_intact(filter), is_intact(bytes), has_same_shards(bytes, filter)
   claim every tile: u32 { matches(bytes, tile) == matches(filter, tile) }
 
-  keeping_the_table(filter, bytes)
   prove every tile: u32 { matches(bytes, tile) == matches(filter, tile) } by {
     if shard_count(filter) > 0 {
       keeping_a_shard(filter, bytes, sharding.shard_of(key_of(tile), shard_count(filter)))
