@@ -4,7 +4,8 @@
 - Is cleared ground outside the survey's extent flagged? The ticket on extents flags every tile
   outside, but doesn't name rule 7, which says that a cleared tile that isn't a hazard never is. I
   kept rule 7, since someone has looked at that ground. Such a filter has to save and search those
-  runs, so its extent costs more than next to nothing. To have that ground flagged, don't clear it.
+  runs, so its extent costs more than next to nothing (README.md has the figures). To have that
+  ground flagged, don't clear it.
 
 ## Rules that must always hold
 1. A tile that I gave as a hazard is never reported safe, even if I listed it twice, and whatever I

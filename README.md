@@ -1,7 +1,8 @@
 # ribbon
 A compact filter that tells a rover which of a billion terrain tiles might be hazardous. It takes
 about 6.7 bits per hazard, flags every hazard, and wrongly flags about 1 safe tile in 64. Ground that
-mission control has cleared gets no false alarms.
+mission control has cleared gets no false alarms, and ground that the survey hasn't reached can be
+flagged.
 
 Add it to a program with `stet add PATH/TO/THIS/FOLDER rover/ribbon`. A tile is any `u32`.
 
@@ -24,7 +25,8 @@ fn main() {
 |-|-|
 | `Filter.build(hazards)` | Builds a filter, on all cores. Order and repeats make no difference. |
 | `Filter.build_cleared(hazards, runs)` | The same, with no false alarms on those runs of tiles. It gives a `filter` and its `conflicts`. |
-| `filter.may_be_hazard(tile)` | True for every hazard, and for about 1 safe tile in 64 outside any cleared ground. |
+| `Filter.build(hazards, extent)`, `Filter.build_cleared(hazards, runs, extent)` | The same, and flags every tile outside the survey's extent that wasn't cleared. |
+| `filter.may_be_hazard(tile)` | True for every hazard. Of the other tiles that weren't cleared, it's true for about 1 in 64 inside the extent, and for all outside. |
 | `filter.screen(tiles)` | The same for a list of tiles, about twice as fast on a large filter. Over 16,384 tiles are shared among the cores. |
 | `filter.saved()` | The bytes to save. They're also nearly all the memory that the filter uses. |
 | `Filter.load(bytes)` | Checks saved bytes and takes them over, or fails and says what's wrong. |
@@ -52,6 +54,31 @@ The bytes depend only on which tiles are hazards and which are cleared. If no fa
 they're the same as `build`'s. Otherwise they're version 2 of the format, which earlier releases
 refuse, so update the rover first. Filters that were saved earlier still load.
 
+## The survey's extent
+Nobody has looked at the ground past a survey's edge. Give either build the run of tiles that the
+survey covers, and the tiles outside it are flagged. No answer inside it changes, nor do the conflicts.
+
+```stet
+import rover/ribbon { Filter, Run, Tile }
+
+fn main() {
+  hazards: List<Tile> = [17, 40_017, 999_999_999]
+  extent = Run { first: 10, last: 999 }
+  filter = Filter.load(Filter.build(hazards, extent).saved())
+  Console.print("{filter.screen([9, 10, 999, 1000])}")  // [true, false, false, true]
+
+  built = Filter.build_cleared(hazards, [Run { first: 990, last: 1000 }], extent)
+  Console.print("{built.filter.screen([1000, 1001])}")  // [false, true]
+}
+```
+**Cleared ground stays cleared outside the extent,** as tile 1,000 does here, so only its hazards are
+flagged. To have such ground flagged, don't clear it. If the extent's first tile is after its last,
+nothing has been surveyed, and every tile is outside it.
+
+With no extent, or one that holds every tile, the bytes are as they've always been. Any other makes
+them version 3 of the format, or 4 if false alarms were removed too. Earlier releases refuse both, so
+update the rover first.
+
 ## How it works
 The hazards are divided by a hash among shards of about 8,192 (core/shards.stet), after they've been
 put in buckets (core/buckets.stet, core/grouping.stet) and a bitmap has found the repeats
@@ -67,6 +94,9 @@ table entry and 96 neighboring bytes (core/probe.stet), and a list is hashed eig
 To clear ground, a build screens each cleared tile once, a batch at a time (core/ground.stet). The
 false alarms that it finds are saved after the slots, as exceptions (core/exceptions.stet). A query
 only searches those if the slots flag its tile.
+
+An extent is saved between the slots and the exceptions, with any cleared runs that lie outside it
+(core/coverage.stet). A query only searches those runs if its tile is outside the extent.
 
 The proofs meet in core/slots.stet, which says what it means for slots to solve an equation. A build
 is proved to write such slots, and both kinds of query to test just that. The longer lemmas are in
@@ -110,24 +140,38 @@ case is asking only about hazards or removed false alarms, in random order, whic
 times as long singly and 1.7 through `screen`. To time all this, run
 `stet build bench/clearing.stet -o tmp/clearing && tmp/clearing`.
 
+### What an extent costs
+An extent adds 12 bytes. With 4 million hazards, it adds about a millisecond to a build, and under a
+tenth to a query's time.
+
+Cleared ground outside it costs more, since the filter has to remember where that is. Each separate
+run adds 8 bytes, and about 2 more of the rover's memory at most. With half of the corridor outside
+the extent, that's 100 KB, and a rover's queries take up to 1.4 times as long as with no extent, or
+about 1.5 times as long as with no corridor either. To time this, run
+`stet build bench/extent.stet -o tmp/extent && tmp/extent`.
+
 ## How far you can rely on it
 **Proved** (the claims are in ribbon.stet and proved.stet):
 - A built filter flags every hazard, however often it was listed, through `may_be_hazard` and
   through `screen`, and also once it's saved and loaded. This covers dropping the repeats, dividing
   the hazards among shards, elimination, back substitution, the retries and writing the bytes.
   Nothing has to be checked at run time for it to hold.
-- Whatever is cleared, every hazard is still flagged, no other cleared tile is, and every remaining
-  tile answers as in the filter of the hazards alone. That too holds for both kinds of query, before
-  and after a save and a load.
+- Whatever is cleared, and whatever the extent, every hazard is still flagged, no other cleared tile
+  is, and every remaining tile answers as it would with nothing cleared. That too holds for both
+  kinds of query, before and after a save and a load.
+- A tile outside the extent is flagged unless it was cleared, and a tile inside answers as it would
+  with no extent. That holds for both builds and both kinds of query, before and after a save and a
+  load.
+- A filter is saved as version 3 or 4 just if its extent leaves out a tile.
 - The conflicts are just the hazards on cleared ground, in ascending order, each once.
-- A filter of no hazards flags nothing.
+- A filter of no hazards flags nothing inside its extent.
 - On any filter that loads, `screen` gives each tile the answer that `may_be_hazard` does. The two
   formulas for where a band starts always agree (core/equation.stet).
 - A build always ends. A shard is only retried if no slots at all could solve its equations, and
   each retry has a different seed or more room than the attempt before it (core/solver.stet).
 - A build never panics, unless its filter would outgrow the format's limit of 206 GB.
 - A saved filter always loads, and then gives the same answer for every tile.
-- A saved filter, cleared or not, is refused if any one byte is changed, if it's cut short, or if
+- A saved filter of any version is refused if any one byte is changed, if it's cut short, or if
   bytes are added.
 - No bytes can make `load` panic or hang. On a filter that loaded, neither can `may_be_hazard` or
   `screen`. The compiler also checks that `may_be_hazard` never allocates, but only in this
@@ -155,6 +199,9 @@ times as long singly and 1.7 through `screen`. To time all this, run
 - What clearing adds to a filter's size, and that it changes no bytes if it removes no false alarm.
   Its times are measured by hand, and the tests only set loose limits. slow/whole_terrain.stet clears
   the billion and asks about every tile, and has to be run by hand too.
+- What an extent adds to a filter's size, that one which holds every tile changes no bytes, and that
+  all empty ones give the same bytes (tests/extent.tests, ribbon.tests). Its times are measured by
+  hand. That the last release refuses versions 3 and 4 was tried by hand too.
 - That how the hazards and the cleared ground are listed, and the number of cores, change none of a
   filter's bytes.
 - That later changes keep the hashing and the format. A saved filter of each version has to flag
