@@ -76,13 +76,14 @@ pub fn size_at_start(bytes: [u8]) -> Size {
   if bytes.size < header_size { header_size } else { header_size + run_size * run_count(bytes) }
 }
 
-// Whether each run holds a tile, and ends before the next one starts. A search relies on both.
+// Whether the runs are all there, and each holds a tile and ends before the next one starts. A
+// search relies on that.
 pub fn is_in_order(bytes: [u8]) -> Bool {
-  proved require is_sized(bytes)
   claim result == is_sound(bytes)
   claim never panics
   claim terminates
 
+  if bytes.size != size_at_start(bytes) { return false }
   for i in 0..run_count(bytes) {
     if listed(bytes, i).is_empty() { return false }
     if i > 0 and listed(bytes, i - 1).last >= listed(bytes, i).first { return false }
@@ -96,8 +97,7 @@ pub data Index { extent: Run, runs: u32, runs_at: Offset, pages: Pages }
 
 // The coverage's own bytes start at byte `at` of the filter's.
 pub fn Index.of(bytes: [u8], at: Size) -> Index {
-  require at < 1 << 40
-  proved require is_sound(bytes)
+  require is_in_order(bytes), at < 1 << 40
   claim result.describes(bytes), result.runs_at == at + header_size
   claim never panics
   claim terminates
