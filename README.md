@@ -151,31 +151,27 @@ about 1.5 times as long as with no corridor either. To time this, run
 `stet build bench/extent.stet -o tmp/extent && tmp/extent`.
 
 ## How far you can rely on it
-**Proved** (the claims are in ribbon.stet and proved.stet):
-- A built filter flags every hazard, however often it was listed, through `may_be_hazard` and
-  through `screen`, and also once it's saved and loaded. This covers dropping the repeats, dividing
-  the hazards among shards, elimination, back substitution, the retries and writing the bytes.
-  Nothing has to be checked at run time for it to hold.
-- Whatever is cleared, and whatever the extent, every hazard is still flagged, no other cleared tile
-  is, and every remaining tile answers as it would with nothing cleared. That too holds for both
-  kinds of query, before and after a save and a load.
-- A tile outside the extent is flagged unless it was cleared, and a tile inside answers as it would
-  with no extent. That holds for both builds and both kinds of query, before and after a save and a
-  load.
-- A filter is saved as version 3 or 4 just if its extent leaves out a tile.
-- The conflicts are just the hazards on cleared ground, in ascending order, each once.
+**Proved** (the claims are in ribbon.stet and proved.stet). The rules about answers hold for
+`may_be_hazard` and for `screen`, before and after a save and a load.
+- Every hazard is flagged, however often it was listed, whatever is cleared and whatever the extent.
+- A cleared tile that isn't a hazard is never flagged, even outside the extent. Clearing changes no
+  other tile's answer.
+- A tile outside the extent is flagged unless it was cleared. A tile inside answers as it would with
+  no extent.
 - A filter of no hazards flags nothing inside its extent.
-- On any filter that loads, `screen` gives each tile the answer that `may_be_hazard` does. The two
-  formulas for where a band starts always agree (core/equation.stet).
-- A build always ends. A shard is only retried if no slots at all could solve its equations, and
-  each retry has a different seed or more room than the attempt before it (core/solver.stet).
+- The conflicts are just the hazards on cleared ground, in ascending order, each once.
+- On any filter that loads, `screen` gives each tile the answer that `may_be_hazard` does.
+- A build always ends. It only retries a shard whose equations have no solution, and each retry has
+  a different seed or more room than the attempt before it (core/solver.stet).
 - A build never panics, unless its filter would outgrow the format's limit of 206 GB.
 - A saved filter always loads, and then gives the same answer for every tile.
+- A filter is saved as version 3 or 4 if its extent leaves out a tile, and never otherwise.
 - A saved filter of any version is refused if any one byte is changed, if it's cut short, or if
   bytes are added.
 - No bytes can make `load` panic or hang. On a filter that loaded, neither can `may_be_hazard` or
-  `screen`. The compiler also checks that `may_be_hazard` never allocates, but only in this
-  package's own native builds, and not in yours.
+  `screen`.
+- `may_be_hazard` never allocates. The compiler checks that in this package's own native builds,
+  and not in yours.
 
 **Where the proofs stop:**
 - They hold whether or not the hash spreads tiles well. So they don't say how many retries a build
@@ -196,9 +192,10 @@ about 1.5 times as long as with no corridor either. To time this, run
 - The size, the rate of false alarms and the speed, with 4 million hazards (test/full_size.stet).
 - Which seed each retry gets, and that a few thousand hazards which are chosen to force retries
   still take under 7.5 bits each (ribbon.tests).
-- What clearing adds to a filter's size, and that it changes no bytes if it removes no false alarm.
-  Its times are measured by hand, and the tests only set loose limits. slow/whole_terrain.stet clears
-  the billion and asks about every tile, and has to be run by hand too.
+- What clearing inside the extent adds to a filter's size, and that it changes no bytes if it removes
+  no false alarm. Outside the extent, even a run that holds only hazards adds bytes (REVIEWS.md).
+  Clearing's times are measured by hand, and the tests only set loose limits.
+  slow/whole_terrain.stet clears the billion and asks about every tile, and has to be run by hand too.
 - What an extent adds to a filter's size, that one which holds every tile changes no bytes, and that
   all empty ones give the same bytes (tests/extent.tests, ribbon.tests). Its times are measured by
   hand. That the last release refuses versions 3 and 4 was tried by hand too.
