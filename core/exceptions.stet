@@ -96,6 +96,10 @@ pub fn encode(tiles: [u32]) -> List<u8> {
   proved require ascend(tiles)
   claim is_sound(result), result.size <= header_size + 4 * tiles.size
   claim every tile: u32 { holds(result, tile) == tiles.has(tile) }
+
+  // Ten million cleared tiles have about 156,000 false alarms, and at 7.5 bits each, four million
+  // hazards leave this much room for them.
+  claim if tiles.size <= 160_000 { result.size <= 413_000 }
   claim never panics
   claim terminates
 
