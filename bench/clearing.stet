@@ -23,12 +23,12 @@ fn main() {
     u32(rng.between(run.first, run.last))
   })
 
-  compare("scattered tiles", terrain.scattered(query_count, edit rng), alone, cleared)
-  compare("a route", terrain.route(query_count, edit rng), alone, cleared)
-  compare("the corridor", inside, alone, cleared)
-  compare("hazards in order", hazards[..query_count], alone, cleared)
+  _ = compare("scattered tiles", terrain.scattered(query_count, edit rng), alone, cleared)
+  _ = compare("a route", terrain.route(query_count, edit rng), alone, cleared)
+  _ = compare("the corridor", inside, alone, cleared)
+  _ = compare("hazards in order", hazards[..query_count], alone, cleared)
   shuffled = List.filled_by(query_count, _ => hazards[rng.below(hazards.size)])
-  compare("hazards at random", shuffled, alone, cleared)
+  _ = compare("hazards at random", shuffled, alone, cleared)
 }
 
 fn time_build(name: Str, hazards: [Tile], runs: [Run]) -> Filter {

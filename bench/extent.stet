@@ -25,9 +25,9 @@ fn main() {
     for rows in [terrain.rows, terrain.rows / 2] {
       extent = Run { first: 0, last: u32(rows * terrain.columns - 1) }
       limited = time_build("{rows.with_commas()} rows", hazards, cleared, extent)
-      compare("scattered tiles", scattered, unlimited, limited)
-      compare("a route", route, unlimited, limited)
-      compare("the corridor", inside, unlimited, limited)
+      _ = compare("scattered tiles", scattered, unlimited, limited)
+      _ = compare("a route", route, unlimited, limited)
+      _ = compare("the corridor", inside, unlimited, limited)
     }
   }
 }

@@ -2,8 +2,10 @@
 
 import ribbon { Filter, Tile }
 
-// The two filters take turns and keep their best times, since the machine may be busy.
-pub fn compare(name: Str, tiles: [Tile], base: Filter, changed: Filter) {
+// Prints how many times as long the second takes, singly and by list, and returns the worse of
+// those. The two filters take turns and keep their best times, since the machine may be busy.
+pub fn compare(name: Str, tiles: [Tile], base: Filter, changed: Filter) -> F64 {
+  var worst = 0.0
   for by_list in [false, true] {
     var before = 1h, after = 1h
     for _ in 0..25 {
@@ -14,7 +16,10 @@ pub fn compare(name: Str, tiles: [Tile], base: Filter, changed: Filter) {
     way = if by_list { "by list" } else { "singly" }
     ratio = after.float_seconds() / before.float_seconds()
     Console.print("asking about {name}, {way}: {ratio.to_fixed(2)} times as long")
+    worst = max(worst, ratio)
   }
+
+  worst
 }
 
 fn time_queries(filter: Filter, tiles: [Tile], by_list: Bool) -> Duration {
