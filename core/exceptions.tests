@@ -1,3 +1,5 @@
+import random
+
 fn expect_just(tiles: [u32], bytes: [u8], others: [u32]) {
   expect has_right_size(bytes) and is_in_order(bytes)
   members = Set.of(tiles)
@@ -42,4 +44,31 @@ test "the last page can have the last tile" {
 test "pages are only used once they're smaller than the list" {
   expect page_count(encode(List.filled_by(36, i => u32(i)))) == 0
   expect page_count(encode(List.filled_by(37, i => u32(i)))) == 1
+}
+
+// About one tile in 64 of a corridor, whose shape and numbering are drawn. It may be one long run.
+fn false_alarms(seed: u32) -> List<u32> {
+  var rng = random.new(seed), tiles = List<u32>()
+  width = rng.between(1, 1 << rng.between(1, 12))
+  rows = max(rng.below(1 << rng.between(6, 19)) / width, 1)
+  stride = width + rng.below(min(1 << rng.below(24), (1 << 32) / rows - width))
+  base = rng.below((1 << 32) - rows * stride + 1) >> rng.below(32)
+  var at = rng.below(min(64, rows * width))
+  while at < rows * width {
+    tiles.push(u32(base + at / width * stride + at % width))
+    at += rng.between(1, 127)
+  }
+
+  tiles
+}
+
+// A clock would be too noisy here, so this counts how many tiles a query has to search among.
+test "a query searches only a few of a corridor's false alarms, wherever they lie" (seed: u32) {
+  tiles = Set.of(false_alarms(seed) + each([], [0xffff_ffff])).keys().sorted()
+  bytes = encode(tiles)
+  expect page_count(bytes) > 0 or tiles.size <= 4 * window
+
+  sizes =
+    List.filled_by(page_count(bytes), page => page_start(bytes, page + 1) - page_start(bytes, page))
+  expect sizes.filter(size => size > window).sum() <= 4 * window + tiles.size / 20
 }
