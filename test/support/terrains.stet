@@ -23,10 +23,6 @@ pub fn Terrain.corridor(self, width: Int) -> List<Run> {
   })
 }
 
-pub fn Terrain.corridor_tiles(self, width: Int) -> List<Tile> {
-  @tiles_in(List.filled_by(width, i => corridor_column + i))
-}
-
 pub fn Terrain.tiles_in(self, columns: [Int]) -> List<Tile> {
   List.filled_by(@rows * columns.size, i => @tile_at(columns[i % columns.size], i / columns.size))
 }
