@@ -202,8 +202,8 @@ test "queries and screening agree with a plain version, on any filter that loads
 }
 
 test "exceptions aren't flagged, and change no other answer" (seed: u32) {
-  // These are kept as a list, or in pages.
-  (count, stride) = each((20, 99_999_989), (300, 500))
+  // These are kept as a list, in plain pages or in scrambled ones.
+  (count, stride) = each((20, 99_999_989), (60, 1500), (300, 500), (300, 4_999_999))
   tiles = List.filled_by(2 * count, i => u32(i * stride))
   excepted = tiles.filter(tile => tile / u32(stride) % 2 == 0)
   before = each(forged(seed), Filter.build(tiles[..count]).saved().list())
@@ -235,6 +235,15 @@ test "clearing agrees with a plain version" (seed: u32) {
   expect built.filter.saved().size <= alone.saved().size + 8 * removed.size + 64
   expect built.filter.screen(tiles) == expected
   expect tiles.map(tile => built.filter.may_be_hazard(tile)) == expected
+}
+
+test "scrambled exceptions agree with a plain version, with or without an extent" (seed: u32) {
+  var rng = random.new(seed)
+  tiles = Set.of(scattered(rng.between(1, 700), seed)).keys().sorted()
+  saved = layout.with_exceptions(forged(seed), tiles)
+  expect saved == plain.without(forged(seed), tiles)
+  expect layout.with_extent(saved, Run { first: 5, last: 9 }, [])
+    == plain.with_extent(saved, (5, 9), [])
 }
 
 test "a saved extent flags what's outside it and its runs, and changes no other answer" (

@@ -1,30 +1,40 @@
 // A set of tiles, as bytes that a query can search where they are. A filter keeps the false alarms
-// that were removed from it this way. Numbers are little-endian, and the tiles are in ascending
-// order.
+// that were removed from it this way. Numbers are little-endian.
 //
 //   4 bytes            the number of tiles
-//   4 bytes            the number of pages
+//   3 bytes            the number of pages
+//   1 byte             the number of middle bits, up to 16
 //
-// With no pages, that's followed by a plain list:
+// With no pages there are no middle bits, and that's followed by a plain list, in ascending order:
 //
 //   4 bytes per tile   its number
 //
-// Otherwise the tiles that have the same high 16 bits share a page:
+// Otherwise each tile has a key, which is its number, scrambled if there are any middle bits. A key
+// has 16 low bits, then the middle bits, and the rest say which page it's in. The keys ascend.
 //
-//   4 bytes per page   how many tiles come before it
-//   4 bytes            the number of tiles, which is where the last page ends
-//   2 bytes per tile   its low 16 bits
-//   64 bytes           padding, so that a query can always read a whole window
+//   4 bytes per page   how many keys come before it
+//   4 bytes            the number of keys, which is where the last page ends
+//   2 bytes per key    its low bits
+//   64 bytes or more   each key's middle bits (fields.stet). Zeros make up the 64, so that a query
+//                      can always read a whole window
+//
+// Scrambled keys spread evenly however the tiles are numbered. So the number of tiles alone decides
+// how many pages they need, and how much room.
 
 import masks
+import ./equation
+import ./fields { Width }
 
 part proofs/exceptions
 
 const header_size = 8
 const page_size = 1 << 16
 
-// How many of a page's tiles a query compares at once.
+// How many of a page's keys a query compares at once.
 const window = 32
+
+// Scrambled pages hold at most this many keys on average. About 1 in 200 then outgrows a window.
+const keys_per_page = 20
 
 // Whether the bytes follow the format above.
 pub spec fn is_sound(bytes: [u8]) -> Bool {
@@ -44,7 +54,8 @@ pub spec fn is_sound(bytes: [u8]) -> Bool {
 
 pub spec fn is_sized(bytes: [u8]) -> Bool {
   header_size <= bytes.size < 1 << 36
-    and bytes.size == size_for(tile_count(bytes), page_count(bytes))
+    and bytes[7] <= (if page_count(bytes) == 0 { 0 } else { 16 })
+    and bytes.size == size_for(tile_count(bytes), page_count(bytes), middle_bits(bytes))
 }
 
 spec fn is_sound_page(bytes: [u8], page: Int) -> Bool {
@@ -53,18 +64,18 @@ spec fn is_sound_page(bytes: [u8], page: Int) -> Bool {
   start = page_start(bytes, page)
   end = page_start(bytes, page + 1)
   start <= end <= tile_count(bytes) and every j in start..end {
-    every i in start..j { all_low_bits(bytes)[i] < all_low_bits(bytes)[j] }
+    every i in start..j { all_places(bytes)[i] < all_places(bytes)[j] }
   }
 }
 
-spec fn all_low_bits(bytes: [u8]) -> [u16] {
+spec fn all_places(bytes: [u8]) -> [Int] {
   opaque
 
   require is_sized(bytes), page_count(bytes) > 0
   claim result.size == tile_count(bytes)
-  claim every i in 0..result.size { result[i] == low_bits(bytes, i) }
+  claim every i in 0..result.size { result[i] == place(bytes, i) }
 
-  range_list(0, tile_count(bytes)).map(i => low_bits(bytes, i))
+  range_list(0, tile_count(bytes)).map(i => place(bytes, i))
 }
 
 // Whether these tiles are in ascending order, with no repeats.
@@ -84,13 +95,32 @@ pub spec fn holds(bytes: [u8], tile: u32) -> Bool {
     return any i in 0..tile_count(bytes) { listed(bytes, i) == tile }
   }
 
-  page = Int(tile) / page_size
+  has_key(bytes, key_of(tile, middle_bits(bytes)))
+}
+
+spec fn has_key(bytes: [u8], key: u32) -> Bool {
+  require is_sound(bytes)
+
+  page = page_of(key, middle_bits(bytes))
   page < page_count(bytes) and any i in page_start(bytes, page)..page_start(bytes, page + 1) {
-    low_bits(bytes, i) == u16.wrap(tile)
+    place(bytes, i) == place_of(key, middle_bits(bytes))
   }
 }
 
-// Uses pages if that takes fewer bytes than the list.
+// Each step can be undone, so no two tiles have the same key. One product alone would crowd the
+// keys of a column, for some widths of terrain. Saved filters depend on this.
+inline fn key_of(tile: u32, middle_bits: Width) -> u32 {
+  if middle_bits == 0 { tile } else { equation.key_of(equation.key_of(tile).rotate_left(16)) }
+}
+
+inline fn page_of(key: u32, middle_bits: Width) -> Size { Int(key) >> (16 + middle_bits) }
+
+// A key's low and middle bits, which tell it from the others in its page.
+inline fn place_of(key: u32, middle_bits: Width) -> Size {
+  Int(key) & ((page_size << middle_bits) - 1)
+}
+
+// Uses whichever form takes the fewest bytes.
 pub fn encode(tiles: [u32]) -> List<u8> {
   require 0 < tiles.size < 1 << 32
   proved require ascend(tiles)
@@ -103,17 +133,42 @@ pub fn encode(tiles: [u32]) -> List<u8> {
   claim never panics
   claim terminates
 
-  pages = Int(tiles[tiles.size - 1]) / page_size + 1
-  if size_for(tiles.size, pages) < size_for(tiles.size, 0) {
-    encode_pages(tiles, pages)
-  } else {
-    encode_list(tiles)
+  pages = page_of(tiles[tiles.size - 1], 0) + 1
+  bits = middle_bits_for(tiles.size)
+  list_size = size_for(tiles.size, 0, 0)
+  plain_size = size_for(tiles.size, pages, 0)
+  scrambled_size = size_for(tiles.size, page_size >> bits, bits)
+  if bits > 0 and scrambled_size < min(list_size, plain_size) {
+    return encode_scrambled(tiles, bits)
   }
+
+  if plain_size < list_size { encode_pages(tiles, pages, 0) } else { encode_list(tiles) }
+}
+
+// Each middle bit halves the number of pages.
+fn middle_bits_for(tiles: Size) -> Width {
+  for bits in reverse 1..17 {
+    if tiles <= keys_per_page * (page_size >> bits) { return bits }
+  }
+
+  0
+}
+
+fn encode_scrambled(tiles: [u32], bits: Width) -> List<u8> {
+  proved require tiles.size < 1 << 32, ascend(tiles)
+  claim is_sound(result), result.size == size_for(tiles.size, page_size >> bits, bits)
+  claim every tile: u32 { holds(result, tile) == tiles.has(tile) }
+  claim never panics
+  claim terminates
+
+  var keys = tiles.map(tile => key_of(tile, bits))
+  keys.sort_by_int(key => Int(key))
+  encode_pages(keys, page_size >> bits, bits)
 }
 
 fn encode_list(tiles: [u32]) -> List<u8> {
   proved require tiles.size < 1 << 32, ascend(tiles)
-  claim is_sound(result), result.size == size_for(tiles.size, 0)
+  claim is_sound(result), result.size == size_for(tiles.size, 0, 0)
   claim every tile: u32 { holds(result, tile) == tiles.has(tile) }
   claim never panics
   claim terminates
@@ -125,41 +180,47 @@ fn encode_list(tiles: [u32]) -> List<u8> {
   bytes
 }
 
-fn encode_pages(tiles: [u32], pages: Size) -> List<u8> {
-  proved require tiles.size < 1 << 32, ascend(tiles)
-  proved require 0 < pages <= 1 << 16, every tile in tiles { Int(tile) / page_size < pages }
-  claim is_sound(result), result.size == size_for(tiles.size, pages)
-  claim every tile: u32 { holds(result, tile) == tiles.has(tile) }
+fn encode_pages(keys: [u32], pages: Size, bits: Width) -> List<u8> {
+  proved require keys.size < 1 << 32, ascend(keys)
+  proved require 0 < pages <= 1 << 16, every key in keys { page_of(key, bits) < pages }
+  claim is_sound(result), page_count(result) > 0, middle_bits(result) == bits
+  claim result.size == size_for(keys.size, pages, bits)
+  claim every key: u32 { has_key(result, key) == keys.has(key) }
   claim never panics
   claim terminates
 
-  starts = List.filled_by(pages + 1, page => tiles_before(tiles, page))
+  starts = List.filled_by(pages + 1, page => keys_before(keys, page, bits))
   var bytes = List<u8>()
-  bytes.put_le32(u32(tiles.size))
-  bytes.put_le32(u32(pages))
+  bytes.put_le32(u32(keys.size))
+  bytes.put_le32(u32(pages + (bits << 24)))
   bytes.put_le32s(starts, start => start)
-  bytes.put_le16s(tiles, tile => u16.wrap(tile))
-  bytes.grow_by(2 * window, 0)
-  proof pages_read_back(bytes, tiles)
+  bytes.put_le16s(keys, key => u16.wrap(key))
+  bytes.extend(fields.pack(keys.map(key => u16(key >> 16)), bits))
+  bytes.grow_to(size_for(keys.size, pages, bits), 0)
   bytes
 }
 
-fn tiles_before(tiles: [u32], page: Int) -> u32 {
-  proved require tiles.size < 1 << 32, ascend(tiles)
-  claim is_start_of(page, tiles, result)
+fn keys_before(keys: [u32], page: Int, bits: Width) -> u32 {
+  proved require keys.size < 1 << 32, ascend(keys)
+  claim is_start_of(page, keys, bits, result)
   claim never panics
   claim terminates
 
-  u32(tiles.partition_point(tile => Int(tile) / page_size < page))
+  u32(keys.partition_point(key => page_of(key, bits) < page))
 }
 
-// Whether the size is what the header says.
+// Whether the header is possible, and the size is what it says.
 pub fn has_right_size(bytes: [u8]) -> Bool {
   claim result == is_sized(bytes)
   claim never panics
 
-  bytes.size >= header_size and bytes.size == size_for(tile_count(bytes), page_count(bytes))
+  bytes.size >= header_size
+    and bytes[7] <= (if page_count(bytes) == 0 { 0 } else { 16 })
+    and bytes.size == size_for(tile_count(bytes), page_count(bytes), middle_bits(bytes))
 }
+
+// Releases before version 5 of the format can't read such a set.
+pub inline fn is_scrambled(bytes: [u8]) -> Bool { bytes[7] > 0 }
 
 // Whether each page is within the tiles, and the tiles ascend. A search relies on both.
 pub fn is_in_order(bytes: [u8]) -> Bool {
@@ -190,10 +251,10 @@ fn page_is_in_order(bytes: [u8], page: Size) -> Bool {
   if not start <= end <= tile_count(bytes) { return false }
   for i in start + 1..end {
     invariant every k in start..i {
-      every j in start..k { low_bits(bytes, j) < low_bits(bytes, k) }
+      every j in start..k { place(bytes, j) < place(bytes, k) }
     }
 
-    if low_bits(bytes, i - 1) >= low_bits(bytes, i) { return false }
+    if place(bytes, i - 1) >= place(bytes, i) { return false }
   }
 
   true
@@ -201,18 +262,19 @@ fn page_is_in_order(bytes: [u8], page: Size) -> Bool {
 
 // Where a set's parts are within a filter's bytes, so that a query needn't work that out. Its body
 // is what follows the header.
-pub data Index { tiles: u32, pages: u32, body_at: Offset, low_bits_at: Offset }
+pub data Index { tiles: u32, pages: u32, middle_bits: Width, body_at: Offset, low_bits_at: Offset }
 
 // The formats' 32-bit counts keep an offset within this limit.
 pub type Offset = Int where 0 <= it < 1 << 41
 
 // The set's own bytes start at byte `at` of the filter's.
 pub fn Index.of(bytes: [u8], at: Size) -> Index {
-  require bytes.size >= header_size, at < 1 << 40
+  require has_right_size(bytes), at < 1 << 40
 
   Index {
     tiles: u32(tile_count(bytes)),
     pages: u32(page_count(bytes)),
+    middle_bits: middle_bits(bytes),
     body_at: at + header_size,
     low_bits_at: at + low_bits_at(page_count(bytes), 0),
   }
@@ -221,7 +283,7 @@ pub fn Index.of(bytes: [u8], at: Size) -> Index {
 // The set's own bytes.
 pub spec fn Index.set_in(self, filter: [u8]) -> [u8] {
   at = @body_at - header_size
-  end = at + size_for(@tiles, @pages)
+  end = at + size_for(@tiles, @pages, @middle_bits)
   if 0 <= at and end <= filter.size { filter[at..end] } else { [] }
 }
 
@@ -231,6 +293,7 @@ pub spec fn Index.is_for(self, filter: [u8]) -> Bool {
   is_sound(bytes)
     and @tiles == tile_count(bytes)
     and @pages == page_count(bytes)
+    and @middle_bits == middle_bits(bytes)
     and @low_bits_at == @body_at + 4 * (@pages + 1)
 }
 
@@ -240,41 +303,51 @@ pub inline fn Index.has(self, filter: [u8], tile: u32) -> Bool {
   claim never panics
   claim terminates
 
-  page = Int(tile) / page_size
-  if page >= @pages { return @pages == 0 and @list_has(filter, tile) }
+  // Plain pages get their own copy of the search, which skips the middle bits.
+  if @middle_bits > 0 {
+    return @pages_have(filter, key_of(tile, @middle_bits), @middle_bits)
+  }
+
+  if @pages > 0 { @pages_have(filter, tile, 0) } else { @list_has(filter, tile) }
+}
+
+inline fn Index.pages_have(self, filter: [u8], key: u32, bits: Width) -> Bool {
+  proved require @is_for(filter), @pages > 0, bits == @middle_bits
+  claim result == has_key(@set_in(filter), key)
+  claim never panics
+  claim terminates
+
+  page = page_of(key, bits)
+  if page >= @pages { return false }
 
   // A corridor's pages fit in one window, so for them no branch depends on the tiles.
-  wanted = u16.wrap(tile)
+  wanted = place_of(key, bits)
   bounds = filter[@body_at + 4 * page..@body_at + 4 * page + 8]
   var start = Int(bounds.load_le32(0)), end = Int(bounds.load_le32(4))
-  spec set = @set_in(filter)
-  spec first = page_start(set, page)
-  spec after = page_start(set, page + 1)
-  prove start == first, end == after, is_sound_page(set, page)
   while end - start > window {
-    invariant first <= start <= end <= after
-    invariant every i in first..after {
-      if low_bits(set, i) == wanted { start <= i < end }
-    }
-
     decreases end - start
 
     middle = (start + end) / 2
-    prove filter.load_le16(@low_bits_at + 2 * middle) == low_bits(set, middle)
-    if filter.load_le16(@low_bits_at + 2 * middle) <= wanted {
-      start = middle
-    } else {
-      end = middle
-    }
+    if @place(filter, middle, bits) <= wanted { start = middle } else { end = middle }
   }
 
   at = @low_bits_at + 2 * start
   nearby = filter[at..at + 2 * window]
-  lane = find_in_window(nearby, wanted)
-  prove every i in start..end { low_bits(set, i) == lane_of(nearby, i - start) }
-  prove if lane < end - start { low_bits(set, start + lane) == wanted }
-  prove if lane < end - start { holds(set, tile) } by { found_in_page(set, tile, start + lane) }
-  lane < end - start
+  lane = find_in_window(nearby, u16.wrap(key))
+  if bits == 0 { return lane < end - start }
+
+  // Low bits seldom match by chance, so this nearly always stops at once.
+  for i in start + lane..end {
+    if @place(filter, i, bits) == wanted { return true }
+  }
+
+  false
+}
+
+inline fn Index.place(self, filter: [u8], i: Size, bits: Width) -> Size {
+  low = Int(filter.load_le16(@low_bits_at + 2 * i))
+  if bits == 0 { return low }
+  low + page_size * fields.get(filter[@low_bits_at + 2 * Int(@tiles)..], i, bits)
 }
 
 // Returns the first lane that has these bits, or a number past the window if none has.
@@ -370,7 +443,9 @@ inline fn Index.unflag_group(self, filter: [u8], tiles: [u32], edit flags: [Bool
 
 inline fn tile_count(bytes: [u8]) -> Size { Int(bytes.load_le32(0)) }
 
-inline fn page_count(bytes: [u8]) -> Size { Int(bytes.load_le32(4)) }
+inline fn page_count(bytes: [u8]) -> Size { Int(bytes.load_le32(4)) % (1 << 24) }
+
+inline fn middle_bits(bytes: [u8]) -> Width { Int(bytes[7]) }
 
 fn listed(bytes: [u8], i: Int) -> u32 { bytes.load_le32(header_size + 4 * i) }
 
@@ -378,8 +453,14 @@ fn page_start(bytes: [u8], page: Int) -> Size { Int(bytes.load_le32(header_size 
 
 fn low_bits(bytes: [u8], i: Int) -> u16 { bytes.load_le16(low_bits_at(page_count(bytes), i)) }
 
+fn place(bytes: [u8], i: Size) -> Size {
+  middles = bytes[low_bits_at(page_count(bytes), tile_count(bytes))..]
+  Int(low_bits(bytes, i)) + page_size * fields.get(middles, i, middle_bits(bytes))
+}
+
 inline fn low_bits_at(pages: Size, i: Int) -> Int { header_size + 4 * (pages + 1) + 2 * i }
 
-fn size_for(tiles: Size, pages: Size) -> Int {
-  if pages == 0 { header_size + 4 * tiles } else { low_bits_at(pages, tiles + window) }
+fn size_for(tiles: Size, pages: Size, middle_bits: Width) -> Int {
+  if pages == 0 { return header_size + 4 * tiles }
+  low_bits_at(pages, tiles) + max(fields.size_for(tiles, middle_bits), 2 * window)
 }

@@ -29,8 +29,7 @@ test "a page is searched whatever its size, between empty pages and at the end" 
     + page.map(low => 2 * 65_536 + low)
     + page.map(low => 4 * 65_536 + low)
 
-  bytes = encode(tiles)
-  expect page_count(bytes) == 5
+  bytes = encode_pages(tiles, 5, 0)
 
   // The first of these has the same low bits as the padding.
   expect_just(tiles, bytes, [4 * 65_536, 0xffff_ffff])
@@ -38,12 +37,29 @@ test "a page is searched whatever its size, between empty pages and at the end" 
 
 test "the last page can have the last tile" {
   tiles: List<u32> = [0, 0xffff_0000, 0xffff_ffff]
-  expect_just(tiles, encode_pages(tiles, 65_536), [])
+  expect_just(tiles, encode_pages(tiles, 65_536, 0), [])
 }
 
 test "pages are only used once they're smaller than the list" {
   expect page_count(encode(List.filled_by(36, i => u32(i)))) == 0
   expect page_count(encode(List.filled_by(37, i => u32(i)))) == 1
+}
+
+test "scrambled pages have just the tiles that were encoded" (first: u32, more: List<u32>) {
+  tiles = Set.of(more + [first]).keys().sorted()
+  expect_just(tiles, encode_scrambled(tiles, each(1, 3, 8, 13, 16)), [])
+}
+
+// Returns the tile that has this scrambled key.
+fn unscrambled(key: u32) -> u32 { (key *% 0x0e8b_2f51).rotate_left(16) *% 0x0e8b_2f51 }
+
+test "tiles whose keys share a page and their low bits are told apart by their middle bits" {
+  count = each(2, 32, 33, 500)
+  keys = List.filled_by(2 * count, i => u32(i * 65_536 + 7))
+  expect keys.all(key => key_of(unscrambled(key), 12) == key)
+
+  tiles = keys.filter(key => key / 65_536 % 2 == 1).map(unscrambled).sorted()
+  expect_just(tiles, encode_scrambled(tiles, 12), keys.map(unscrambled))
 }
 
 // About one tile in 64 of a corridor, whose shape and numbering are drawn. It may be one long run.

@@ -2,7 +2,8 @@
 // copy. Numbers are little-endian.
 //
 //   4 bytes              "RHRF"
-//   4 bytes              the version: 1, or 2 with exceptions, 3 with an extent and 4 with both
+//   4 bytes              the version: 1, or 2 with exceptions, 3 with an extent and 4 with both.
+//                        If the exceptions are scrambled, 5 takes the place of 2, and 6 of 4
 //   4 bytes              the number of shards
 //   8 bytes per shard    its first block, and its seed. It ends where the next shard begins
 //   4 bytes              the number of blocks, which is where the last shard ends
@@ -27,6 +28,9 @@ const version = 1
 const version_with_exceptions = 2
 const version_with_extent = 3
 const version_with_both = 4
+const version_scrambled = 5
+const version_scrambled_with_extent = 6
+const last_version = 6
 const table_at = 12
 pub const block_size = 8 * fingerprint_bits
 
@@ -37,7 +41,7 @@ Refusal is Shown {
     match self {
       :not_a_filter => "this isn't a saved hazard filter"
       :unknown_version(found) =>
-        "the filter has version {found} of the format, and not {version} to {version_with_both}"
+        "the filter has version {found} of the format, and not {version} to {last_version}"
       :wrong_size => "the filter is damaged: its size isn't what its header says"
       :bad_checksum => "the filter is damaged: its checksum is wrong"
       :bad_shard(shard) => "the filter is damaged: shard {shard} has impossible bounds"
@@ -104,7 +108,10 @@ pub fn with_exceptions(filter: [u8], tiles: [u32]) -> List<u8> {
   var bytes = List<u8>()
   bytes.reserve_exact(filter.size + set.size)
   bytes.extend(filter[..filter.size - 4])
-  bytes.store_le32(4, version_with_exceptions)
+  bytes.store_le32(
+    4,
+    if exceptions.is_scrambled(set) { version_scrambled } else { version_with_exceptions },
+  )
   bytes.extend(set)
   bytes.put_le32(crc.crc32(0, bytes))
   proof adding_exceptions(filter, set, bytes)
@@ -129,12 +136,17 @@ pub fn with_extent(filter: [u8], extent: Run, cleared: [Run]) -> List<u8> {
   var bytes = List<u8>()
   bytes.reserve_exact(filter.size + seen.size)
   bytes.extend(filter[..coverage_at(filter)])
-  bytes.store_le32(4, if has_exceptions(filter) { version_with_both } else { version_with_extent })
+  bytes.store_le32(4, version_once_limited(filter))
   bytes.extend(seen)
   bytes.extend(exceptions_in(filter))
   bytes.put_le32(crc.crc32(0, bytes))
   proof adding_coverage(filter, seen, bytes)
   bytes
+}
+
+fn version_once_limited(filter: [u8]) -> u32 {
+  if is_scrambled(filter) { return version_scrambled_with_extent }
+  if has_exceptions(filter) { version_with_both } else { version_with_extent }
 }
 
 // The format counts blocks in 32 bits, which allows for 206 GB. A filter of every tile needs
@@ -149,7 +161,7 @@ pub fn too_large(blocks: Int) -> never {
 pub spec fn is_intact(bytes: [u8]) -> Bool {
   table_at <= bytes.size < 1 << 40  // The 32-bit counts allow no more.
     and bytes.starts_with(magic)
-    and version <= bytes.load_le32(4) <= version_with_both
+    and version <= bytes.load_le32(4) <= last_version
     and has_sound_table(bytes)
     and has_sound_coverage(bytes)
     and has_sound_exceptions(bytes)
@@ -177,8 +189,9 @@ spec fn has_sound_coverage(bytes: [u8]) -> Bool {
 spec fn has_sound_exceptions(bytes: [u8]) -> Bool {
   require has_sound_table(bytes), has_sound_coverage(bytes)
 
-  if has_exceptions(bytes) { return exceptions.is_sound(exceptions_in(bytes)) }
-  exceptions_in(bytes).is_empty()
+  set = exceptions_in(bytes)
+  if not has_exceptions(bytes) { return set.is_empty() }
+  exceptions.is_sound(set) and exceptions.is_scrambled(set) == is_scrambled(bytes)
 }
 
 // Whether a filter flags a tile.
@@ -247,9 +260,7 @@ pub fn check(bytes: [u8]) fails Refusal {
 
   if not bytes.starts_with(magic) { fail :not_a_filter }
   if bytes.size < table_at { fail :wrong_size }
-  if not version <= bytes.load_le32(4) <= version_with_both {
-    fail :unknown_version(bytes.load_le32(4))
-  }
+  if not version <= bytes.load_le32(4) <= last_version { fail :unknown_version(bytes.load_le32(4)) }
 
   shards = shard_count(bytes)
   if bytes.size < total_size(shards, 0) { fail :wrong_size }
@@ -259,6 +270,9 @@ pub fn check(bytes: [u8]) fails Refusal {
   rest = exceptions_in(bytes)
   fits = if has_exceptions(bytes) { exceptions.has_right_size(rest) } else { rest.is_empty() }
   if not fits { fail :wrong_size }
+  if has_exceptions(bytes) and exceptions.is_scrambled(rest) != is_scrambled(bytes) {
+    fail :wrong_size
+  }
 
   end = bytes.size - 4
   if bytes.load_le32(end) != crc.crc32(0, bytes[..end]) { fail :bad_checksum }
@@ -308,11 +322,20 @@ pub fn coverage_index(bytes: [u8]) -> coverage.Index? {
 }
 
 pub inline fn has_exceptions(bytes: [u8]) -> Bool {
-  bytes.load_le32(4) == version_with_exceptions or bytes.load_le32(4) == version_with_both
+  found = bytes.load_le32(4)
+  found == version_with_exceptions or found == version_with_both or is_scrambled(bytes)
 }
 
 pub inline fn has_extent(bytes: [u8]) -> Bool {
-  bytes.load_le32(4) == version_with_extent or bytes.load_le32(4) == version_with_both
+  found = bytes.load_le32(4)
+  found == version_with_extent
+    or found == version_with_both
+    or found == version_scrambled_with_extent
+}
+
+inline fn is_scrambled(bytes: [u8]) -> Bool {
+  found = bytes.load_le32(4)
+  found == version_scrambled or found == version_scrambled_with_extent
 }
 
 inline fn coverage_in(bytes: [u8]) -> [u8] { bytes[coverage_at(bytes)..exceptions_at(bytes)] }

@@ -117,28 +117,51 @@ pub fn build(hazards: [u32]) -> List<u8> {
   bytes
 }
 
+fn scrambled(tile: u32) -> u32 {
+  key = Int(tile *% 0x9e37_79b1)
+  u32(key % 65_536 * 65_536 + key / 65_536) *% 0x9e37_79b1
+}
+
+// Returns what follows the number of tiles, when their keys are in pages. The keys have to ascend.
+fn paged(keys: [u32], pages: Int, middle_bits: Int) -> List<u8> {
+  page_size = 65_536 << middle_bits
+  var bytes = List<u8>()
+  bytes.put_le32(u32(pages))
+  bytes[3] = u8(middle_bits)
+  for page in 0..=pages {
+    bytes.put_le32(u32(keys.count(key => key / page_size < page)))
+  }
+
+  for key in keys { bytes.put_le16(u16(key % 65_536)) }
+
+  var middles = List.filled(max((keys.size * middle_bits).ceil_div(8), 64), u8(0))
+  for at in 0..keys.size * middle_bits {
+    middles[at / 8] |= u8((keys[at / middle_bits] >> (16 + at % middle_bits)) & 1) << (at % 8)
+  }
+
+  bytes + middles
+}
+
 // Returns the bytes of a filter once these false alarms have been removed from it.
 pub fn without(saved: [u8], false_alarms: [u32]) -> List<u8> {
   tiles = Set.of(false_alarms).keys().sorted()
   last = tiles.last() else return saved.list()
 
-  var listed = List<u8>(), paged = List<u8>()
+  var listed = List<u8>()
   listed.put_le32(0)
   for tile in tiles { listed.put_le32(tile) }
 
-  pages = last / 65_536 + 1
-  paged.put_le32(pages)
-  for page in 0..=pages {
-    paged.put_le32(u32(tiles.count(tile => tile / 65_536 < page)))
-  }
+  var pages = 1, middle_bits = 16
+  while tiles.size > 20 * pages { (pages, middle_bits) = (2 * pages, middle_bits - 1) }
 
-  for tile in tiles { paged.put_le16(u16(tile % 65_536)) }
-  paged.extend([u8(0); 64])
+  plain = paged(tiles, last / 65_536 + 1, 0)
+  mixed = paged(tiles.map(scrambled).sorted(), pages, middle_bits)
+  is_mixed = mixed.size < listed.size and mixed.size < plain.size
 
   var bytes = saved[..saved.size - 4].list()
-  bytes[4] = 2
+  bytes[4] = if is_mixed { 5 } else { 2 }
   bytes.put_le32(u32(tiles.size))
-  bytes.extend(if paged.size < listed.size { paged } else { listed })
+  bytes.extend(if is_mixed { mixed } else if plain.size < listed.size { plain } else { listed })
   bytes.put_le32(crc.crc32(0, bytes))
   bytes
 }
@@ -161,7 +184,7 @@ pub fn with_extent(saved: [u8], extent: (u32, u32), cleared: [u32]) -> List<u8> 
   table_end = 16 + 8 * Int(saved.load_le32(8))
   blocks_end = table_end + 48 * Int(saved.load_le32(table_end - 4))
   var bytes = saved[..blocks_end].list()
-  bytes[4] += 2
+  bytes[4] += if bytes[4] == 5 { 1 } else { 2 }
   for word in [first, last, u32(ends.size / 2)] + ends { bytes.put_le32(word) }
   bytes.extend(saved[blocks_end..saved.size - 4])
   bytes.put_le32(crc.crc32(0, bytes))

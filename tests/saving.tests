@@ -16,6 +16,13 @@ fn paged_sample() -> Filter {
   Filter.build_cleared(List.filled_by(100, i => u32(i * i)), paged_runs).filter
 }
 
+const scrambled_runs: List<Run> = [run(0, 3999), run(4_000_000_000, 4_000_003_999)]
+
+// Its exceptions are in eight scrambled pages. With no extent, their header is at byte 120.
+fn scrambled_sample(extent: Run = run(0, 0xffff_ffff)) -> Filter {
+  Filter.build_cleared([17, 40_017, 999_999_999], scrambled_runs, extent).filter
+}
+
 fn extent_sample() -> Filter { Filter.build([17, 40_017, 999_999_999], run(10, 999)) }
 
 fn cleared_sample(extent: Run) -> Filter {
@@ -46,7 +53,16 @@ test "a loaded filter gives the same answers" (hazards: List<Tile>, others: List
 }
 
 test "a flipped bit is refused, wherever it is" {
-  saved = each(sample(0), sample(100), listed_sample(), paged_sample()).saved().list()
+  saved = each(
+    sample(0),
+    sample(100),
+    listed_sample(),
+    paged_sample(),
+    scrambled_sample(),
+    scrambled_sample(run(10, 999)),
+  )
+    .saved()
+    .list()
   for bit in 0..8 * saved.size {
     var damaged = copy saved
     damaged[bit / 8] ^= u8(1) << (bit % 8)
@@ -59,6 +75,8 @@ test "a filter that's cut short or has extra bytes is refused" {
     sample(100),
     listed_sample(),
     paged_sample(),
+    scrambled_sample(),
+    scrambled_sample(run(10, 999)),
     extent_sample(),
     cleared_sample(run(10, 999)),
     straddling_sample(),
@@ -74,8 +92,8 @@ test "a refusal says what's wrong" {
   saved = sample(9000).saved().list()  // It has two shards.
   expect Filter.load(copy "a list of craters".bytes) fails :not_a_filter
   expect Filter.load(resealed(with_word(saved, 4, 0))) fails :unknown_version(0)
-  expect Filter.load(resealed(with_word(saved, 4, 5))) fails :unknown_version(5)
-  expect Filter.load(resealed(with_word(saved, 4, each(2, 3, 4)))) fails :wrong_size
+  expect Filter.load(resealed(with_word(saved, 4, 7))) fails :unknown_version(7)
+  expect Filter.load(resealed(with_word(saved, 4, each(2, 3, 4, 5, 6)))) fails :wrong_size
   expect Filter.load(resealed(with_word(saved, 8, 0xffff_ffff))) fails :wrong_size
   expect Filter.load(with_word(saved, 100, 0)) fails :bad_checksum
   expect Filter.load(resealed(with_word(saved, 20, 1))) fails :bad_shard(0)
@@ -113,8 +131,29 @@ test "exceptions that a query couldn't search are refused, even with a correct c
   expect Filter.load(resealed(with_word(paged, 192, 1))) fails :not_a_filter
 }
 
+test "scrambled exceptions take a version that earlier releases refuse, and can't pass for theirs" {
+  (filter, version) = each((scrambled_sample(), 5), (scrambled_sample(run(10, 999)), 6))
+  expect filter.saved().load_le32(4) == version
+  expect Filter.load(resealed(with_word(filter.saved(), 4, each(1, 2, 3, 4)))) fails :wrong_size
+  expect Filter.load(resealed(with_word(paged_sample().saved(), 4, 5))) fails :wrong_size
+}
+
+test "scrambled pages that a query couldn't search are refused, even with a correct checksum" {
+  saved = scrambled_sample().saved().list()
+  expect saved.load_le32(124) == 0x0d00_0008
+
+  // There are too many middle bits, or no pages for them.
+  expect Filter.load(
+    resealed(with_word(saved, 124, each(0x1100_0008, 0xff00_0008, 0x0d00_0000)))
+  ) fails :wrong_size
+
+  // The first key's middle bits put it after the second.
+  middles_at = 164 + 2 * Int(saved.load_le32(120))
+  expect Filter.load(resealed(with_word(saved, middles_at, 0x1fff))) fails :not_a_filter
+}
+
 test "edited exceptions are refused, or else both kinds of query agree" (offset: u8, word: u32) {
-  (filter, start) = each((listed_sample(), 120), (paged_sample(), 168))
+  (filter, start) = each((listed_sample(), 120), (paged_sample(), 168), (scrambled_sample(), 120))
   at = start + Int(offset) % (filter.saved().size - 4 - start)
   loaded = Filter.load(resealed(with_word(filter.saved(), at, word))) catch _ { return }
   tiles = List.filled_by(2000, i => u32(i / 2 + i % 2 * 140_000))
@@ -145,7 +184,7 @@ test "an edited extent is refused, or else both kinds of query agree" (offset: u
 test "a refusal reads as a sentence" {
   (refusal, words) = each(
     (Refusal.not_a_filter, "this isn't a saved hazard filter"),
-    (Refusal.unknown_version(5), "the filter has version 5 of the format, and not 1 to 4"),
+    (Refusal.unknown_version(7), "the filter has version 7 of the format, and not 1 to 6"),
     (Refusal.wrong_size, "the filter is damaged: its size isn't what its header says"),
     (Refusal.bad_checksum, "the filter is damaged: its checksum is wrong"),
     (Refusal.bad_shard(3), "the filter is damaged: shard 3 has impossible bounds"),
@@ -188,4 +227,20 @@ test "the first saved filters with an extent still answer the same, and are buil
   expect flagged(Filter.load(first_with_both), run(13, 555)) == [13, 14, 17, 554, 555]
   expect extent_sample().saved() == first_with_extent
   expect straddling_sample().saved() == first_with_both
+}
+
+// Nor these.
+const first_scrambled: [u8] = embed "version-5.filter"
+const first_scrambled_with_extent: [u8] = embed "version-6.filter"
+
+test "the first saved filters with scrambled pages still answer the same, and are built the same way" {
+  for saved in [first_scrambled, first_scrambled_with_extent] {
+    expect scrambled_runs.flat_map(cleared => flagged(Filter.load(saved), cleared)) == [17]
+  }
+
+  expect flagged(Filter.load(first_scrambled), run(4000, 4999))
+    == flagged(Filter.build([17, 40_017, 999_999_999]), run(4000, 4999))
+  expect flagged(Filter.load(first_scrambled_with_extent), run(3998, 4001)) == [4000, 4001]
+  expect scrambled_sample().saved() == first_scrambled
+  expect scrambled_sample(run(10, 999)).saved() == first_scrambled_with_extent
 }
