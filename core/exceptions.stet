@@ -3,9 +3,9 @@
 //
 //   4 bytes            the number of tiles
 //   3 bytes            the number of pages
-//   1 byte             the number of middle bits, up to 16
+//   1 byte             the number of middle bits, up to 16. With any, there are 2^(16 - that) pages
 //
-// With no pages there are no middle bits, and that's followed by a plain list, in ascending order:
+// With no pages, that's followed by a plain list, in ascending order:
 //
 //   4 bytes per tile   its number
 //
@@ -33,6 +33,10 @@ const page_size = 1 << 16
 // How many of a page's keys a query compares at once.
 const window = 32
 
+// A query compares a list of up to this many tiles all at once. Pages are smaller than any longer
+// one, but earlier releases saved those too.
+const short_list = 112
+
 // Scrambled pages hold at most this many keys on average. About 1 in 200 then outgrows a window.
 const keys_per_page = 20
 
@@ -54,7 +58,7 @@ pub spec fn is_sound(bytes: [u8]) -> Bool {
 
 pub spec fn is_sized(bytes: [u8]) -> Bool {
   header_size <= bytes.size < 1 << 36
-    and bytes[7] <= (if page_count(bytes) == 0 { 0 } else { 16 })
+    and has_possible_pages(bytes)
     and bytes.size == size_for(tile_count(bytes), page_count(bytes), middle_bits(bytes))
 }
 
@@ -109,8 +113,10 @@ spec fn has_key(bytes: [u8], key: u32) -> Bool {
 
 // Each step can be undone, so no two tiles have the same key. One product alone would crowd the
 // keys of a column, for some widths of terrain. Saved filters depend on this.
+inline fn scrambled(tile: u32) -> u32 { equation.key_of(equation.key_of(tile).rotate_left(16)) }
+
 inline fn key_of(tile: u32, middle_bits: Width) -> u32 {
-  if middle_bits == 0 { tile } else { equation.key_of(equation.key_of(tile).rotate_left(16)) }
+  if middle_bits == 0 { tile } else { scrambled(tile) }
 }
 
 inline fn page_of(key: u32, middle_bits: Width) -> Size { Int(key) >> (16 + middle_bits) }
@@ -120,7 +126,7 @@ inline fn place_of(key: u32, middle_bits: Width) -> Size {
   Int(key) & ((page_size << middle_bits) - 1)
 }
 
-// Uses whichever form takes the fewest bytes.
+// Uses whichever form takes the fewest bytes, but prefers scrambled pages to crowded ones.
 pub fn encode(tiles: [u32]) -> List<u8> {
   require 0 < tiles.size < 1 << 32
   proved require ascend(tiles)
@@ -138,11 +144,20 @@ pub fn encode(tiles: [u32]) -> List<u8> {
   list_size = size_for(tiles.size, 0, 0)
   plain_size = size_for(tiles.size, pages, 0)
   scrambled_size = size_for(tiles.size, page_size >> bits, bits)
-  if bits > 0 and scrambled_size < min(list_size, plain_size) {
+  if bits > 0 and scrambled_size < list_size and (scrambled_size < plain_size or crowd(tiles)) {
     return encode_scrambled(tiles, bits)
   }
 
   if plain_size < list_size { encode_pages(tiles, pages, 0) } else { encode_list(tiles) }
+}
+
+// Whether these ascending tiles would give a plain page more than a window's worth.
+fn crowd(tiles: [u32]) -> Bool {
+  for i in window..tiles.size {
+    if page_of(tiles[i - window], 0) == page_of(tiles[i], 0) { return true }
+  }
+
+  false
 }
 
 // Each middle bit halves the number of pages.
@@ -215,8 +230,13 @@ pub fn has_right_size(bytes: [u8]) -> Bool {
   claim never panics
 
   bytes.size >= header_size
-    and bytes[7] <= (if page_count(bytes) == 0 { 0 } else { 16 })
+    and has_possible_pages(bytes)
     and bytes.size == size_for(tile_count(bytes), page_count(bytes), middle_bits(bytes))
+}
+
+inline fn has_possible_pages(bytes: [u8]) -> Bool {
+  not is_scrambled(bytes)
+    or (bytes[7] <= 16 and page_count(bytes) == page_size >> middle_bits(bytes))
 }
 
 // Releases before version 5 of the format can't read such a set.
@@ -262,7 +282,20 @@ fn page_is_in_order(bytes: [u8], page: Size) -> Bool {
 
 // Where a set's parts are within a filter's bytes, so that a query needn't work that out. Its body
 // is what follows the header.
-pub data Index { tiles: u32, pages: u32, middle_bits: Width, body_at: Offset, low_bits_at: Offset }
+pub data Index {
+  form: Form,
+  tiles: u32,
+  pages: u32,
+  middle_bits: Width,
+  body_at: Offset,
+  low_bits_at: Offset,
+  middle_bits_at: Offset,
+
+  // A copy of a short list, which repeats its last tile to fill the array.
+  short: [u32; short_list],
+}
+
+pub type Form = short_list | long_list | plain_pages | scrambled_pages
 
 // The formats' 32-bit counts keep an offset within this limit.
 pub type Offset = Int where 0 <= it < 1 << 41
@@ -271,13 +304,27 @@ pub type Offset = Int where 0 <= it < 1 << 41
 pub fn Index.of(bytes: [u8], at: Size) -> Index {
   require has_right_size(bytes), at < 1 << 40
 
+  var short = [u32(0); short_list]
+  if form_of(bytes) is :short_list {
+    for i in 0..short_list { short[i] = listed(bytes, min(i, tile_count(bytes) - 1)) }
+  }
+
   Index {
+    form: form_of(bytes),
     tiles: u32(tile_count(bytes)),
     pages: u32(page_count(bytes)),
     middle_bits: middle_bits(bytes),
     body_at: at + header_size,
     low_bits_at: at + low_bits_at(page_count(bytes), 0),
+    middle_bits_at: at + low_bits_at(page_count(bytes), tile_count(bytes)),
+    short,
   }
+}
+
+fn form_of(bytes: [u8]) -> Form {
+  if is_scrambled(bytes) { return :scrambled_pages }
+  if page_count(bytes) > 0 { return :plain_pages }
+  if 0 < tile_count(bytes) <= short_list { :short_list } else { :long_list }
 }
 
 // The set's own bytes.
@@ -303,51 +350,86 @@ pub inline fn Index.has(self, filter: [u8], tile: u32) -> Bool {
   claim never panics
   claim terminates
 
-  // Plain pages get their own copy of the search, which skips the middle bits.
-  if @middle_bits > 0 {
-    return @pages_have(filter, key_of(tile, @middle_bits), @middle_bits)
-  }
-
-  if @pages > 0 { @pages_have(filter, tile, 0) } else { @list_has(filter, tile) }
+  @has_in(@form, filter, tile)
 }
 
-inline fn Index.pages_have(self, filter: [u8], key: u32, bits: Width) -> Bool {
-  proved require @is_for(filter), @pages > 0, bits == @middle_bits
-  claim result == has_key(@set_in(filter), key)
+// A caller that names the form gets just that form's search, which leaves it more registers.
+inline fn Index.has_in(self, form: Form, filter: [u8], tile: u32) -> Bool {
+  proved require @is_for(filter), form == @form
+  claim result == holds(@set_in(filter), tile)
   claim never panics
   claim terminates
 
-  page = page_of(key, bits)
-  if page >= @pages { return false }
+  if form is :plain_pages { return @plain_pages_have(filter, tile) }
+  if form is :scrambled_pages { return @scrambled_pages_have(filter, tile) }
+  if form is :short_list { @short_list_has(tile) } else { @list_has(filter, tile) }
+}
 
-  // A corridor's pages fit in one window, so for them no branch depends on the tiles.
-  wanted = place_of(key, bits)
-  bounds = filter[@body_at + 4 * page..@body_at + 4 * page + 8]
-  var start = Int(bounds.load_le32(0)), end = Int(bounds.load_le32(4))
-  while end - start > window {
-    decreases end - start
+inline fn Index.plain_pages_have(self, filter: [u8], tile: u32) -> Bool {
+  proved require @is_for(filter), @form is :plain_pages
+  claim result == holds(@set_in(filter), tile)
+  claim never panics
+  claim terminates
 
-    middle = (start + end) / 2
-    if @place(filter, middle, bits) <= wanted { start = middle } else { end = middle }
-  }
+  // A tile past the last page searches an empty stretch, since a branch couldn't be predicted.
+  page = page_of(tile, 0)
+  (start, end) = @bounds(filter, min(page, @pages - 1))
+  (found, after) = @candidates(filter, if page < @pages { start } else { end }, end, tile, 0)
+  found < after
+}
 
-  at = @low_bits_at + 2 * start
-  nearby = filter[at..at + 2 * window]
-  lane = find_in_window(nearby, u16.wrap(key))
-  if bits == 0 { return lane < end - start }
+inline fn Index.scrambled_pages_have(self, filter: [u8], tile: u32) -> Bool {
+  proved require @is_for(filter), @form is :scrambled_pages
+  claim result == holds(@set_in(filter), tile)
+  claim never panics
+  claim terminates
+
+  key = scrambled(tile)
+  (start, end) = @bounds(filter, page_of(key, @middle_bits))
+  (found, after) = @candidates(filter, start, end, key, @middle_bits)
 
   // Low bits seldom match by chance, so this nearly always stops at once.
-  for i in start + lane..end {
-    if @place(filter, i, bits) == wanted { return true }
+  for i in found..after {
+    if @place(filter, i, @middle_bits) == place_of(key, @middle_bits) { return true }
   }
 
   false
 }
 
+// Returns where a page's keys start and end.
+inline fn Index.bounds(self, filter: [u8], page: Size) -> (Size, Size) {
+  both = filter[@body_at + 4 * page..@body_at + 4 * page + 8]
+  (Int(both.load_le32(0)), Int(both.load_le32(4)))
+}
+
+// Narrows a page down to a stretch that has the key if the page does. It starts with the same low
+// bits, or is empty. A corridor's pages fit in one window, so for them no branch depends on the
+// key.
+inline fn Index.candidates(
+  self,
+  filter: [u8],
+  first: Size,
+  after: Size,
+  key: u32,
+  bits: Width,
+) -> (Size, Size) {
+  var start = first, end = after
+  while end - start > window {
+    decreases end - start
+
+    middle = (start + end) / 2
+    if @place(filter, middle, bits) <= place_of(key, bits) { start = middle } else { end = middle }
+  }
+
+  at = @low_bits_at + 2 * start
+  nearby = filter[at..at + 2 * window]
+  (start + find_in_window(nearby, u16.wrap(key)), end)
+}
+
 inline fn Index.place(self, filter: [u8], i: Size, bits: Width) -> Size {
   low = Int(filter.load_le16(@low_bits_at + 2 * i))
   if bits == 0 { return low }
-  low + page_size * fields.get(filter[@low_bits_at + 2 * Int(@tiles)..], i, bits)
+  low + page_size * fields.get(filter[@middle_bits_at..], i, bits)
 }
 
 // Returns the first lane that has these bits, or a number past the window if none has.
@@ -361,6 +443,15 @@ inline fn find_in_window(nearby: [u8], wanted: u16) -> Size {
 }
 
 inline fn lane_of(nearby: [u8], k: Int) -> u16 { nearby.load_le16(2 * k) }
+
+// This becomes vector code.
+inline fn Index.short_list_has(self, tile: u32) -> Bool {
+  claim result == @short.has(tile)
+
+  var found = false
+  for k in 0..short_list { found |= @short[k] == tile }
+  found
+}
 
 fn Index.list_has(self, filter: [u8], tile: u32) -> Bool {
   proved require @is_for(filter), @pages == 0
@@ -405,7 +496,15 @@ pub simd fn Index.unflag(self, filter: [u8], tiles: [u32], edit flags: [Bool]) {
       flags[j] == ((old flags)[j] and not (j < 64 * group and holds(@set_in(filter), tiles[j])))
     }
 
-    @unflag_group(filter, tiles.chunk(group, 64), edit flags.chunk(group, 64))
+    // Each form gets a loop of its own.
+    some_tiles = tiles.chunk(group, 64)
+    edit some_flags = flags.chunk(group, 64)
+    match @form {
+      :short_list => @unflag_group(:short_list, filter, some_tiles, edit some_flags)
+      :long_list => @unflag_group(:long_list, filter, some_tiles, edit some_flags)
+      :plain_pages => @unflag_group(:plain_pages, filter, some_tiles, edit some_flags)
+      :scrambled_pages => @unflag_group(:scrambled_pages, filter, some_tiles, edit some_flags)
+    }
   }
 
   for i in tiles.size / 64 * 64..tiles.size {
@@ -413,9 +512,9 @@ pub simd fn Index.unflag(self, filter: [u8], tiles: [u32], edit flags: [Bool]) {
   }
 }
 
-inline fn Index.unflag_group(self, filter: [u8], tiles: [u32], edit flags: [Bool]) {
+inline fn Index.unflag_group(self, form: Form, filter: [u8], tiles: [u32], edit flags: [Bool]) {
   require tiles.size == 64, flags.size == 64
-  proved require @is_for(filter)
+  proved require @is_for(filter), form == @form
   claim every i in 0..tiles.size {
     flags[i] == ((old flags)[i] and not holds(@set_in(filter), tiles[i]))
   }
@@ -435,7 +534,7 @@ inline fn Index.unflag_group(self, filter: [u8], tiles: [u32], edit flags: [Bool
     decreases 64 - from
 
     i = masks.first_set_bit(raised)
-    flags[i] = not @has(filter, tiles[i])
+    flags[i] = not @has_in(form, filter, tiles[i])
     raised = masks.clear_first_set_bit(raised)
     spec from = i + 1
   }

@@ -40,6 +40,12 @@ test "the last page can have the last tile" {
   expect_just(tiles, encode_pages(tiles, 65_536, 0), [])
 }
 
+test "a list is searched whatever its size, since earlier releases saved long ones" {
+  count = each(0, 1, 2, short_list - 1, short_list, short_list + 1, 1000)
+  tiles = List.filled_by(count, i => u32(5 + i * 4_000_000))
+  expect_just(tiles, encode_list(tiles), [0, 0xffff_ffff])
+}
+
 test "pages are only used once they're smaller than the list" {
   expect page_count(encode(List.filled_by(36, i => u32(i)))) == 0
   expect page_count(encode(List.filled_by(37, i => u32(i)))) == 1
@@ -82,7 +88,7 @@ fn false_alarms(seed: u32) -> List<u32> {
 test "a query searches only a few of a corridor's false alarms, wherever they lie" (seed: u32) {
   tiles = Set.of(false_alarms(seed) + each([], [0xffff_ffff])).keys().sorted()
   bytes = encode(tiles)
-  expect page_count(bytes) > 0 or tiles.size <= 4 * window
+  expect page_count(bytes) > 0 or tiles.size <= short_list
 
   sizes =
     List.filled_by(page_count(bytes), page => page_start(bytes, page + 1) - page_start(bytes, page))

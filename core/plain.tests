@@ -156,7 +156,8 @@ pub fn without(saved: [u8], false_alarms: [u32]) -> List<u8> {
 
   plain = paged(tiles, last / 65_536 + 1, 0)
   mixed = paged(tiles.map(scrambled).sorted(), pages, middle_bits)
-  is_mixed = mixed.size < listed.size and mixed.size < plain.size
+  is_crowded = tiles.any(tile => tiles.count(other => other / 65_536 == tile / 65_536) > 32)
+  is_mixed = mixed.size < listed.size and (mixed.size < plain.size or is_crowded)
 
   var bytes = saved[..saved.size - 4].list()
   bytes[4] = if is_mixed { 5 } else { 2 }

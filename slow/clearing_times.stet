@@ -23,7 +23,7 @@ fn main() {
     ("half of the corridor", usual, corridor[..12_500].list()),
     ("the corridor and a distant tile", usual, corridor + [distant]),
     ("a corridor of higher numbers", sparse, sparse.corridor(400)),
-    ("400 columns of narrow rows", narrow, narrow.corridor(400)[..60_000].list()),
+    ("400 columns of narrow rows", narrow, narrow.corridor(400)[..25_000].list()),
   ] {
     worst = max(worst, slowdown(name, terrain, cleared))
   }
