@@ -428,7 +428,6 @@ inline fn Index.candidates(
 
 inline fn Index.place(self, filter: [u8], i: Size, bits: Width) -> Size {
   low = Int(filter.load_le16(@low_bits_at + 2 * i))
-  if bits == 0 { return low }
   low + page_size * fields.get(filter[@middle_bits_at..], i, bits)
 }
 
