@@ -3,9 +3,14 @@
 import ribbon { Filter, Tile }
 
 pub fn flagged(filter: Filter, tiles: [Tile]) -> List<Tile> {
-  singly = tiles.map(tile => filter.may_be_hazard(tile))
-  check(filter.screen(tiles) == singly, "screening differs from single queries")
-  tiles.filter(tile => filter.may_be_hazard(tile))
+  screened = filter.screen(tiles)
+  var found = List<Tile>()
+  for i, tile in tiles {
+    check(filter.may_be_hazard(tile) == screened[i], "screening differs from single queries")
+    if screened[i] { found.push(tile) }
+  }
+
+  found
 }
 
 pub data CheckFailed { problem: Text }
