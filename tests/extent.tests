@@ -70,3 +70,20 @@ test "how the ground outside the extent is listed changes no bytes" {
   expect Filter.build_cleared(hazards, runs, run(100, 199)).filter.saved()
     == Filter.build_cleared(hazards, [run(30, 553)], run(100, 199)).filter.saved()
 }
+
+test "clearing only hazards outside the extent changes no bytes" {
+  surveyed: List<Tile> = [17, 40_017, 40_018, 999_999_999]
+  cleared = Filter.build_cleared(surveyed, [run(40_017, 40_018)], run(10, 999))
+  expect cleared.filter.saved() == built(surveyed, run(10, 999)).saved()
+  expect cleared.filter.saved().size == 136 and cleared.conflicts == [40_017, 40_018]
+
+  one = Filter.build_cleared(hazards, [run(40_017, 40_017)], run(10, 999))
+  expect one.filter.saved() == built(hazards, run(10, 999)).saved()
+}
+
+test "a run outside the extent with one safe tile adds eight bytes" {
+  surveyed: List<Tile> = [17, 40_017, 40_018, 999_999_999]
+  filter = Filter.build_cleared(surveyed, [run(40_017, 40_019)], run(10, 999)).filter
+  expect filter.saved().size <= 144
+  expect flagged(filter, run(40_014, 40_020)) == tiles_of(run(40_014, 40_018)) + [40_020]
+}

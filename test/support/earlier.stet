@@ -28,6 +28,18 @@ pub fn without(alone: Filter, false_alarms: [Tile], checksum: u64) -> Filter {
   loaded(bytes, checksum)
 }
 
+// Adds cleared runs that are outside its extent to a filter with nothing cleared.
+pub fn with_runs(limited: Filter, runs: [Run], checksum: u64) -> Filter {
+  var bytes = limited.saved()[..limited.saved().size - 8].list()
+  bytes.put_le32(u32(runs.size))
+  for run in runs {
+    bytes.put_le32(run.first)
+    bytes.put_le32(run.last)
+  }
+
+  loaded(bytes, checksum)
+}
+
 fn loaded(take bytes: List<u8>, checksum: u64) -> Filter {
   bytes.put_le32(crc.crc32(0, bytes))
   check(crc.crc64(0, bytes) == checksum, "these aren't the bytes that the earlier release saved")
