@@ -118,6 +118,13 @@ pub fn Filter.build_cleared(
       }
   }
 
+  // Clearing that changes no answer changes no bytes.
+  claim if every tile: Tile {
+    result.filter.may_be_hazard(tile) == Filter.build(hazards, extent).may_be_hazard(tile)
+  } {
+    result.filter.saved() == Filter.build(hazards, extent).saved()
+  }
+
   claim every tile: Tile {
     result.conflicts.has(tile) == (hazards.has(tile) and is_on(cleared, tile))
   }

@@ -1,3 +1,4 @@
+import random
 import ribbon { Filter, Run, Tile }
 import ./asking { flagged, run, tiles_of }
 
@@ -86,4 +87,24 @@ test "a run outside the extent with one safe tile adds eight bytes" {
   filter = Filter.build_cleared(surveyed, [run(40_017, 40_019)], run(10, 999)).filter
   expect filter.saved().size <= 144
   expect flagged(filter, run(40_014, 40_020)) == tiles_of(run(40_014, 40_018)) + [40_020]
+}
+
+// The ground is the first 40 tiles or the last, and about half of it is hazards. So they often fill
+// a run, end one, or are all that lies between two.
+test "clearing that changes no answer changes no bytes, whatever else is cleared" (seed: u32) {
+  base: Tile = each(0, last_tile - 39)
+  ground = run(base, base + 39)
+  var rng = random.new(seed)
+  surveyed = tiles_of(ground).filter(_ => rng.below(2) == 0)
+  runs = List.filled_by(rng.between(1, 8), _ => {
+    first = rng.below(40)
+    run(base + u32(first), base + u32(min(first + rng.below(6), 39)))
+  })
+
+  extent = each(runs[0], run(1, 0), run(0, last_tile))
+  before = Filter.build_cleared(surveyed, runs[1..], extent).filter
+  for tile in tiles_of(ground) {
+    after = Filter.build_cleared(surveyed, runs[1..] + [run(tile, tile)], extent).filter
+    expect (after.saved() == before.saved()) == (flagged(after, ground) == flagged(before, ground))
+  }
 }
