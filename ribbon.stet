@@ -16,6 +16,7 @@ import ./core/exceptions { ascend }
 import ./core/ground { Walk, all_tiles }
 import ./core/layout
 import ./core/probe
+import ./core/safe_ground
 import ./core/screening
 import ./core/solver { OutOfRoom }
 
@@ -136,9 +137,16 @@ pub fn Filter.build_cleared(
 
   uncleared = solved(hazards)
   walk = Walk.over(cleared)
-  cleared_outside = walk.outside(extent)
+  outside = walk.outside(extent)
   flagged = uncleared.flagged_on(walk)
-  (conflicts, false_alarms) = separate(flagged, hazards)
+  if flagged.is_empty() and outside.is_empty() {
+    return ClearedBuild { filter: uncleared.limited_to(extent, []), conflicts: [] }
+  }
+
+  var sorted = copy hazards
+  parallel.sort_by_int(edit sorted, hazard => Int(hazard))
+  (conflicts, false_alarms) = separate(flagged, sorted)
+  safe_outside = safe_ground.runs_for(outside, sorted)
 
   // The format can count them, since a filter that flags anything has a hazard, which isn't one.
   prove false_alarms.size < 1 << 32 by {
@@ -149,7 +157,7 @@ pub fn Filter.build_cleared(
   }
 
   ClearedBuild {
-    filter: uncleared.without(false_alarms).limited_to(extent, cleared_outside),
+    filter: uncleared.without(false_alarms).limited_to(extent, safe_outside),
     conflicts,
   }
 }
@@ -197,6 +205,7 @@ fn Filter.flagged_among(self, tiles: [Tile]) -> List<Tile> {
 
 // Returns the tiles that are hazards, and then the others.
 fn separate(tiles: [Tile], hazards: [Tile]) -> (List<Tile>, List<Tile>) {
+  proved require hazards.sorted((a, b) => a < b)
   claim every tile: Tile {
     result.0.has(tile) == (tiles.has(tile) and hazards.has(tile))
   }
@@ -209,13 +218,9 @@ fn separate(tiles: [Tile], hazards: [Tile]) -> (List<Tile>, List<Tile>) {
   claim never panics
   claim terminates
 
-  if tiles.is_empty() { return ([], []) }
-
-  var sorted = copy hazards
-  parallel.sort_by_int(edit sorted, hazard => Int(hazard))
   (
-    parallel.filter(tiles, tile => is_among(sorted, tile)),
-    parallel.filter(tiles, tile => not is_among(sorted, tile)),
+    parallel.filter(tiles, tile => is_among(hazards, tile)),
+    parallel.filter(tiles, tile => not is_among(hazards, tile)),
   )
 }
 

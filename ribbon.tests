@@ -289,6 +289,6 @@ test "a build with an extent agrees with a plain version" (seed: u32) {
   removed = cleared.filter(tile => alone.may_be_hazard(tile) and not surveyed.has(tile))
   bounds = (extent.first, extent.last)
   expect built.filter.saved()
-    == plain.with_extent(plain.without(alone.saved(), removed), bounds, cleared)
+    == plain.with_extent(plain.without(alone.saved(), removed), bounds, cleared, hazards)
   expect Filter.build(hazards, extent).saved() == plain.with_extent(alone.saved(), bounds, [])
 }

@@ -169,13 +169,23 @@ pub fn without(saved: [u8], false_alarms: [u32]) -> List<u8> {
 
 // Returns the bytes of a filter once it's been given an extent, which is a first and a last tile.
 // The cleared tiles have to ascend.
-pub fn with_extent(saved: [u8], extent: (u32, u32), cleared: [u32]) -> List<u8> {
+pub fn with_extent(
+  saved: [u8],
+  extent: (u32, u32),
+  cleared: [u32],
+  hazards: [u32] = [],
+) -> List<u8> {
   (first, last) = if extent.0 <= extent.1 { extent } else { (u32(1), u32(0)) }
   if first == 0 and last == 0xffff_ffff { return saved.list() }
 
+  // Only safe tiles count, and a run goes on across hazards.
+  surveyed = Set.of(hazards)
   var ends = List<u32>()
-  for tile in cleared.filter(tile => tile < first or tile > last) {
-    if ends.last() is some(end) and end + 1 == tile {
+  for tile in cleared.filter(tile => (tile < first or tile > last) and not surveyed.has(tile)) {
+    if ends.last() is some(end)
+        and List
+          .filled_by(tile - end - 1, i => end + 1 + u32(i))
+          .all(between => surveyed.has(between)) {
       ends[ends.size - 1] = tile
     } else {
       ends.extend([tile, tile])

@@ -108,3 +108,25 @@ test "clearing that changes no answer changes no bytes, whatever else is cleared
     expect (after.saved() == before.saved()) == (flagged(after, ground) == flagged(before, ground))
   }
 }
+
+test "among many hazards, each run outside the extent adds at most eight bytes" (seed: u32) {
+  base: Tile = each(0, last_tile - 39)
+  ground = run(base, base + 39)
+  var rng = random.new(seed)
+  surveyed = tiles_of(ground).filter(_ => rng.below(2) == 0)
+  cleared = tiles_of(ground).filter(_ => rng.below(4) > 0)
+  runs = cleared.map(tile => run(tile, tile))
+  filter = Filter.build_cleared(surveyed, runs, run(1, 0)).filter
+  expect flagged(filter, ground)
+    == tiles_of(ground).filter(tile => surveyed.has(tile) or not cleared.has(tile))
+
+  // Along a separate run, a tile's number goes up with its position.
+  safe_runs = Set.of(
+    List
+      .filled_by(cleared.size, i => i)
+      .filter(i => not surveyed.has(cleared[i]))
+      .map(i => Int(cleared[i]) - i)
+  )
+  unlimited = Filter.build_cleared(surveyed, runs).filter
+  expect filter.saved().size <= unlimited.saved().size + 12 + 8 * safe_runs.size
+}
