@@ -8,6 +8,31 @@ import ../test/support/checks { check }
 import ../test/support/terrains { Terrain, usual }
 
 fn main() {
+  time_repeats()
+  time_queries()
+}
+
+fn time_repeats() {
+  (hazards, corridor) = (usual.hazards(), usual.corridor(400))
+  once = Filter.build_cleared(hazards, corridor).filter
+  repeated = List.filled_by(2000 * corridor.size, i => corridor[i % corridor.size])
+  cut = usual.cut_corridor(1000)
+
+  // The builds take turns and keep their best times, since the machine may be busy.
+  var best = [1h, 1h]
+  for round in 0..10 {
+    start = Clock.monotonic()
+    filter =
+      Filter.build_cleared(hazards, if round % 2 == 0 { repeated[..] } else { cut[..] }).filter
+    best[round % 2] = min(best[round % 2], Clock.monotonic() - start)
+    check(filter.saved() == once.saved(), "how the corridor was listed changed the bytes")
+  }
+
+  Console.print("exact repeats: {best[0].ms()} ms, and cut differently: {best[1].ms()} ms")
+  check(best[1] <= best[0] * 2, "ground that's cut differently takes over twice as long")
+}
+
+fn time_queries() {
   var worst = 0.0
   for width in [2, 5, 20, 70, 200, 400] {
     worst = max(worst, slowdown("{width} columns", usual, usual.corridor(width)))

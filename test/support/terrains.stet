@@ -23,6 +23,16 @@ pub fn Terrain.corridor(self, width: Int) -> List<Run> {
   })
 }
 
+// Lists the 400-column corridor many times, with each row cut in two at another column each time.
+pub fn Terrain.cut_corridor(self, listings: Int) -> List<Run> {
+  List.filled_by(2 * @rows * listings, i => {
+    (listing, row) = (i / 2 / @rows, i / 2 % @rows)
+    first = @tile_at(corridor_column, row)
+    cut = first + u32((listing + row) % 399)
+    if i % 2 == 0 { Run { first, last: cut } } else { Run { first: cut + 1, last: first + 399 } }
+  })
+}
+
 pub fn Terrain.tiles_in(self, columns: [Int]) -> List<Tile> {
   List.filled_by(@rows * columns.size, i => @tile_at(columns[i % columns.size], i / columns.size))
 }
