@@ -1,3 +1,5 @@
+import random
+
 fn walked(runs: [Run], count: u32) -> List<u32> {
   var walk = Walk.over(runs), tiles = List<u32>()
   while not walk.is_finished() {
@@ -33,6 +35,32 @@ test "most repeats are dropped before the sort, and no run is lost" {
   kept = thinned(List.filled_by(50_000, i => runs[i % 50]))
   expect kept.size < 5000
   expect runs.all(run => kept.has(run))
+}
+
+// A clock would be too noisy here, so this counts the runs that a walk has had to sort.
+test "repeated ground is sorted about once, however it's cut and in whatever order" (seed: u32) {
+  var rng = random.new(seed), runs = List<Run>()
+  (rows, longest) = (rng.between(1, 3), rng.between(40, 400))
+  stride = 400 + rng.below(1 << rng.below(29))
+  for _ in 0..1000 {
+    for row in 0..rows {
+      var column = 0
+      while column < 400 {
+        end = min(column + rng.between(1, longest), 400)
+        runs.push(Run { first: u32(row * stride + column), last: u32(row * stride + end - 1) })
+        column = end
+      }
+    }
+  }
+
+  match each(0..3) {
+    0 => {}
+    1 => rng.shuffle(edit runs)
+    else => runs.sort_by(run => run.last)
+  }
+
+  expect Walk.over(runs).runs.size < runs.size / 10
+  expect walked(runs, 1000) == List.filled_by(400 * rows, i => u32(i / 400 * stride + i % 400))
 }
 
 test "the ground outside an extent is given as the fewest runs" (
