@@ -4,9 +4,9 @@ import parallel
 import splitmix
 import ./exceptions { ascend }
 
-// `thinned` remembers one run for every this many. If each is listed a thousand times, few then
-// share a slot.
-const runs_per_slot = 32
+// `thinned` samples one run in this many. Ground that's listed a few hundred times is then nearly
+// all in the sample.
+const runs_per_sample = 32
 
 // Both ends are included. If `first` is after `last`, the run holds no tiles.
 pub data Run { first: u32, last: u32 }
@@ -43,39 +43,83 @@ pub fn Walk.over(runs: [Run]) -> Walk {
   claim never panics
   claim terminates
 
-  var sorted = thinned(runs)
-  parallel.sort_by_int(edit sorted, run => Int(run.first))
-  Walk { runs: sorted }
+  Walk.sorting(thinned(runs))
 }
 
-// Drops most repeats of a run that's listed many times, which costs much less than sorting them.
-fn thinned(runs: [Run]) -> List<Run> {
-  claim every run in result { runs.has(run) }
-  claim every run in runs { run.first > run.last or result.has(run) }
+fn Walk.sorting(take runs: List<Run>) -> Walk {
+  claim result.next == 0, every tile: u32 { result.covers(tile) == covers(old runs, tile) }
   claim never panics
   claim terminates
 
-  slots = runs.size / runs_per_slot + 1
-  var recent = List.filled(slots, no_tiles), kept = List<Run>()
-  for run in runs {
-    invariant recent.size == slots,
-      every each in recent { each.first > each.last or kept.has(each) }
+  parallel.sort_by_int(edit runs, run => Int(run.first))
+  Walk { runs }
+}
 
-    slot = slot_of(run, slots)
-    if recent[slot] != run {
-      recent[slot] = run
-      kept.push(run)
-    }
-  }
+// Joins a sample of the runs, and drops the runs that lie within it. For ground that's listed many
+// times that's nearly all of them, however it was cut, and it costs much less than sorting them.
+fn thinned(runs: [Run]) -> List<Run> {
+  claim every tile: u32 { covers(result, tile) == covers(runs, tile) }
+  claim never panics
+  claim terminates
 
+  sample = Sample.of(runs)
+  var kept = parallel.filter(runs, run => not sample.contains(run))
+  kept.extend(sample.joined)
   kept
 }
 
-inline fn slot_of(run: Run, slots: Size) -> Size {
-  claim if slots > 0 { result < slots }
+// The ground of some of a list's runs. The tiles are divided evenly among cells, and `starts` says
+// how many of the joined runs start before each cell, and then how many there are.
+type Sample { joined: List<Run>, starts: List<u32> }
+  claim @starts.size >= 2, every start in @starts { start <= @joined.size }
+  claim every cell in 1..@starts.size { @starts[cell - 1] <= @starts[cell] }
+
+fn Sample.of(runs: [Run]) -> Sample {
+  claim every tile: u32 {
+    if covers(result.joined, tile) { covers(runs, tile) }
+  }
+
+  claim never panics
+  claim terminates
+
+  // A hash picks from each stretch, since a fixed step could keep landing on the same rows.
+  picked = parallel.filled_by(runs.size / runs_per_sample, i => {
+    runs[i * runs_per_sample + Int(splitmix.mix(u64(i)) % runs_per_sample)]
+  })
+
+  cells = picked.size + 1
+  joined = Walk.sorting(picked).within(all_tiles)
+  var starts = List<u32>()
+  for i, run in joined { starts.grow_to(cell_of(run.first, cells) + 1, u32(i)) }
+  starts.grow_to(cells + 1, u32(joined.size))
+  Sample { joined, starts }
+}
+
+// Whether a run lies within one of the joined ones.
+inline fn Sample.contains(self, run: Run) -> Bool {
+  claim if result {
+    any other in @joined { other.first <= run.first and run.last <= other.last }
+  }
+
+  claim never panics
+  claim terminates
+
+  // Few cells have several runs, so the last is tried before a search.
+  cell = cell_of(run.first, @starts.size - 1)
+  var end = Int(@starts[cell + 1])
+  if end > 0 and @joined[end - 1].first > run.first {
+    start = Int(@starts[cell])
+    end = start + @joined[start..end].partition_point(other => other.first <= run.first)
+  }
+
+  end > 0 and @joined[end - 1].first <= run.first and run.last <= @joined[end - 1].last
+}
+
+inline fn cell_of(tile: u32, cells: Size) -> Size {
+  claim if cells > 0 { result < cells }
   claim never panics
 
-  Int(splitmix.mix((u64(run.last) << 32) | u64(run.first)).mul_high(u64(slots)))
+  Int((u64(tile) << 32).mul_high(u64(cells)))
 }
 
 pub fn Walk.is_finished(self) -> Bool {

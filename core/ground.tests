@@ -34,7 +34,22 @@ test "most repeats are dropped before the sort, and no run is lost" {
   runs = List.filled_by(50, i => Run { first: u32(i / 2), last: u32(100 + i % 7) })
   kept = thinned(List.filled_by(50_000, i => runs[i % 50]))
   expect kept.size < 5000
-  expect runs.all(run => kept.has(run))
+  expect walked(kept, 100) == List.filled_by(107, i => u32(i))
+}
+
+test "a run that's listed once isn't lost among repeats" (
+  ends: List<(u8, u8)>,
+  repeated: (u8, u8),
+) {
+  base: u32 = each(0, 0x7fff_ff80, 0xffff_ff00)
+  runs = (List.filled(100, repeated) + ends + List.filled(100, repeated)).map(((first, last)) => {
+    Run { first: base + first, last: base + last }
+  })
+
+  covered = List
+    .filled_by(256, i => base + u32(i))
+    .filter(tile => runs.any(run => run.first <= tile <= run.last))
+  expect walked(runs, 100) == covered
 }
 
 // A clock would be too noisy here, so this counts the runs that a walk has had to sort.

@@ -6,6 +6,7 @@ import random
 import ribbon { Filter, Run, Tile }
 import ../demo/terrain
 import ./support/checks { check, flagged, timed }
+import ./support/terrains { usual }
 
 const query_count = 10_000_000
 
@@ -76,6 +77,9 @@ fn clear_corridor(hazards: [Tile]) -> Filter {
   repeated = List.filled_by(1000 * runs.size, i => runs[i * 7919 % runs.size])
   again = timed("clear it a thousand times over", () => Filter.build_cleared(hazards, repeated))
   check(again.filter.saved() == built.filter.saved(), "repeated runs changed the filter")
+  cut = usual.cut_corridor(1000)
+  recut = timed("clear it cut differently each time", () => Filter.build_cleared(hazards, cut))
+  check(recut.filter.saved() == built.filter.saved(), "the cuts changed the filter")
   built.filter
 }
 
