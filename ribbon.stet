@@ -143,8 +143,7 @@ pub fn Filter.build_cleared(
     return ClearedBuild { filter: uncleared.limited_to(extent, []), conflicts: [] }
   }
 
-  var sorted = copy hazards
-  parallel.sort_by_int(edit sorted, hazard => Int(hazard))
+  sorted = in_order(hazards)
   (conflicts, false_alarms) = separate(flagged, sorted)
   safe_outside = safe_ground.runs_for(outside, sorted)
 
@@ -156,10 +155,18 @@ pub fn Filter.build_cleared(
     }
   }
 
-  ClearedBuild {
-    filter: uncleared.without(false_alarms).limited_to(extent, safe_outside),
-    conflicts,
+  filter = uncleared.without(false_alarms).limited_to(extent, safe_outside)
+
+  // Anything that was saved changes the answer for its first tile.
+  prove if false_alarms.first() is some(tile) {
+    not filter.may_be_hazard(tile) and Filter.build(hazards, extent).may_be_hazard(tile)
   }
+
+  prove if safe_outside.first() is some(run) {
+    not filter.may_be_hazard(run.first) and Filter.build(hazards, extent).may_be_hazard(run.first)
+  }
+
+  ClearedBuild { filter, conflicts }
 }
 
 // Returns the tiles of a whole walk that are flagged, in ascending order.
@@ -203,6 +210,16 @@ fn Filter.flagged_among(self, tiles: [Tile]) -> List<Tile> {
   flagged
 }
 
+fn in_order(hazards: [Tile]) -> List<Tile> {
+  claim result.sorted((a, b) => a < b), every tile: Tile { result.has(tile) == hazards.has(tile) }
+  claim never panics
+  claim terminates
+
+  var sorted = copy hazards
+  parallel.sort_by_int(edit sorted, hazard => Int(hazard))
+  sorted
+}
+
 // Returns the tiles that are hazards, and then the others.
 fn separate(tiles: [Tile], hazards: [Tile]) -> (List<Tile>, List<Tile>) {
   proved require hazards.sorted((a, b) => a < b)
@@ -237,7 +254,7 @@ fn is_among(sorted: [Tile], tile: Tile) -> Bool {
 fn Filter.without(take self, false_alarms: [Tile]) -> Filter {
   proved require not @has_exceptions(), not @has_extent()
   proved require ascend(false_alarms), false_alarms.size < 1 << 32
-  claim not result.has_extent()
+  claim not result.has_extent(), if false_alarms.is_empty() { identical(result, old self) }
   claim every tile: Tile {
     result.may_be_hazard(tile) == ((old self).may_be_hazard(tile) and not false_alarms.has(tile))
   }

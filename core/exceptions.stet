@@ -65,9 +65,13 @@ pub spec fn is_sized(bytes: [u8]) -> Bool {
 spec fn is_sound_page(bytes: [u8], page: Int) -> Bool {
   require is_sized(bytes), 0 <= page < page_count(bytes)
 
-  start = page_start(bytes, page)
-  end = page_start(bytes, page + 1)
-  start <= end <= tile_count(bytes) and every j in start..end {
+  ascends_between(bytes, page_start(bytes, page), page_start(bytes, page + 1))
+}
+
+spec fn ascends_between(bytes: [u8], start: Int, end: Int) -> Bool {
+  require is_sized(bytes), page_count(bytes) > 0
+
+  0 <= start <= end <= tile_count(bytes) and every j in start..end {
     every i in start..j { all_places(bytes)[i] < all_places(bytes)[j] }
   }
 }
@@ -107,7 +111,7 @@ spec fn has_key(bytes: [u8], key: u32) -> Bool {
 
   page = page_of(key, middle_bits(bytes))
   page < page_count(bytes) and any i in page_start(bytes, page)..page_start(bytes, page + 1) {
-    place(bytes, i) == place_of(key, middle_bits(bytes))
+    all_places(bytes)[i] == place_of(key, middle_bits(bytes))
   }
 }
 
@@ -177,7 +181,9 @@ fn encode_scrambled(tiles: [u32], bits: Width) -> List<u8> {
   claim terminates
 
   var keys = tiles.map(tile => key_of(tile, bits))
+  spec unsorted = keys
   keys.sort_by_int(key => Int(key))
+  proof sorted_keys(tiles, unsorted, keys, bits)
   encode_pages(keys, page_size >> bits, bits)
 }
 
@@ -197,6 +203,7 @@ fn encode_list(tiles: [u32]) -> List<u8> {
 
 fn encode_pages(keys: [u32], pages: Size, bits: Width) -> List<u8> {
   proved require keys.size < 1 << 32, ascend(keys)
+  proved require bits == 0 or pages == page_size >> bits
   proved require 0 < pages <= 1 << 16, every key in keys { page_of(key, bits) < pages }
   claim is_sound(result), page_count(result) > 0, middle_bits(result) == bits
   claim result.size == size_for(keys.size, pages, bits)
@@ -205,13 +212,18 @@ fn encode_pages(keys: [u32], pages: Size, bits: Width) -> List<u8> {
   claim terminates
 
   starts = List.filled_by(pages + 1, page => keys_before(keys, page, bits))
+  middles = fields.pack(keys.map(key => u16(key >> 16)), bits)
   var bytes = List<u8>()
   bytes.put_le32(u32(keys.size))
   bytes.put_le32(u32(pages + (bits << 24)))
   bytes.put_le32s(starts, start => start)
   bytes.put_le16s(keys, key => u16.wrap(key))
-  bytes.extend(fields.pack(keys.map(key => u16(key >> 16)), bits))
-  bytes.grow_to(size_for(keys.size, pages, bits), 0)
+  bytes.extend(middles)
+  bytes.grow_by(max(2 * window - middles.size, 0), 0)
+  prove tile_count(bytes) == keys.size, page_count(bytes) == pages, middle_bits(bytes) == bits
+  prove is_sized(bytes)
+  proof places_read_back(bytes, keys, middles)
+  proof pages_read_back(bytes, keys)
   bytes
 }
 
@@ -220,6 +232,12 @@ fn keys_before(keys: [u32], page: Int, bits: Width) -> u32 {
   claim is_start_of(page, keys, bits, result)
   claim never panics
   claim terminates
+
+  prove every j in 0..keys.size {
+    every i in 0..j { page_of(keys[i], bits) <= page_of(keys[j], bits) }
+  } by {
+    keys_split(keys[i], keys[j], bits)
+  }
 
   u32(keys.partition_point(key => page_of(key, bits) < page))
 }
@@ -303,6 +321,9 @@ pub type Offset = Int where 0 <= it < 1 << 41
 // The set's own bytes start at byte `at` of the filter's.
 pub fn Index.of(bytes: [u8], at: Size) -> Index {
   require has_right_size(bytes), at < 1 << 40
+  claim result.describes(bytes), result.body_at == at + header_size
+  claim never panics
+  claim terminates
 
   var short = [u32(0); short_list]
   if form_of(bytes) is :short_list {
@@ -336,12 +357,20 @@ pub spec fn Index.set_in(self, filter: [u8]) -> [u8] {
 
 // Whether this index describes a sound set within a filter's bytes.
 pub spec fn Index.is_for(self, filter: [u8]) -> Bool {
-  bytes = @set_in(filter)
-  is_sound(bytes)
+  is_sound(@set_in(filter)) and @describes(@set_in(filter))
+}
+
+pub spec fn Index.describes(self, bytes: [u8]) -> Bool {
+  is_sized(bytes)
+    and @form == form_of(bytes)
     and @tiles == tile_count(bytes)
     and @pages == page_count(bytes)
     and @middle_bits == middle_bits(bytes)
     and @low_bits_at == @body_at + 4 * (@pages + 1)
+    and @middle_bits_at == @low_bits_at + 2 * @tiles
+    and if @form is :short_list {
+      every i in 0..short_list { @short[i] == listed(bytes, min(i, @tiles - 1)) }
+    }
 }
 
 pub inline fn Index.has(self, filter: [u8], tile: u32) -> Bool {
@@ -398,6 +427,13 @@ inline fn Index.scrambled_pages_have(self, filter: [u8], tile: u32) -> Bool {
 
 // Returns where a page's keys start and end.
 inline fn Index.bounds(self, filter: [u8], page: Size) -> (Size, Size) {
+  spec set = @set_in(filter)
+  proved require @is_for(filter), page < @pages
+  claim result == (page_start(set, page), page_start(set, page + 1))
+  claim result.0 <= result.1 <= @tiles, ascends_between(set, result.0, result.1)
+  claim never panics
+
+  prove is_sound_page(set, page)
   both = filter[@body_at + 4 * page..@body_at + 4 * page + 8]
   (Int(both.load_le32(0)), Int(both.load_le32(4)))
 }
@@ -413,8 +449,27 @@ inline fn Index.candidates(
   key: u32,
   bits: Width,
 ) -> (Size, Size) {
+  spec set = @set_in(filter)
+  proved require @is_for(filter),
+    @pages > 0,
+    bits == @middle_bits,
+    ascends_between(set, first, after)
+  claim first <= result.0, result.1 <= after
+  claim every i in first..after {
+    if all_places(set)[i] == place_of(key, bits) { result.0 <= i < result.1 }
+  }
+
+  claim if result.0 < result.1 { all_places(set)[result.0] % page_size == u16.wrap(key) }
+  claim never panics
+  claim terminates
+
   var start = first, end = after
   while end - start > window {
+    invariant first <= start <= end <= after
+    invariant every i in first..after {
+      if all_places(set)[i] == place_of(key, bits) { start <= i < end }
+    }
+
     decreases end - start
 
     middle = (start + end) / 2
@@ -423,10 +478,24 @@ inline fn Index.candidates(
 
   at = @low_bits_at + 2 * start
   nearby = filter[at..at + 2 * window]
+  prove every i in start..end { all_places(set)[i] % page_size == lane_of(nearby, i - start) }
+  prove place_of(key, bits) % page_size == u16.wrap(key)
   (start + find_in_window(nearby, u16.wrap(key)), end)
 }
 
 inline fn Index.place(self, filter: [u8], i: Size, bits: Width) -> Size {
+  proved require @is_for(filter), @pages > 0, bits == @middle_bits, i < @tiles
+  claim result == all_places(@set_in(filter))[i]
+  claim never panics
+
+  spec set = @set_in(filter)
+  proof fields.more_bytes_change_no_field(
+    set[low_bits_at(@pages, @tiles)..],
+    filter[@middle_bits_at..],
+    @tiles,
+    i,
+    bits,
+  )
   low = Int(filter.load_le16(@low_bits_at + 2 * i))
   low + page_size * fields.get(filter[@middle_bits_at..], i, bits)
 }
@@ -552,6 +621,15 @@ fn page_start(bytes: [u8], page: Int) -> Size { Int(bytes.load_le32(header_size 
 fn low_bits(bytes: [u8], i: Int) -> u16 { bytes.load_le16(low_bits_at(page_count(bytes), i)) }
 
 fn place(bytes: [u8], i: Size) -> Size {
+  proved require is_sized(bytes), page_count(bytes) > 0, i < tile_count(bytes)
+  claim result % page_size == low_bits(bytes, i)
+  claim result / page_size == fields.field(
+    bytes[low_bits_at(page_count(bytes), tile_count(bytes))..],
+    i,
+    middle_bits(bytes),
+  )
+  claim never panics
+
   middles = bytes[low_bits_at(page_count(bytes), tile_count(bytes))..]
   Int(low_bits(bytes, i)) + page_size * fields.get(middles, i, middle_bits(bytes))
 }

@@ -71,3 +71,16 @@ pub inline fn get(bytes: [u8], i: Size, width: Width) -> Size {
   proof low_bits.buffer_has_number(bits, bytes, i * width, 64 - ((i * width) & 7), width)
   Int(bits & ((u64(1) << width) - 1))
 }
+
+pub proof fn more_bytes_change_no_field(
+  packed: [u8],
+  longer: [u8],
+  count: Size,
+  i: Size,
+  width: Width,
+) {
+  require i < count < 1 << 32, size_for(count, width) <= packed.size, packed.is_prefix_of(longer)
+  claim field(longer, i, width) == field(packed, i, width)
+
+  low_bits.slice_has_same_number(longer, 0, packed.size, i * width, width)
+}
