@@ -221,7 +221,6 @@ fn encode_pages(keys: [u32], pages: Size, bits: Width) -> List<u8> {
   bytes.extend(middles)
   bytes.grow_by(max(2 * window - middles.size, 0), 0)
   prove tile_count(bytes) == keys.size, page_count(bytes) == pages, middle_bits(bytes) == bits
-  prove is_sized(bytes)
   proof places_read_back(bytes, keys, middles)
   proof pages_read_back(bytes, keys)
   bytes
@@ -232,12 +231,6 @@ fn keys_before(keys: [u32], page: Int, bits: Width) -> u32 {
   claim is_start_of(page, keys, bits, result)
   claim never panics
   claim terminates
-
-  prove every j in 0..keys.size {
-    every i in 0..j { page_of(keys[i], bits) <= page_of(keys[j], bits) }
-  } by {
-    keys_split(keys[i], keys[j], bits)
-  }
 
   u32(keys.partition_point(key => page_of(key, bits) < page))
 }

@@ -81,6 +81,4 @@ pub proof fn more_bytes_change_no_field(
 ) {
   require i < count < 1 << 32, size_for(count, width) <= packed.size, packed.is_prefix_of(longer)
   claim field(longer, i, width) == field(packed, i, width)
-
-  low_bits.slice_has_same_number(longer, 0, packed.size, i * width, width)
 }

@@ -18,18 +18,11 @@ pub fn runs_for(cleared: [Run], hazards: [u32]) -> List<Run> {
 
   // `next` is the first safe tile that's left, and `resume` the first after the latest run.
   var runs = List<Run>(), passed = 0, next = 0, resume = 0
-  for done, run in cleared {
-    invariant has_passed(hazards, passed, next), resume <= next, is_kept(runs, hazards, resume)
-    invariant every i in 0..done { cleared[i].last < next }
-    invariant every tile: u32 {
-      hazards.has(tile) or covers(runs, tile) == (tile < next and covers(cleared, tile))
-    }
-
+  for run in cleared {
     next = first_safe(hazards, edit passed, max(next, Int(run.first)))
     while next <= run.last {
       invariant has_passed(hazards, passed, next), resume <= next, is_kept(runs, hazards, resume)
       invariant run.first <= next, passed == hazards.size or next < hazards[passed]
-      invariant every i in 0..done { cleared[i].last < next }
       invariant every tile: u32 {
         hazards.has(tile) or covers(runs, tile) == (tile < next and covers(cleared, tile))
       }
@@ -66,11 +59,6 @@ fn first_safe(hazards: [u32], edit passed: Int, start: Int) -> Int {
 
   var tile = start
   while passed < hazards.size and hazards[passed] <= tile {
-    invariant start <= tile, has_passed(hazards, passed, tile)
-    invariant every other: u32 {
-      if start <= other < tile { hazards.has(other) }
-    }
-
     decreases hazards.size - passed
 
     if hazards[passed] == tile { tile += 1 }

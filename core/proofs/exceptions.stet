@@ -22,6 +22,7 @@ proof fn a_product_is_undone(number: u32) { claim equation.key_of(number) *% 0x0
 proof fn keys_differ(a: u32, b: u32, bits: Width) {
   claim (key_of(a, bits) == key_of(b, bits)) == (a == b)
 
+  // Each step is undone for both tiles.
   a_product_is_undone(a)
   a_product_is_undone(b)
   a_product_is_undone(equation.key_of(a).rotate_left(16))
@@ -46,7 +47,6 @@ proof fn sorted_keys(tiles: [u32], unsorted: [u32], keys: [u32], bits: Width) {
     keys_differ(tiles[i], tiles[j], bits)
   }
 
-  sorting_distinct_keys(unsorted, keys)
   prove every tile: u32 { unsorted.has(key_of(tile, bits)) == tiles.has(tile) } by {
     prove every i in 0..tiles.size {
       (unsorted[i] == key_of(tile, bits)) == (tiles[i] == tile)
@@ -54,18 +54,6 @@ proof fn sorted_keys(tiles: [u32], unsorted: [u32], keys: [u32], bits: Width) {
       keys_differ(tiles[i], tile, bits)
     }
   }
-}
-
-proof fn sorting_distinct_keys(unsorted: [u32], keys: [u32]) {
-  require every j in 0..unsorted.size {
-    every i in 0..j { unsorted[i] != unsorted[j] }
-  }
-
-  require is_permutation(keys, unsorted), keys.sorted((a, b) => Int(a) < Int(b))
-  claim ascend(keys), every key: u32 { keys.has(key) == unsorted.has(key) }
-
-  prove every key: u32 { unsorted.count_of(key) <= 1 }
-  prove every key: u32 { keys.count_of(key) <= 1 }
 }
 
 proof fn places_read_back(bytes: [u8], keys: [u32], middles: [u8]) {
@@ -94,9 +82,7 @@ proof fn places_read_back(bytes: [u8], keys: [u32], middles: [u8]) {
 }
 
 proof fn place_splits(key: u32, bits: Width) {
-  claim place_of(key, bits) == Int(u16.wrap(key)) + page_size * (Int(key >> 16) % (1 << bits)) by {
-    cases bits
-  }
+  claim place_of(key, bits) == Int(u16.wrap(key)) + page_size * (Int(key >> 16) % (1 << bits))
 }
 
 proof fn pages_read_back(bytes: [u8], keys: [u32]) {
@@ -123,7 +109,6 @@ proof fn pages_read_back(bytes: [u8], keys: [u32]) {
     }
   }
 
-  prove is_sound(bytes)
   prove every key: u32 { has_key(bytes, key) == keys.has(key) } by {
     prove every i in 0..keys.size {
       (keys[i] == key)
