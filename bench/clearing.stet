@@ -4,6 +4,7 @@
 import random
 import ribbon { Filter, Run, Tile }
 import ../demo/terrain
+import ../test/support/terrains { usual }
 import ./timing { compare }
 
 const query_count = 500_000
@@ -29,6 +30,25 @@ fn main() {
   _ = compare("hazards in order", hazards[..query_count], alone, cleared)
   shuffled = List.filled_by(query_count, _ => hazards[rng.below(hazards.size)])
   _ = compare("hazards at random", shuffled, alone, cleared)
+
+  for width in [70, 400, 1000, 4000] {
+    runs = usual.corridor(width)
+    filter = time_build("{width} columns", hazards, runs)
+    _ = compare("hazards at random", shuffled, alone, filter)
+
+    // The last tile is a hazard, so that both filters flag something.
+    removed = false_alarms(alone, filter, runs)
+    asked = List.filled_by(query_count, _ => removed[rng.below(removed.size)]) + [0]
+    _ = compare("removed false alarms at random", asked, alone, filter)
+  }
+}
+
+fn false_alarms(alone: Filter, cleared: Filter, runs: [Run]) -> List<Tile> {
+  runs.flat_map(run => {
+    List
+      .filled_by(run.last - run.first + 1, i => run.first + u32(i))
+      .filter(tile => alone.may_be_hazard(tile) and not cleared.may_be_hazard(tile))
+  })
 }
 
 fn time_build(name: Str, hazards: [Tile], runs: [Run]) -> Filter {

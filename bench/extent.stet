@@ -30,6 +30,13 @@ fn main() {
       _ = compare("the corridor", inside, unlimited, limited)
     }
   }
+
+  Console.print("Early in a survey, against the hazards alone")
+  alone = Filter.build(hazards)
+  early = time_build("2,500 rows", hazards, corridor, Run { first: 0, last: 99_999_999 })
+  _ = compare("scattered tiles", scattered, alone, early)
+  _ = compare("a route", route, alone, early)
+  _ = compare("the corridor", inside, alone, early)
 }
 
 // This keeps the best time, since the machine may be busy.
