@@ -50,9 +50,10 @@ A run includes both its ends, and holds no tiles if its first is after its last.
 order, touch, overlap or repeat. A hazard on cleared ground is still flagged, and is listed in
 `conflicts`, in ascending order and once. Answers outside the cleared ground don't change.
 
-The bytes depend only on which tiles are hazards and which are cleared. If no false alarm was removed,
-they're the same as `build`'s. Otherwise they're version 2 of the format, which earlier releases
-refuse, so update the rover first. Filters that were saved earlier still load.
+The bytes depend only on which tiles are hazards and which are cleared, and clearing that changes no
+answer changes none of them. If a false alarm was removed, they're version 2 or 5 of the format. A
+release refuses any version that's newer than itself, and 5 and 6 are the newest, so update the rover
+first. Filters that were saved earlier still load.
 
 ## The survey's extent
 Nobody has looked at the ground past a survey's edge. Give either build the run of tiles that the
@@ -76,8 +77,8 @@ flagged. To have such ground flagged, don't clear it. If the extent's first tile
 nothing has been surveyed, and every tile is outside it.
 
 With no extent, or one that holds every tile, the bytes are as they've always been. Any other makes
-them version 3 of the format, or 4 if false alarms were removed too. Earlier releases refuse both, so
-update the rover first.
+them version 3 of the format, or 4 or 6 if false alarms were removed too. Releases from before extents
+refuse them all, so update the rover first.
 
 ## How it works
 The hazards are divided by a hash among shards of about 8,192 (core/shards.stet), after they've been
@@ -91,12 +92,15 @@ hazards, so that they can't be chosen to defeat one seed after another. A query 
 table entry and 96 neighboring bytes (core/probe.stet), and a list is hashed eight tiles at a time
 (core/screening.stet). The format is described in core/layout.stet.
 
-To clear ground, a build screens each cleared tile once, a batch at a time (core/ground.stet). The
-false alarms that it finds are saved after the slots, as exceptions (core/exceptions.stet). A query
-only searches those if the slots flag its tile.
+To clear ground, a build drops the runs that a sample of them already covers, and screens each
+cleared tile once, a batch at a time (core/ground.stet). The false alarms that it finds are saved
+after the slots, as exceptions (core/exceptions.stet). They're in a short list, or in pages that a
+query nearly always searches in one step. Where the tiles' own numbers would make too many pages or
+crowd them, the numbers are scrambled first. A query only searches if the slots flag its tile.
 
-An extent is saved between the slots and the exceptions, with any cleared runs that lie outside it
-(core/coverage.stet). A query only searches those runs if its tile is outside the extent.
+An extent is saved between the slots and the exceptions (core/coverage.stet), with runs for any safe
+tiles that were cleared outside it (core/safe_ground.stet). A query only searches those runs if its
+tile is outside the extent.
 
 The proofs meet in core/slots.stet, which says what it means for slots to solve an equation. A build
 is proved to write such slots, and both kinds of query to test just that. The longer lemmas are in
@@ -121,34 +125,46 @@ The benchmark builds, saves and loads twenty such filters, and asks each about t
 spends about 3.5 s in the package: `stet build bench/main.stet -o tmp/bench && tmp/bench`.
 
 ### What clearing costs
-About 1 cleared tile in 64 is a false alarm. Each one that's removed adds at most 4 bytes, plus 8 in
-all, and nearer 2 when there are many. Queries search the saved bytes, so the rover needs no other
-memory for them. With 4 million hazards:
+About 1 cleared tile in 64 is a false alarm. Together they add at most 4 bytes each, plus 8, and
+those of ten million tiles take about 2.6 each at most, however the tiles are numbered. Queries search
+the saved bytes, so the rover needs only 500 more for them. With 4 million hazards:
 
 | Cleared | Filter | Bits per hazard | Build |
 |-|-:|-:|-:|
 | Nothing | 3.34 MB | 6.7 | 35 ms |
-| A corridor of 10 million tiles, in 25,000 runs | 3.71 MB | 7.4 | 0.12 s, or 0.35 s on one core |
-| The same, listed 1,000 times | 3.71 MB | 7.4 | 0.3 s |
+| A corridor of 10 million tiles, in 25,000 runs | 3.71 MB | 7.4 | 0.1 s, or 0.3 s on one core |
+| The same, under any other numbering | 3.74 MB at most | 7.48 | 0.1 s |
+| The same, as 50 million runs, however they're cut | 3.71 MB | 7.4 | 0.2 s, or 0.5 s on one core |
 | All billion tiles | 34.5 MB | 69 | 6 s, or 13 s on one core |
 
 A build that clears also sorts a copy of the hazards, which takes 8 bytes each, and lists the flagged
 tiles. Clearing the billion peaks at about 270 MB.
 
 With the corridor, queries about routes or scattered tiles take 1.0 to 1.25 times as long. The worst
-case is asking only about hazards or removed false alarms, in random order, which takes about 1.5
-times as long singly and 1.7 through `screen`. To time all this, run
-`stet build bench/clearing.stet -o tmp/clearing && tmp/clearing`.
+case is asking only about hazards or removed false alarms, in random order. These are how many times
+as long that takes, singly and through `screen`:
+
+| Columns cleared, of 25,000 rows | Hazards | Removed false alarms |
+|-|-:|-:|
+| 70, and much the same from 2 to 200 | 1.5 and 1.5 | 1.9 and 2.1 |
+| 400, which is the corridor | 1.5 and 1.7 | 1.5 and 1.7 |
+| 400, with higher numbers or a distant tile | 1.5 and 1.75 | 2.0 and 2.4 |
+| 1,000 | 1.6 and 2.0 | 2.2 and 2.7 |
+| 4,000 | 3.2 and 4.7 | 2.9 and 4.7 |
+
+A filter that an earlier release saved keeps its size and its slow queries, until it's built again. To
+time clearing, run `stet build bench/clearing.stet -o tmp/clearing && tmp/clearing`.
+slow/clearing_times.stet times more corridors, and fails if one is over its limit.
 
 ### What an extent costs
 An extent adds 12 bytes. With 4 million hazards, it adds about a millisecond to a build, and under a
 tenth to a query's time.
 
 Cleared ground outside it costs more, since the filter has to remember where that is. Each separate
-run adds 8 bytes, and about 2 more of the rover's memory at most. With half of the corridor outside
-the extent, that's 100 KB, and a rover's queries take up to 1.4 times as long as with no extent, or
-about 1.5 times as long as with no corridor either. To time this, run
-`stet build bench/extent.stet -o tmp/extent && tmp/extent`.
+run that holds a safe tile adds at most 8 bytes, and about 2 more of the rover's memory. With half of
+the corridor outside the extent, that's 100 KB, and a rover's queries take up to 1.4 times as long as
+with no extent. With nine tenths outside, they take up to 1.6 times as long as on the filter of the
+hazards alone. To time this, run `stet build bench/extent.stet -o tmp/extent && tmp/extent`.
 
 ## How far you can rely on it
 **Proved** (the claims are in ribbon.stet and proved.stet). The rules about answers hold for
@@ -156,6 +172,10 @@ about 1.5 times as long as with no corridor either. To time this, run
 - Every hazard is flagged, however often it was listed, whatever is cleared and whatever the extent.
 - A cleared tile that isn't a hazard is never flagged, even outside the extent. Clearing changes no
   other tile's answer.
+- If a build that clears gives every tile the same answer as one that doesn't, it has the same bytes.
+- Up to 160,000 false alarms are encoded in at most 413,000 bytes, whatever their numbers
+  (core/exceptions.stet). That's the room that 7.5 bits leaves beside 4 million hazards. How many a
+  corridor has, and the whole filter's size, are only tested.
 - A tile outside the extent is flagged unless it was cleared. A tile inside answers as it would with
   no extent.
 - A filter of no hazards flags nothing inside its extent.
@@ -165,7 +185,7 @@ about 1.5 times as long as with no corridor either. To time this, run
   a different seed or more room than the attempt before it (core/solver.stet).
 - A build never panics, unless its filter would outgrow the format's limit of 206 GB.
 - A saved filter always loads, and then gives the same answer for every tile.
-- A filter is saved as version 3 or 4 if its extent leaves out a tile, and never otherwise.
+- A filter is saved as version 3, 4 or 6 if its extent leaves out a tile, and never otherwise.
 - A saved filter of any version is refused if any one byte is changed, if it's cut short, or if
   bytes are added.
 - No bytes can make `load` panic or hang. On a filter that loaded, neither can `may_be_hazard` or
@@ -192,16 +212,18 @@ about 1.5 times as long as with no corridor either. To time this, run
 - The size, the rate of false alarms and the speed, with 4 million hazards (test/full_size.stet).
 - Which seed each retry gets, and that a few thousand hazards which are chosen to force retries
   still take under 7.5 bits each (ribbon.tests).
-- What clearing inside the extent adds to a filter's size, and that it changes no bytes if it removes
-  no false alarm. Outside the extent, even a run that holds only hazards adds bytes (REVIEWS.md).
-  Clearing's times are measured by hand, and the tests only set loose limits.
-  slow/whole_terrain.stet clears the billion and asks about every tile, and has to be run by hand too.
+- What clearing adds to a filter's size, inside the extent and outside it, and that clearing more
+  ground changes no bytes unless it changes an answer (tests/extent.tests). Clearing's times are
+  measured by hand, and the gate only counts the runs that are sorted and the tiles that are searched,
+  or sets loose limits. slow/whole_terrain.stet clears the billion and asks about every tile, and has
+  to be run by hand too.
 - What an extent adds to a filter's size, that one which holds every tile changes no bytes, and that
   all empty ones give the same bytes (tests/extent.tests, ribbon.tests). Its times are measured by
-  hand. That the last release refuses versions 3 and 4 was tried by hand too.
+  hand. That earlier releases refuse the newer versions was tried by hand too.
 - That how the hazards and the cleared ground are listed, and the number of cores, change none of a
   filter's bytes.
 - That later changes keep the hashing and the format. A saved filter of each version has to flag
   its hazards still (tests/saving.tests), and a build's bytes and a query's answers are compared
-  with plain versions (core/plain.tests).
+  with plain versions (core/plain.tests). The scripts in test/ also load an earlier release's
+  full-size filters.
 - Which reason a refusal gives.
