@@ -253,13 +253,14 @@ inline fn has_possible_pages(bytes: [u8]) -> Bool {
 // Releases before version 5 of the format can't read such a set.
 pub inline fn is_scrambled(bytes: [u8]) -> Bool { bytes[7] > 0 }
 
-// Whether each page is within the tiles, and the tiles ascend. A search relies on both.
+// Whether the tiles are all there, each page is within them, and they ascend. A search relies on
+// that.
 pub fn is_in_order(bytes: [u8]) -> Bool {
-  proved require is_sized(bytes)
   claim result == is_sound(bytes)
   claim never panics
   claim terminates
 
+  if not has_right_size(bytes) { return false }
   if page_count(bytes) == 0 {
     for i in 1..tile_count(bytes) {
       if listed(bytes, i - 1) >= listed(bytes, i) { return false }
