@@ -17,3 +17,6 @@ pub fn flagged(filter: Filter, among: Run) -> List<Tile> {
   expect filter.screen(tiles) == flags and loaded.screen(tiles) == flags
   tiles.filter(tile => filter.may_be_hazard(tile))
 }
+
+// Returns the version of the format that a filter is saved in.
+pub fn version_of(filter: Filter) -> u32 { filter.saved().load_le32(4) }

@@ -1,5 +1,5 @@
 import ribbon { Filter, Run, Tile }
-import ./asking { flagged, run }
+import ./asking { flagged, run, version_of }
 
 const hazards: List<Tile> = [17, 40_017, 999_999_999]
 
@@ -54,4 +54,38 @@ test "the last tile can be cleared" {
   built = Filter.build_cleared([158], [run(4_294_967_200, 4_294_967_295)])
   expect flagged(built.filter, end) == [4_294_967_032]
   expect flagged(built.filter, run(100, 199)).has(158)
+}
+
+test "one run among many empty ones is cleared" {
+  empty = List.filled(500, run(553, 30))
+  uncleared = Filter.build_cleared(hazards, empty + empty).filter
+  expect uncleared.saved() == Filter.build(hazards).saved() and uncleared.saved().size == 124
+
+  filter = Filter.build_cleared(hazards, empty + [run(30, 30)] + empty).filter
+  expect filter.saved().size == 136
+  expect flagged(filter, run(0, 119)) == [17, 54, 119]
+}
+
+test "the 37th false alarm turns the list into plain pages" {
+  listed = Filter.build_cleared(hazards, [run(0, 2653)])
+  expect listed.filter.saved().size == 276
+  expect flagged(listed.filter, run(0, 2734)) == [17, 2654, 2734]
+
+  paged = Filter.build_cleared(hazards, [run(0, 2654)])
+  expect paged.filter.saved().size == 278
+  expect flagged(paged.filter, run(0, 2734)) == [17, 2734]
+  for built in [listed, paged] {
+    expect version_of(built.filter) == 2 and built.conflicts == [17]
+  }
+}
+
+test "the 99th distant false alarm turns the list into scrambled pages" {
+  ground = run(4_000_000_000, 4_000_006_970)
+  listed = Filter.build_cleared(hazards, [run(ground.first, ground.last - 1)]).filter
+  expect listed.saved().size == 524 and version_of(listed) == 2
+  expect flagged(listed, ground) == [ground.last]
+
+  scrambled = Filter.build_cleared(hazards, [ground]).filter
+  expect scrambled.saved().size == 527 and version_of(scrambled) == 5
+  expect flagged(scrambled, ground) == []
 }

@@ -1,6 +1,6 @@
 import random
 import ribbon { Filter, Run, Tile }
-import ./asking { flagged, run, tiles_of }
+import ./asking { flagged, run, tiles_of, version_of }
 
 const hazards: List<Tile> = [17, 40_017, 999_999_999]
 const last_tile: Tile = 4_294_967_295
@@ -129,4 +129,39 @@ test "among many hazards, each run outside the extent adds at most eight bytes" 
   )
   unlimited = Filter.build_cleared(surveyed, runs).filter
   expect filter.saved().size <= unlimited.saved().size + 12 + 8 * safe_runs.size
+}
+
+test "it makes no difference to the bytes whether hazards between two runs are cleared" {
+  surveyed = hazards + [40_018]
+  apart = Filter.build_cleared(surveyed, [run(40_016, 40_016), run(40_019, 40_019)], run(10, 999))
+  joined = Filter.build_cleared(surveyed, [run(40_016, 40_019)], run(10, 999))
+  expect apart.filter.saved() == joined.filter.saved() and apart.filter.saved().size == 144
+  expect flagged(apart.filter, run(40_014, 40_020)) == [40_014, 40_015, 40_017, 40_018, 40_020]
+  expect apart.conflicts == [] and joined.conflicts == [40_017, 40_018]
+}
+
+test "a run outside the extent can end in hazards at the very last tiles" {
+  surveyed = [last_tile - 1, last_tile]
+  cleared = Filter.build_cleared(surveyed, [run(last_tile - 5, last_tile)], run(1, 0))
+  expect cleared.filter.saved().size == 144 and cleared.conflicts == surveyed
+  expect flagged(cleared.filter, run(last_tile - 7, last_tile))
+    == [last_tile - 7, last_tile - 6, last_tile - 1, last_tile]
+}
+
+test "lists of awkward lengths are screened, with scrambled pages outside the extent" {
+  ground = run(4_000_000_000, 4_000_006_970)
+  filter = Filter.build_cleared(hazards, [ground], run(10, 999)).filter
+  expect filter.saved().size == 547 and version_of(filter) == 6
+  expect filter.screen([]) == [] and Filter.load(filter.saved()).screen([]) == []
+
+  end = ground.last + 1
+  for count in [7, 8, 63, 64, 65] {
+    expect flagged(filter, run(end + 1 - u32(count), end)) == [end]
+  }
+
+  for (count, flags) in [(16_384, 9413), (16_385, 9414)] {
+    first = end + 1 - u32(count)
+    found = flagged(filter, run(first, end))
+    expect found.size == flags and found == tiles_of(run(first, ground.first - 1)) + [end]
+  }
 }
