@@ -12,13 +12,14 @@ pub module
 import parallel
 import ./core/building
 import ./core/coverage
-import ./core/exceptions { ascend }
+import ./core/exceptions
 import ./core/ground { Walk, all_tiles }
 import ./core/layout
 import ./core/probe
 import ./core/safe_ground
 import ./core/screening
 import ./core/solver { OutOfRoom }
+import ./core/sorted_tiles { ascend }
 
 // How many tiles a core takes at a time, in `screen`. For a shorter list, waking the other cores
 // costs as much as it saves, and slows down what the caller does next.
@@ -151,7 +152,7 @@ pub fn Filter.build_cleared(
   prove false_alarms.size < 1 << 32 by {
     if not false_alarms.is_empty() {
       prove uncleared.may_be_hazard(false_alarms[0])
-      exceptions.fewer_than_all(false_alarms, hazards[0])
+      sorted_tiles.fewer_than_all(false_alarms, hazards[0])
     }
   }
 

@@ -6,8 +6,8 @@
 //   8 bytes per run   its first and last tiles. Each run ends before the next one starts
 
 import masks
-import ./exceptions { Offset }
 import ./ground { Run, no_tiles }
+import ./offsets { Offset }
 
 const header_size = 12
 const run_size = 8

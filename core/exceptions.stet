@@ -24,6 +24,8 @@
 import masks
 import ./equation
 import ./fields { Width }
+import ./offsets { Offset }
+import ./sorted_tiles { ascend }
 
 part proofs/exceptions
 
@@ -84,13 +86,6 @@ spec fn all_places(bytes: [u8]) -> [Int] {
   claim every i in 0..result.size { result[i] == place(bytes, i) }
 
   range_list(0, tile_count(bytes)).map(i => place(bytes, i))
-}
-
-// Whether these tiles are in ascending order, with no repeats.
-pub spec fn ascend(tiles: [u32]) -> Bool {
-  every j in 0..tiles.size {
-    every i in 0..j { tiles[i] < tiles[j] }
-  }
 }
 
 // Whether a tile is in the set.
@@ -308,9 +303,6 @@ pub data Index {
 }
 
 pub type Form = short_list | long_list | plain_pages | scrambled_pages
-
-// The formats' 32-bit counts keep an offset within this limit.
-pub type Offset = Int where 0 <= it < 1 << 41
 
 // The set's own bytes start at byte `at` of the filter's.
 pub fn Index.of(bytes: [u8], at: Size) -> Index {

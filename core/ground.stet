@@ -2,7 +2,7 @@
 
 import parallel
 import splitmix
-import ./exceptions { ascend }
+import ./sorted_tiles { ascend }
 
 // `thinned` samples one run in this many. Ground that's listed a few hundred times is then nearly
 // all in the sample.

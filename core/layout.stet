@@ -20,6 +20,7 @@ import ./ground { Run }
 import ./shards as sharding
 import ./slots
 import ./solver { Solution }
+import ./sorted_tiles { ascend }
 
 part proofs/encoding
 
@@ -94,7 +95,7 @@ pub fn encode(shards: [Solution]) -> List<u8> {
 pub fn with_exceptions(filter: [u8], tiles: [u32]) -> List<u8> {
   require 0 < tiles.size < 1 << 32
   proved require is_intact(filter), not has_exceptions(filter), not has_extent(filter)
-  proved require exceptions.ascend(tiles)
+  proved require ascend(tiles)
   claim is_intact(result), has_exceptions(result), result.size <= filter.size + 8 + 4 * tiles.size
   claim not has_extent(result)
   claim every tile: u32 {

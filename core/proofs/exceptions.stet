@@ -119,10 +119,3 @@ proof fn pages_read_back(bytes: [u8], keys: [u32]) {
     }
   }
 }
-
-pub proof fn fewer_than_all(tiles: [u32], missing: u32) {
-  require ascend(tiles), not tiles.has(missing)
-  claim tiles.size < 1 << 32
-
-  pigeonhole_in_range(tiles + [missing], tile => Int(tile), 0, 1 << 32)
-}
