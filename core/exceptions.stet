@@ -5,21 +5,22 @@
 //   3 bytes            the number of pages
 //   1 byte             the number of middle bits, up to 16. With any, there are 2^(16 - that) pages
 //
-// With no pages, that's followed by a plain list, in ascending order:
+// The last two tell which of three forms follows (`Form.of`). A list is in ascending order:
 //
 //   4 bytes per tile   its number
 //
-// Otherwise each tile has a key, which is its number, scrambled if there are any middle bits. A key
-// has 16 low bits, then the middle bits, and the rest say which page it's in. The keys ascend.
+// In pages, each tile has a code. That's its number in plain pages, and `scrambled` of its number
+// in scrambled ones. A code has 16 low bits, then the middle bits, and the rest say which page it's
+// in. The codes ascend.
 //
-//   4 bytes per page   how many keys come before it
-//   4 bytes            the number of keys, which is where the last page ends
-//   2 bytes per key    its low bits
-//   64 bytes or more   each key's middle bits (fields.stet). Zeros make up the 64, so that a query
+//   4 bytes per page   how many codes come before it
+//   4 bytes            the number of codes, which is where the last page ends
+//   2 bytes per code   its low bits
+//   64 bytes or more   each code's middle bits (fields.stet). Zeros make up the 64, so that a query
 //                      can always read a whole window
 //
-// Scrambled keys spread evenly however the tiles are numbered. So the number of tiles alone decides
-// how many pages they need, and how much room.
+// Scrambled codes spread evenly however the tiles are numbered. So the number of tiles alone
+// decides how many pages they need, and how much room.
 //
 // This file defines the format. The parts in exceptions/ write it, check it and search it.
 
@@ -35,8 +36,29 @@ part proofs/exceptions
 const header_size = 8
 const page_size = 1 << 16
 
-// How many of a page's keys a query compares at once.
+// How many of a page's codes a query compares at once.
 const window = 32
+
+pub type Form = list | plain_pages | scrambled_pages
+
+// This is the one place that tells a form from a header's numbers.
+inline fn Form.of(pages: Size, middle_bits: Int) -> Form {
+  if middle_bits > 0 { return :scrambled_pages }
+  if pages > 0 { :plain_pages } else { :list }
+}
+
+pub inline fn form_of(bytes: [u8]) -> Form { Form.of(page_count(bytes), middle_bits_byte(bytes)) }
+
+inline fn is_paged(bytes: [u8]) -> Bool { form_of(bytes) is not :list }
+
+// Whether a header may have these numbers.
+inline fn are_possible(pages: Size, middle_bits: Int) -> Bool {
+  Form.of(pages, middle_bits) is not :scrambled_pages
+    or (middle_bits <= 16 and pages == scrambled_page_count(middle_bits))
+}
+
+// Each middle bit halves the number of pages.
+inline fn scrambled_page_count(middle_bits: Width) -> Size { page_size >> middle_bits }
 
 // Whether the bytes follow the format above.
 pub spec fn is_sound(bytes: [u8]) -> Bool {
@@ -45,7 +67,7 @@ pub spec fn is_sound(bytes: [u8]) -> Bool {
   claim if result { is_sized(bytes) }
 
   is_sized(bytes)
-    and if page_count(bytes) == 0 {
+    and if form_of(bytes) is :list {
       every j in 0..tile_count(bytes) {
         every i in 0..j { listed(bytes, i) < listed(bytes, j) }
       }
@@ -56,7 +78,7 @@ pub spec fn is_sound(bytes: [u8]) -> Bool {
 
 pub spec fn is_sized(bytes: [u8]) -> Bool {
   header_size <= bytes.size < 1 << 36
-    and has_possible_pages(bytes)
+    and are_possible(page_count(bytes), middle_bits_byte(bytes))
     and bytes.size == size_for(tile_count(bytes), page_count(bytes), middle_bits(bytes))
 }
 
@@ -67,7 +89,7 @@ spec fn is_sound_page(bytes: [u8], page: Int) -> Bool {
 }
 
 spec fn ascends_between(bytes: [u8], start: Int, end: Int) -> Bool {
-  require is_sized(bytes), page_count(bytes) > 0
+  require is_sized(bytes), is_paged(bytes)
 
   0 <= start <= end <= tile_count(bytes) and every j in start..end {
     every i in start..j { all_places(bytes)[i] < all_places(bytes)[j] }
@@ -77,7 +99,7 @@ spec fn ascends_between(bytes: [u8], start: Int, end: Int) -> Bool {
 spec fn all_places(bytes: [u8]) -> [Int] {
   opaque
 
-  require is_sized(bytes), page_count(bytes) > 0
+  require is_sized(bytes), is_paged(bytes)
   claim result.size == tile_count(bytes)
   claim every i in 0..result.size { result[i] == place(bytes, i) }
 
@@ -90,50 +112,41 @@ pub spec fn holds(bytes: [u8], tile: u32) -> Bool {
 
   require is_sound(bytes)
 
-  if page_count(bytes) == 0 {
-    return any i in 0..tile_count(bytes) { listed(bytes, i) == tile }
+  match form_of(bytes) {
+    :list => any i in 0..tile_count(bytes) { listed(bytes, i) == tile }
+    :plain_pages => has_code(bytes, tile)
+    :scrambled_pages => has_code(bytes, scrambled(tile))
   }
-
-  has_key(bytes, key_of(tile, middle_bits(bytes)))
 }
 
-spec fn has_key(bytes: [u8], key: u32) -> Bool {
+spec fn has_code(bytes: [u8], code: u32) -> Bool {
   require is_sound(bytes)
 
-  page = page_of(key, middle_bits(bytes))
+  page = page_of(code, middle_bits(bytes))
   page < page_count(bytes) and any i in page_start(bytes, page)..page_start(bytes, page + 1) {
-    all_places(bytes)[i] == place_of(key, middle_bits(bytes))
+    all_places(bytes)[i] == place_of(code, middle_bits(bytes))
   }
 }
 
-// Each step can be undone, so no two tiles have the same key. One product alone would crowd the
-// keys of a column, for some widths of terrain. Saved filters depend on this.
+// Each step can be undone, so no two tiles have the same code. One product alone would crowd the
+// codes of a column, for some widths of terrain. Saved filters depend on this.
 inline fn scrambled(tile: u32) -> u32 { equation.key_of(equation.key_of(tile).rotate_left(16)) }
 
-inline fn key_of(tile: u32, middle_bits: Width) -> u32 {
-  if middle_bits == 0 { tile } else { scrambled(tile) }
+inline fn page_of(code: u32, middle_bits: Width) -> Size { Int(code) >> (16 + middle_bits) }
+
+// A code's low and middle bits, which tell it from the others in its page.
+inline fn place_of(code: u32, middle_bits: Width) -> Size {
+  Int(code) & ((page_size << middle_bits) - 1)
 }
-
-inline fn page_of(key: u32, middle_bits: Width) -> Size { Int(key) >> (16 + middle_bits) }
-
-// A key's low and middle bits, which tell it from the others in its page.
-inline fn place_of(key: u32, middle_bits: Width) -> Size {
-  Int(key) & ((page_size << middle_bits) - 1)
-}
-
-inline fn has_possible_pages(bytes: [u8]) -> Bool {
-  not is_scrambled(bytes)
-    or (bytes[7] <= 16 and page_count(bytes) == page_size >> middle_bits(bytes))
-}
-
-// Releases before version 5 of the format can't read such a set.
-pub inline fn is_scrambled(bytes: [u8]) -> Bool { bytes[7] > 0 }
 
 inline fn tile_count(bytes: [u8]) -> Size { Int(bytes.load_le32(0)) }
 
 inline fn page_count(bytes: [u8]) -> Size { Int(bytes.load_le32(4)) % (1 << 24) }
 
-inline fn middle_bits(bytes: [u8]) -> Width { Int(bytes[7]) }
+// Until a header has been checked, this may be too large to be a Width.
+inline fn middle_bits_byte(bytes: [u8]) -> u8 { bytes[7] }
+
+inline fn middle_bits(bytes: [u8]) -> Width { Int(middle_bits_byte(bytes)) }
 
 fn listed(bytes: [u8], i: Int) -> u32 { bytes.load_le32(header_size + 4 * i) }
 
@@ -142,7 +155,7 @@ fn page_start(bytes: [u8], page: Int) -> Size { Int(bytes.load_le32(header_size 
 fn low_bits(bytes: [u8], i: Int) -> u16 { bytes.load_le16(low_bits_at(page_count(bytes), i)) }
 
 fn place(bytes: [u8], i: Size) -> Size {
-  proved require is_sized(bytes), page_count(bytes) > 0, i < tile_count(bytes)
+  proved require is_sized(bytes), is_paged(bytes), i < tile_count(bytes)
   claim result % page_size == low_bits(bytes, i)
   claim result / page_size == fields.field(
     bytes[low_bits_at(page_count(bytes), tile_count(bytes))..],
@@ -158,6 +171,12 @@ fn place(bytes: [u8], i: Size) -> Size {
 inline fn low_bits_at(pages: Size, i: Int) -> Int { header_size + 4 * (pages + 1) + 2 * i }
 
 fn size_for(tiles: Size, pages: Size, middle_bits: Width) -> Int {
-  if pages == 0 { return header_size + 4 * tiles }
+  if Form.of(pages, middle_bits) is :list { return list_size(tiles) }
+  paged_size(tiles, pages, middle_bits)
+}
+
+fn list_size(tiles: Size) -> Int { header_size + 4 * tiles }
+
+fn paged_size(tiles: Size, pages: Size, middle_bits: Width) -> Int {
   low_bits_at(pages, tiles) + max(fields.size_for(tiles, middle_bits), 2 * window)
 }

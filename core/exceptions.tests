@@ -41,13 +41,13 @@ test "the last page can have the last tile" {
 }
 
 test "a list is searched whatever its size, since earlier releases saved long ones" {
-  count = each(0, 1, 2, short_list - 1, short_list, short_list + 1, 1000)
+  count = each(0, 1, 2, longest_scan - 1, longest_scan, longest_scan + 1, 1000)
   tiles = List.filled_by(count, i => u32(5 + i * 4_000_000))
   expect_just(tiles, encode_list(tiles), [0, 0xffff_ffff])
 }
 
 test "pages are only used once they're smaller than the list" {
-  expect page_count(encode(List.filled_by(36, i => u32(i)))) == 0
+  expect form_of(encode(List.filled_by(36, i => u32(i)))) is :list
   expect page_count(encode(List.filled_by(37, i => u32(i)))) == 1
 }
 
@@ -56,16 +56,16 @@ test "scrambled pages have just the tiles that were encoded" (first: u32, more: 
   expect_just(tiles, encode_scrambled(tiles, each(1, 3, 8, 13, 16)), [])
 }
 
-// Returns the tile that has this scrambled key.
-fn unscrambled(key: u32) -> u32 { (key *% 0x0e8b_2f51).rotate_left(16) *% 0x0e8b_2f51 }
+// Returns the tile that has this scrambled code.
+fn unscrambled(code: u32) -> u32 { (code *% 0x0e8b_2f51).rotate_left(16) *% 0x0e8b_2f51 }
 
-test "tiles whose keys share a page and their low bits are told apart by their middle bits" {
+test "tiles whose codes share a page and their low bits are told apart by their middle bits" {
   count = each(2, 32, 33, 500)
-  keys = List.filled_by(2 * count, i => u32(i * 65_536 + 7))
-  expect keys.all(key => key_of(unscrambled(key), 12) == key)
+  codes = List.filled_by(2 * count, i => u32(i * 65_536 + 7))
+  expect codes.all(code => scrambled(unscrambled(code)) == code)
 
-  tiles = keys.filter(key => key / 65_536 % 2 == 1).map(unscrambled).sorted()
-  expect_just(tiles, encode_scrambled(tiles, 12), keys.map(unscrambled))
+  tiles = codes.filter(code => code / 65_536 % 2 == 1).map(unscrambled).sorted()
+  expect_just(tiles, encode_scrambled(tiles, 12), codes.map(unscrambled))
 }
 
 // About one tile in 64 of a corridor, whose shape and numbering are drawn. It may be one long run.
@@ -88,7 +88,7 @@ fn false_alarms(seed: u32) -> List<u32> {
 test "a query searches only a few of a corridor's false alarms, wherever they lie" (seed: u32) {
   tiles = Set.of(false_alarms(seed) + each([], [0xffff_ffff])).keys().sorted()
   bytes = encode(tiles)
-  expect page_count(bytes) > 0 or tiles.size <= short_list
+  expect is_paged(bytes) or tiles.size <= longest_scan
 
   sizes =
     List.filled_by(page_count(bytes), page => page_start(bytes, page + 1) - page_start(bytes, page))

@@ -111,7 +111,11 @@ pub fn with_exceptions(filter: [u8], tiles: [u32]) -> List<u8> {
   bytes.extend(filter[..filter.size - 4])
   bytes.store_le32(
     4,
-    if exceptions.is_scrambled(set) { version_scrambled } else { version_with_exceptions },
+    if exceptions.form_of(set) is :scrambled_pages {
+      version_scrambled
+    } else {
+      version_with_exceptions
+    },
   )
   bytes.extend(set)
   bytes.put_le32(crc.crc32(0, bytes))
@@ -192,7 +196,7 @@ spec fn has_sound_exceptions(bytes: [u8]) -> Bool {
 
   set = exceptions_in(bytes)
   if not has_exceptions(bytes) { return set.is_empty() }
-  exceptions.is_sound(set) and exceptions.is_scrambled(set) == is_scrambled(bytes)
+  exceptions.is_sound(set) and (exceptions.form_of(set) is :scrambled_pages) == is_scrambled(bytes)
 }
 
 // Whether a filter flags a tile.
@@ -271,7 +275,8 @@ pub fn check(bytes: [u8]) fails Refusal {
   rest = exceptions_in(bytes)
   fits = if has_exceptions(bytes) { exceptions.has_right_size(rest) } else { rest.is_empty() }
   if not fits { fail :wrong_size }
-  if has_exceptions(bytes) and exceptions.is_scrambled(rest) != is_scrambled(bytes) {
+  if has_exceptions(bytes)
+      and (exceptions.form_of(rest) is :scrambled_pages) != is_scrambled(bytes) {
     fail :wrong_size
   }
 

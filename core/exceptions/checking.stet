@@ -8,7 +8,7 @@ pub fn has_right_size(bytes: [u8]) -> Bool {
   claim never panics
 
   bytes.size >= header_size
-    and has_possible_pages(bytes)
+    and are_possible(page_count(bytes), middle_bits_byte(bytes))
     and bytes.size == size_for(tile_count(bytes), page_count(bytes), middle_bits(bytes))
 }
 
@@ -20,7 +20,7 @@ pub fn is_in_order(bytes: [u8]) -> Bool {
   claim terminates
 
   if not has_right_size(bytes) { return false }
-  if page_count(bytes) == 0 {
+  if form_of(bytes) is :list {
     for i in 1..tile_count(bytes) {
       if listed(bytes, i - 1) >= listed(bytes, i) { return false }
     }

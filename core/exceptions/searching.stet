@@ -2,14 +2,26 @@
 
 part of exceptions
 
-// A query compares a list of up to this many tiles all at once. Pages are smaller than any longer
-// one, but earlier releases saved those too.
-const short_list = 112
+// The longest list that a query scans. A build no longer saves a longer one, since pages would be
+// smaller, but earlier releases did.
+const longest_scan = 112
+
+// How a query finds a tile. A list is scanned, by comparing all of its tiles at once, or bisected
+// if it's too long for that. In pages, the tile's own page is looked up.
+type Search = scan | bisect | plain_lookup | scrambled_lookup
+
+fn search_for(bytes: [u8]) -> Search {
+  match form_of(bytes) {
+    :list => if 0 < tile_count(bytes) <= longest_scan { :scan } else { :bisect }
+    :plain_pages => :plain_lookup
+    :scrambled_pages => :scrambled_lookup
+  }
+}
 
 // Where a set's parts are within a filter's bytes, so that a query needn't work that out. Its body
 // is what follows the header.
 pub data Index {
-  form: Form,
+  search: Search,
   tiles: u32,
   pages: u32,
   middle_bits: Width,
@@ -17,11 +29,9 @@ pub data Index {
   low_bits_at: Offset,
   middle_bits_at: Offset,
 
-  // A copy of a short list, which repeats its last tile to fill the array.
-  short: [u32; short_list],
+  // A copy of a list that's scanned, which repeats its last tile to fill the array.
+  scanned: [u32; longest_scan],
 }
-
-pub type Form = short_list | long_list | plain_pages | scrambled_pages
 
 // The set's own bytes start at byte `at` of the filter's.
 pub fn Index.of(bytes: [u8], at: Size) -> Index {
@@ -30,27 +40,21 @@ pub fn Index.of(bytes: [u8], at: Size) -> Index {
   claim never panics
   claim terminates
 
-  var short = [u32(0); short_list]
-  if form_of(bytes) is :short_list {
-    for i in 0..short_list { short[i] = listed(bytes, min(i, tile_count(bytes) - 1)) }
+  var scanned = [u32(0); longest_scan]
+  if search_for(bytes) is :scan {
+    for i in 0..longest_scan { scanned[i] = listed(bytes, min(i, tile_count(bytes) - 1)) }
   }
 
   Index {
-    form: form_of(bytes),
+    search: search_for(bytes),
     tiles: u32(tile_count(bytes)),
     pages: u32(page_count(bytes)),
     middle_bits: middle_bits(bytes),
     body_at: at + header_size,
     low_bits_at: at + low_bits_at(page_count(bytes), 0),
     middle_bits_at: at + low_bits_at(page_count(bytes), tile_count(bytes)),
-    short,
+    scanned,
   }
-}
-
-fn form_of(bytes: [u8]) -> Form {
-  if is_scrambled(bytes) { return :scrambled_pages }
-  if page_count(bytes) > 0 { return :plain_pages }
-  if 0 < tile_count(bytes) <= short_list { :short_list } else { :long_list }
 }
 
 // The set's own bytes.
@@ -67,14 +71,14 @@ pub spec fn Index.is_for(self, filter: [u8]) -> Bool {
 
 pub spec fn Index.describes(self, bytes: [u8]) -> Bool {
   is_sized(bytes)
-    and @form == form_of(bytes)
+    and @search == search_for(bytes)
     and @tiles == tile_count(bytes)
     and @pages == page_count(bytes)
     and @middle_bits == middle_bits(bytes)
     and @low_bits_at == @body_at + 4 * (@pages + 1)
     and @middle_bits_at == @low_bits_at + 2 * @tiles
-    and if @form is :short_list {
-      every i in 0..short_list { @short[i] == listed(bytes, min(i, @tiles - 1)) }
+    and if @search is :scan {
+      every i in 0..longest_scan { @scanned[i] == listed(bytes, min(i, @tiles - 1)) }
     }
 }
 
@@ -84,23 +88,23 @@ pub inline fn Index.has(self, filter: [u8], tile: u32) -> Bool {
   claim never panics
   claim terminates
 
-  @has_in(@form, filter, tile)
+  @has_by(@search, filter, tile)
 }
 
-// A caller that names the form gets just that form's search, which leaves it more registers.
-inline fn Index.has_in(self, form: Form, filter: [u8], tile: u32) -> Bool {
-  proved require @is_for(filter), form == @form
+// A caller that names the search gets the code for just that one, which leaves it more registers.
+inline fn Index.has_by(self, search: Search, filter: [u8], tile: u32) -> Bool {
+  proved require @is_for(filter), search == @search
   claim result == holds(@set_in(filter), tile)
   claim never panics
   claim terminates
 
-  if form is :plain_pages { return @plain_pages_have(filter, tile) }
-  if form is :scrambled_pages { return @scrambled_pages_have(filter, tile) }
-  if form is :short_list { @short_list_has(tile) } else { @list_has(filter, tile) }
+  if search is :plain_lookup { return @plain_pages_have(filter, tile) }
+  if search is :scrambled_lookup { return @scrambled_pages_have(filter, tile) }
+  if search is :scan { @scan_finds(tile) } else { @bisection_finds(filter, tile) }
 }
 
 inline fn Index.plain_pages_have(self, filter: [u8], tile: u32) -> Bool {
-  proved require @is_for(filter), @form is :plain_pages
+  proved require @is_for(filter), @search is :plain_lookup
   claim result == holds(@set_in(filter), tile)
   claim never panics
   claim terminates
@@ -113,24 +117,24 @@ inline fn Index.plain_pages_have(self, filter: [u8], tile: u32) -> Bool {
 }
 
 inline fn Index.scrambled_pages_have(self, filter: [u8], tile: u32) -> Bool {
-  proved require @is_for(filter), @form is :scrambled_pages
+  proved require @is_for(filter), @search is :scrambled_lookup
   claim result == holds(@set_in(filter), tile)
   claim never panics
   claim terminates
 
-  key = scrambled(tile)
-  (start, end) = @bounds(filter, page_of(key, @middle_bits))
-  (found, after) = @candidates(filter, start, end, key, @middle_bits)
+  code = scrambled(tile)
+  (start, end) = @bounds(filter, page_of(code, @middle_bits))
+  (found, after) = @candidates(filter, start, end, code, @middle_bits)
 
   // Low bits seldom match by chance, so this nearly always stops at once.
   for i in found..after {
-    if @place(filter, i, @middle_bits) == place_of(key, @middle_bits) { return true }
+    if @place(filter, i, @middle_bits) == place_of(code, @middle_bits) { return true }
   }
 
   false
 }
 
-// Returns where a page's keys start and end.
+// Returns where a page's codes start and end.
 inline fn Index.bounds(self, filter: [u8], page: Size) -> (Size, Size) {
   spec set = @set_in(filter)
   proved require @is_for(filter), page < @pages
@@ -143,28 +147,28 @@ inline fn Index.bounds(self, filter: [u8], page: Size) -> (Size, Size) {
   (Int(both.load_le32(0)), Int(both.load_le32(4)))
 }
 
-// Narrows a page down to a stretch that has the key if the page does. It starts with the same low
+// Narrows a page down to a stretch that has the code if the page does. It starts with the same low
 // bits, or is empty. A corridor's pages fit in one window, so for them no branch depends on the
-// key.
+// code.
 inline fn Index.candidates(
   self,
   filter: [u8],
   first: Size,
   after: Size,
-  key: u32,
+  code: u32,
   bits: Width,
 ) -> (Size, Size) {
   spec set = @set_in(filter)
   proved require @is_for(filter),
-    @pages > 0,
+    is_paged(set),
     bits == @middle_bits,
     ascends_between(set, first, after)
   claim first <= result.0, result.1 <= after
   claim every i in first..after {
-    if all_places(set)[i] == place_of(key, bits) { result.0 <= i < result.1 }
+    if all_places(set)[i] == place_of(code, bits) { result.0 <= i < result.1 }
   }
 
-  claim if result.0 < result.1 { all_places(set)[result.0] % page_size == u16.wrap(key) }
+  claim if result.0 < result.1 { all_places(set)[result.0] % page_size == u16.wrap(code) }
   claim never panics
   claim terminates
 
@@ -172,24 +176,24 @@ inline fn Index.candidates(
   while end - start > window {
     invariant first <= start <= end <= after
     invariant every i in first..after {
-      if all_places(set)[i] == place_of(key, bits) { start <= i < end }
+      if all_places(set)[i] == place_of(code, bits) { start <= i < end }
     }
 
     decreases end - start
 
     middle = (start + end) / 2
-    if @place(filter, middle, bits) <= place_of(key, bits) { start = middle } else { end = middle }
+    if @place(filter, middle, bits) <= place_of(code, bits) { start = middle } else { end = middle }
   }
 
   at = @low_bits_at + 2 * start
   nearby = filter[at..at + 2 * window]
   prove every i in start..end { all_places(set)[i] % page_size == lane_of(nearby, i - start) }
-  prove place_of(key, bits) % page_size == u16.wrap(key)
-  (start + find_in_window(nearby, u16.wrap(key)), end)
+  prove place_of(code, bits) % page_size == u16.wrap(code)
+  (start + find_in_window(nearby, u16.wrap(code)), end)
 }
 
 inline fn Index.place(self, filter: [u8], i: Size, bits: Width) -> Size {
-  proved require @is_for(filter), @pages > 0, bits == @middle_bits, i < @tiles
+  proved require @is_for(filter), is_paged(@set_in(filter)), bits == @middle_bits, i < @tiles
   claim result == all_places(@set_in(filter))[i]
   claim never panics
 
@@ -218,16 +222,16 @@ inline fn find_in_window(nearby: [u8], wanted: u16) -> Size {
 inline fn lane_of(nearby: [u8], k: Int) -> u16 { nearby.load_le16(2 * k) }
 
 // This becomes vector code.
-inline fn Index.short_list_has(self, tile: u32) -> Bool {
-  claim result == @short.has(tile)
+inline fn Index.scan_finds(self, tile: u32) -> Bool {
+  claim result == @scanned.has(tile)
 
   var found = false
-  for k in 0..short_list { found |= @short[k] == tile }
+  for k in 0..longest_scan { found |= @scanned[k] == tile }
   found
 }
 
-fn Index.list_has(self, filter: [u8], tile: u32) -> Bool {
-  proved require @is_for(filter), @pages == 0
+fn Index.bisection_finds(self, filter: [u8], tile: u32) -> Bool {
+  proved require @is_for(filter), @search is :bisect
   claim result == holds(@set_in(filter), tile)
   claim never panics
   claim terminates

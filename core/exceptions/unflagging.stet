@@ -19,14 +19,14 @@ pub simd fn Index.unflag(self, filter: [u8], tiles: [u32], edit flags: [Bool]) {
       flags[j] == ((old flags)[j] and not (j < 64 * group and holds(@set_in(filter), tiles[j])))
     }
 
-    // Each form gets a loop of its own.
+    // Each search gets a loop of its own.
     some_tiles = tiles.chunk(group, 64)
     edit some_flags = flags.chunk(group, 64)
-    match @form {
-      :short_list => @unflag_group(:short_list, filter, some_tiles, edit some_flags)
-      :long_list => @unflag_group(:long_list, filter, some_tiles, edit some_flags)
-      :plain_pages => @unflag_group(:plain_pages, filter, some_tiles, edit some_flags)
-      :scrambled_pages => @unflag_group(:scrambled_pages, filter, some_tiles, edit some_flags)
+    match @search {
+      :scan => @unflag_group(:scan, filter, some_tiles, edit some_flags)
+      :bisect => @unflag_group(:bisect, filter, some_tiles, edit some_flags)
+      :plain_lookup => @unflag_group(:plain_lookup, filter, some_tiles, edit some_flags)
+      :scrambled_lookup => @unflag_group(:scrambled_lookup, filter, some_tiles, edit some_flags)
     }
   }
 
@@ -35,9 +35,9 @@ pub simd fn Index.unflag(self, filter: [u8], tiles: [u32], edit flags: [Bool]) {
   }
 }
 
-inline fn Index.unflag_group(self, form: Form, filter: [u8], tiles: [u32], edit flags: [Bool]) {
+inline fn Index.unflag_group(self, search: Search, filter: [u8], tiles: [u32], edit flags: [Bool]) {
   require tiles.size == 64, flags.size == 64
-  proved require @is_for(filter), form == @form
+  proved require @is_for(filter), search == @search
   claim every i in 0..tiles.size {
     flags[i] == ((old flags)[i] and not holds(@set_in(filter), tiles[i]))
   }
@@ -57,7 +57,7 @@ inline fn Index.unflag_group(self, form: Form, filter: [u8], tiles: [u32], edit 
     decreases 64 - from
 
     i = masks.first_set_bit(raised)
-    flags[i] = not @has_in(form, filter, tiles[i])
+    flags[i] = not @has_by(search, filter, tiles[i])
     raised = masks.clear_first_set_bit(raised)
     spec from = i + 1
   }

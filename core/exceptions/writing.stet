@@ -2,8 +2,8 @@
 
 part of exceptions
 
-// Scrambled pages hold at most this many keys on average. About 1 in 200 then outgrows a window.
-const keys_per_page = 20
+// Scrambled pages hold at most this many codes on average. About 1 in 200 then outgrows a window.
+const codes_per_page = 20
 
 // Uses whichever form takes the fewest bytes, but prefers scrambled pages to crowded ones.
 pub fn encode(tiles: [u32]) -> List<u8> {
@@ -19,15 +19,16 @@ pub fn encode(tiles: [u32]) -> List<u8> {
   claim terminates
 
   pages = page_of(tiles[tiles.size - 1], 0) + 1
-  bits = middle_bits_for(tiles.size)
-  list_size = size_for(tiles.size, 0, 0)
-  plain_size = size_for(tiles.size, pages, 0)
-  scrambled_size = size_for(tiles.size, page_size >> bits, bits)
-  if bits > 0 and scrambled_size < list_size and (scrambled_size < plain_size or crowd(tiles)) {
-    return encode_scrambled(tiles, bits)
+  as_list = list_size(tiles.size)
+  as_plain = paged_size(tiles.size, pages, 0)
+  if middle_bits_for(tiles.size) is some(bits) {
+    as_scrambled = paged_size(tiles.size, scrambled_page_count(bits), bits)
+    if as_scrambled < as_list and (as_scrambled < as_plain or crowd(tiles)) {
+      return encode_scrambled(tiles, bits)
+    }
   }
 
-  if plain_size < list_size { encode_pages(tiles, pages, 0) } else { encode_list(tiles) }
+  if as_plain < as_list { encode_pages(tiles, pages, 0) } else { encode_list(tiles) }
 }
 
 // Whether these ascending tiles would give a plain page more than a window's worth.
@@ -39,32 +40,33 @@ fn crowd(tiles: [u32]) -> Bool {
   false
 }
 
-// Each middle bit halves the number of pages.
-fn middle_bits_for(tiles: Size) -> Width {
+// Returns the middle bits that give the fewest scrambled pages, or none if there are too many tiles
+// for that form.
+fn middle_bits_for(tiles: Size) -> Width? {
   for bits in reverse 1..17 {
-    if tiles <= keys_per_page * (page_size >> bits) { return bits }
+    if tiles <= codes_per_page * scrambled_page_count(bits) { return bits }
   }
 
-  0
+  none
 }
 
 fn encode_scrambled(tiles: [u32], bits: Width) -> List<u8> {
-  proved require tiles.size < 1 << 32, ascend(tiles)
-  claim is_sound(result), result.size == size_for(tiles.size, page_size >> bits, bits)
+  proved require tiles.size < 1 << 32, ascend(tiles), bits > 0
+  claim is_sound(result), result.size == paged_size(tiles.size, scrambled_page_count(bits), bits)
   claim every tile: u32 { holds(result, tile) == tiles.has(tile) }
   claim never panics
   claim terminates
 
-  var keys = tiles.map(tile => key_of(tile, bits))
-  spec unsorted = keys
-  keys.sort_by_int(key => Int(key))
-  proof sorted_keys(tiles, unsorted, keys, bits)
-  encode_pages(keys, page_size >> bits, bits)
+  var codes = tiles.map(scrambled)
+  spec unsorted = codes
+  codes.sort_by_int(code => Int(code))
+  proof sorted_codes(tiles, unsorted, codes)
+  encode_pages(codes, scrambled_page_count(bits), bits)
 }
 
 fn encode_list(tiles: [u32]) -> List<u8> {
   proved require tiles.size < 1 << 32, ascend(tiles)
-  claim is_sound(result), result.size == size_for(tiles.size, 0, 0)
+  claim is_sound(result), result.size == list_size(tiles.size)
   claim every tile: u32 { holds(result, tile) == tiles.has(tile) }
   claim never panics
   claim terminates
@@ -76,36 +78,36 @@ fn encode_list(tiles: [u32]) -> List<u8> {
   bytes
 }
 
-fn encode_pages(keys: [u32], pages: Size, bits: Width) -> List<u8> {
-  proved require keys.size < 1 << 32, ascend(keys)
-  proved require bits == 0 or pages == page_size >> bits
-  proved require 0 < pages <= 1 << 16, every key in keys { page_of(key, bits) < pages }
-  claim is_sound(result), page_count(result) > 0, middle_bits(result) == bits
-  claim result.size == size_for(keys.size, pages, bits)
-  claim every key: u32 { has_key(result, key) == keys.has(key) }
+fn encode_pages(codes: [u32], pages: Size, bits: Width) -> List<u8> {
+  proved require codes.size < 1 << 32, ascend(codes)
+  proved require are_possible(pages, bits)
+  proved require 0 < pages <= 1 << 16, every code in codes { page_of(code, bits) < pages }
+  claim is_sound(result), form_of(result) == Form.of(pages, bits)
+  claim result.size == paged_size(codes.size, pages, bits)
+  claim every code: u32 { has_code(result, code) == codes.has(code) }
   claim never panics
   claim terminates
 
-  starts = List.filled_by(pages + 1, page => keys_before(keys, page, bits))
-  middles = fields.pack(keys.map(key => u16(key >> 16)), bits)
+  starts = List.filled_by(pages + 1, page => codes_before(codes, page, bits))
+  middles = fields.pack(codes.map(code => u16(code >> 16)), bits)
   var bytes = List<u8>()
-  bytes.put_le32(u32(keys.size))
+  bytes.put_le32(u32(codes.size))
   bytes.put_le32(u32(pages + (bits << 24)))
   bytes.put_le32s(starts, start => start)
-  bytes.put_le16s(keys, key => u16.wrap(key))
+  bytes.put_le16s(codes, code => u16.wrap(code))
   bytes.extend(middles)
   bytes.grow_by(max(2 * window - middles.size, 0), 0)
-  prove tile_count(bytes) == keys.size, page_count(bytes) == pages, middle_bits(bytes) == bits
-  proof places_read_back(bytes, keys, middles)
-  proof pages_read_back(bytes, keys)
+  prove tile_count(bytes) == codes.size, page_count(bytes) == pages, middle_bits(bytes) == bits
+  proof places_read_back(bytes, codes, middles)
+  proof pages_read_back(bytes, codes)
   bytes
 }
 
-fn keys_before(keys: [u32], page: Int, bits: Width) -> u32 {
-  proved require keys.size < 1 << 32, ascend(keys)
-  claim is_start_of(page, keys, bits, result)
+fn codes_before(codes: [u32], page: Int, bits: Width) -> u32 {
+  proved require codes.size < 1 << 32, ascend(codes)
+  claim is_start_of(page, codes, bits, result)
   claim never panics
   claim terminates
 
-  u32(keys.partition_point(key => page_of(key, bits) < page))
+  u32(codes.partition_point(code => page_of(code, bits) < page))
 }

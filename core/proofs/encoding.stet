@@ -111,7 +111,7 @@ proof fn adding_exceptions(filter: [u8], set: [u8], bytes: [u8]) {
   require is_intact(filter), not has_exceptions(filter), not has_extent(filter)
   require exceptions.is_sound(set), bytes.size == filter.size + set.size
   require bytes.starts_with(magic), has_exceptions(bytes), not has_extent(bytes)
-  require is_scrambled(bytes) == exceptions.is_scrambled(set)
+  require is_scrambled(bytes) == (exceptions.form_of(set) is :scrambled_pages)
   require has_same_shards(bytes, filter), bytes[filter.size - 4..bytes.size - 4] == set
   require bytes.load_le32(bytes.size - 4) == crc.crc32_of(0, bytes[..bytes.size - 4])
   claim is_intact(bytes)
