@@ -2,8 +2,7 @@
 // copy. Numbers are little-endian.
 //
 //   4 bytes              "RHRF"
-//   4 bytes              the version: 1, or 2 with exceptions, 3 with an extent and 4 with both.
-//                        If the exceptions are scrambled, 5 takes the place of 2, and 6 of 4
+//   4 bytes              the version, which says if there's an extent or exceptions (versions.stet)
 //   4 bytes              the number of shards
 //   8 bytes per shard    its first block, and its seed. It ends where the next shard begins
 //   4 bytes              the number of blocks, which is where the last shard ends
@@ -21,17 +20,11 @@ import ./shards as sharding
 import ./slots
 import ./solver { Solution }
 import ./sorted_tiles { ascend }
+import ./versions { Version }
 
 part proofs/encoding
 
 const magic = "RHRF"
-const version = 1
-const version_with_exceptions = 2
-const version_with_extent = 3
-const version_with_both = 4
-const version_scrambled = 5
-const version_scrambled_with_extent = 6
-const last_version = 6
 const table_at = 12
 pub const block_size = 8 * fingerprint_bits
 
@@ -42,7 +35,7 @@ Refusal is Shown {
     match self {
       :not_a_filter => "this isn't a saved hazard filter"
       :unknown_version(found) =>
-        "the filter has version {found} of the format, and not {version} to {last_version}"
+        "the filter has version {found} of the format, and not 1 to {versions.newest.number()}"
       :wrong_size => "the filter is damaged: its size isn't what its header says"
       :bad_checksum => "the filter is damaged: its checksum is wrong"
       :bad_shard(shard) => "the filter is damaged: shard {shard} has impossible bounds"
@@ -67,7 +60,7 @@ pub fn encode(shards: [Solution]) -> List<u8> {
   var bytes = List<u8>(), blocks = 0
   bytes.reserve_exact(total_size(shards.size, total_blocks))
   bytes.extend(magic)
-  bytes.put_le32(version)
+  bytes.put_le32(Version.v1.number())
   bytes.put_le32(u32(shards.size))
   for i, shard in shards {
     invariant blocks == blocks_before(shards, i), bytes.size == table_at + 8 * i
@@ -106,17 +99,11 @@ pub fn with_exceptions(filter: [u8], tiles: [u32]) -> List<u8> {
   claim terminates
 
   set = exceptions.encode(tiles)
+  version = Version.with_sections(has_extent: false, exceptions: kind_of(set))
   var bytes = List<u8>()
   bytes.reserve_exact(filter.size + set.size)
   bytes.extend(filter[..filter.size - 4])
-  bytes.store_le32(
-    4,
-    if exceptions.form_of(set) is :scrambled_pages {
-      version_scrambled
-    } else {
-      version_with_exceptions
-    },
-  )
+  bytes.store_le32(4, version.number())
   bytes.extend(set)
   bytes.put_le32(crc.crc32(0, bytes))
   proof adding_exceptions(filter, set, bytes)
@@ -138,20 +125,16 @@ pub fn with_extent(filter: [u8], extent: Run, cleared: [Run]) -> List<u8> {
   claim terminates
 
   seen = coverage.encode(extent, cleared)
+  version = Version.with_sections(has_extent: true, exceptions: exceptions_kind(filter))
   var bytes = List<u8>()
   bytes.reserve_exact(filter.size + seen.size)
   bytes.extend(filter[..coverage_at(filter)])
-  bytes.store_le32(4, version_once_limited(filter))
+  bytes.store_le32(4, version.number())
   bytes.extend(seen)
   bytes.extend(exceptions_in(filter))
   bytes.put_le32(crc.crc32(0, bytes))
   proof adding_coverage(filter, seen, bytes)
   bytes
-}
-
-fn version_once_limited(filter: [u8]) -> u32 {
-  if is_scrambled(filter) { return version_scrambled_with_extent }
-  if has_exceptions(filter) { version_with_both } else { version_with_extent }
 }
 
 // The format counts blocks in 32 bits, which allows for 206 GB. A filter of every tile needs
@@ -166,7 +149,7 @@ pub fn too_large(blocks: Int) -> never {
 pub spec fn is_intact(bytes: [u8]) -> Bool {
   table_at <= bytes.size < 1 << 40  // The 32-bit counts allow no more.
     and bytes.starts_with(magic)
-    and version <= bytes.load_le32(4) <= last_version
+    and version_of(bytes) is not none
     and has_sound_table(bytes)
     and has_sound_coverage(bytes)
     and has_sound_exceptions(bytes)
@@ -196,7 +179,7 @@ spec fn has_sound_exceptions(bytes: [u8]) -> Bool {
 
   set = exceptions_in(bytes)
   if not has_exceptions(bytes) { return set.is_empty() }
-  exceptions.is_sound(set) and (exceptions.form_of(set) is :scrambled_pages) == is_scrambled(bytes)
+  exceptions.is_sound(set) and kind_of(set) == exceptions_kind(bytes)
 }
 
 // Whether a filter flags a tile.
@@ -265,7 +248,7 @@ pub fn check(bytes: [u8]) fails Refusal {
 
   if not bytes.starts_with(magic) { fail :not_a_filter }
   if bytes.size < table_at { fail :wrong_size }
-  if not version <= bytes.load_le32(4) <= last_version { fail :unknown_version(bytes.load_le32(4)) }
+  if version_of(bytes) is none { fail :unknown_version(bytes.load_le32(4)) }
 
   shards = shard_count(bytes)
   if bytes.size < total_size(shards, 0) { fail :wrong_size }
@@ -275,10 +258,7 @@ pub fn check(bytes: [u8]) fails Refusal {
   rest = exceptions_in(bytes)
   fits = if has_exceptions(bytes) { exceptions.has_right_size(rest) } else { rest.is_empty() }
   if not fits { fail :wrong_size }
-  if has_exceptions(bytes)
-      and (exceptions.form_of(rest) is :scrambled_pages) != is_scrambled(bytes) {
-    fail :wrong_size
-  }
+  if has_exceptions(bytes) and kind_of(rest) != exceptions_kind(bytes) { fail :wrong_size }
 
   end = bytes.size - 4
   if bytes.load_le32(end) != crc.crc32(0, bytes[..end]) { fail :bad_checksum }
@@ -327,21 +307,20 @@ pub fn coverage_index(bytes: [u8]) -> coverage.Index? {
   coverage.Index.of(coverage_in(bytes), coverage_at(bytes))
 }
 
-pub inline fn has_exceptions(bytes: [u8]) -> Bool {
-  found = bytes.load_le32(4)
-  found == version_with_exceptions or found == version_with_both or is_scrambled(bytes)
+inline fn version_of(bytes: [u8]) -> Version? { Version.numbered(bytes.load_le32(4)) }
+
+pub inline fn has_extent(bytes: [u8]) -> Bool { version_of(bytes)?.has_extent else false }
+
+pub inline fn has_exceptions(bytes: [u8]) -> Bool { exceptions_kind(bytes) is not :absent }
+
+// What a filter's version says about its exceptions.
+inline fn exceptions_kind(bytes: [u8]) -> versions.Exceptions {
+  version_of(bytes)?.exceptions else :absent
 }
 
-pub inline fn has_extent(bytes: [u8]) -> Bool {
-  found = bytes.load_le32(4)
-  found == version_with_extent
-    or found == version_with_both
-    or found == version_scrambled_with_extent
-}
-
-inline fn is_scrambled(bytes: [u8]) -> Bool {
-  found = bytes.load_le32(4)
-  found == version_scrambled or found == version_scrambled_with_extent
+// What the version has to say, for a filter that has this set of exceptions.
+inline fn kind_of(set: [u8]) -> versions.Exceptions {
+  if exceptions.form_of(set) is :scrambled_pages { :scrambled } else { :unscrambled }
 }
 
 inline fn coverage_in(bytes: [u8]) -> [u8] { bytes[coverage_at(bytes)..exceptions_at(bytes)] }

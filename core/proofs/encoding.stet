@@ -22,7 +22,7 @@ proof fn blocks_add_up(shards: [Solution]) {
 spec fn has_header(bytes: [u8], shards: [Solution]) -> Bool {
   bytes.size >= table_at
     and bytes[..4] == magic
-    and bytes.load_le32(4) == version
+    and bytes.load_le32(4) == Version.v1.number()
     and bytes.load_le32(8) == shards.size
 }
 
@@ -110,8 +110,7 @@ spec fn has_same_shards(bytes: [u8], filter: [u8]) -> Bool {
 proof fn adding_exceptions(filter: [u8], set: [u8], bytes: [u8]) {
   require is_intact(filter), not has_exceptions(filter), not has_extent(filter)
   require exceptions.is_sound(set), bytes.size == filter.size + set.size
-  require bytes.starts_with(magic), has_exceptions(bytes), not has_extent(bytes)
-  require is_scrambled(bytes) == (exceptions.form_of(set) is :scrambled_pages)
+  require bytes.starts_with(magic), not has_extent(bytes), exceptions_kind(bytes) == kind_of(set)
   require has_same_shards(bytes, filter), bytes[filter.size - 4..bytes.size - 4] == set
   require bytes.load_le32(bytes.size - 4) == crc.crc32_of(0, bytes[..bytes.size - 4])
   claim is_intact(bytes)
@@ -125,8 +124,7 @@ proof fn adding_exceptions(filter: [u8], set: [u8], bytes: [u8]) {
 proof fn adding_coverage(filter: [u8], seen: [u8], bytes: [u8]) {
   require is_intact(filter), not has_extent(filter), coverage.is_sound(seen)
   require bytes.size == filter.size + seen.size, bytes.starts_with(magic)
-  require has_extent(bytes), has_exceptions(bytes) == has_exceptions(filter)
-  require is_scrambled(bytes) == is_scrambled(filter)
+  require has_extent(bytes), exceptions_kind(bytes) == exceptions_kind(filter)
   require has_same_shards(bytes, filter)
   require bytes[coverage_at(filter)..coverage_at(filter) + seen.size] == seen
   require bytes[coverage_at(filter) + seen.size..bytes.size - 4] == exceptions_in(filter)
