@@ -9,7 +9,6 @@
 
 pub module
 
-import parallel
 import ./core/building
 import ./core/coverage
 import ./core/exceptions
@@ -21,12 +20,11 @@ import ./core/screening
 import ./core/solver { OutOfRoom }
 import ./core/sorted_tiles { ascend }
 
+part core/build_steps
+
 // How many tiles a core takes at a time, in `screen`. For a shorter list, waking the other cores
 // costs as much as it saves, and slows down what the caller does next.
 const tiles_per_part = 16_384
-
-// How many cleared tiles a build lists at a time. They take 4 MB, and keep all the cores busy.
-const tiles_per_batch = 1 << 20
 
 // A tile's number, such as `row * width + column`.
 pub type Tile = u32
@@ -77,26 +75,6 @@ pub fn Filter.build(hazards: [Tile], extent: Run = all_tiles) -> Filter {
   solved(hazards).limited_to(extent, [])
 }
 
-// Returns the filter of the hazards alone.
-fn solved(hazards: [Tile]) -> Filter {
-  claim every hazard in hazards { result.may_be_hazard(hazard) }
-  claim if hazards.is_empty() {
-    every tile: Tile { not result.may_be_hazard(tile) }
-  }
-
-  claim not result.has_exceptions(), not result.has_extent()
-  claim never panics except [OutOfRoom.give_up, layout.too_large]
-  claim terminates
-
-  solutions = building.solve_shards(hazards) catch e { e.give_up() }
-  bytes = layout.encode(solutions)
-
-  // Each hazard's equation is solved in its shard, and the bytes read back as those shards.
-  prove every hazard in hazards { layout.matches(bytes, hazard) }
-
-  Filter.load(bytes) catch _ { never }
-}
-
 // The conflicts are the hazards that lie on cleared ground, in ascending order, each once.
 pub data ClearedBuild { filter: Filter, conflicts: List<Tile> }
 
@@ -144,8 +122,8 @@ pub fn Filter.build_cleared(
     return ClearedBuild { filter: uncleared.limited_to(extent, []), conflicts: [] }
   }
 
-  sorted = in_order(hazards)
-  (conflicts, false_alarms) = separate(flagged, sorted)
+  sorted = sorted_tiles.sorted_copy(hazards)
+  (conflicts, false_alarms) = sorted_tiles.separate(flagged, sorted)
   safe_outside = safe_ground.runs_for(outside, sorted)
 
   // The format can count them, since a filter that flags anything has a hazard, which isn't one.
@@ -168,121 +146,6 @@ pub fn Filter.build_cleared(
   }
 
   ClearedBuild { filter, conflicts }
-}
-
-// Returns the tiles of a whole walk that are flagged, in ascending order.
-fn Filter.flagged_on(self, take walk: Walk) -> List<Tile> {
-  proved require walk.next == 0
-  claim ascend(result)
-  claim every tile: Tile {
-    result.has(tile) == ((old walk).covers(tile) and @may_be_hazard(tile))
-  }
-
-  claim never panics
-  claim terminates
-
-  var flagged = List<Tile>()
-  while not walk.is_finished() {
-    invariant every tile: Tile {
-      flagged.has(tile) == (tile < walk.next and (old walk).covers(tile) and @may_be_hazard(tile))
-    }
-
-    decreases (1 << 32) - walk.next + Int(not walk.is_finished())
-
-    tiles = walk.advance(tiles_per_batch)
-    flagged.append(@flagged_among(tiles))
-  }
-
-  flagged
-}
-
-fn Filter.flagged_among(self, tiles: [Tile]) -> List<Tile> {
-  claim result == tiles.filter(tile => @may_be_hazard(tile))
-  claim if ascend(tiles) { ascend(result) }
-  claim never panics
-  claim terminates
-
-  flags = @screen(tiles)
-  var flagged = List<Tile>()
-  for i, tile in tiles {
-    if flags[i] { flagged.push(tile) }
-  }
-
-  flagged
-}
-
-fn in_order(hazards: [Tile]) -> List<Tile> {
-  claim result.sorted((a, b) => a < b), every tile: Tile { result.has(tile) == hazards.has(tile) }
-  claim never panics
-  claim terminates
-
-  var sorted = copy hazards
-  parallel.sort_by_int(edit sorted, hazard => Int(hazard))
-  sorted
-}
-
-// Returns the tiles that are hazards, and then the others.
-fn separate(tiles: [Tile], hazards: [Tile]) -> (List<Tile>, List<Tile>) {
-  proved require hazards.sorted((a, b) => a < b)
-  claim every tile: Tile {
-    result.0.has(tile) == (tiles.has(tile) and hazards.has(tile))
-  }
-
-  claim every tile: Tile {
-    result.1.has(tile) == (tiles.has(tile) and not hazards.has(tile))
-  }
-
-  claim if ascend(tiles) { ascend(result.0) and ascend(result.1) }
-  claim never panics
-  claim terminates
-
-  (
-    parallel.filter(tiles, tile => is_among(hazards, tile)),
-    parallel.filter(tiles, tile => not is_among(hazards, tile)),
-  )
-}
-
-fn is_among(sorted: [Tile], tile: Tile) -> Bool {
-  claim if sorted.sorted((a, b) => a < b) { result == sorted.has(tile) }
-  claim never panics
-  claim terminates
-
-  at = sorted.partition_point(other => other < tile)
-  at < sorted.size and sorted[at] == tile
-}
-
-// With nothing to remove, the bytes stay as earlier releases can load them.
-fn Filter.without(take self, false_alarms: [Tile]) -> Filter {
-  proved require not @has_exceptions(), not @has_extent()
-  proved require ascend(false_alarms), false_alarms.size < 1 << 32
-  claim not result.has_extent(), if false_alarms.is_empty() { identical(result, old self) }
-  claim every tile: Tile {
-    result.may_be_hazard(tile) == ((old self).may_be_hazard(tile) and not false_alarms.has(tile))
-  }
-
-  claim never panics
-  claim terminates
-
-  if false_alarms.is_empty() { return self }
-  Filter.load(layout.with_exceptions(@bytes, false_alarms)) catch _ { never }
-}
-
-// Flags every tile that's neither in the extent nor cleared. If the extent holds them all, the
-// bytes stay as earlier releases can load them.
-fn Filter.limited_to(take self, extent: Run, cleared: [Run]) -> Filter {
-  proved require not @has_extent(), ground.are_in_order(cleared), cleared.size < 1 << 32
-  claim result.has_exceptions() == (old self).has_exceptions()
-  claim result.has_extent() == (extent != all_tiles)
-  claim every tile: Tile {
-    result.may_be_hazard(tile)
-      == ((old self).may_be_hazard(tile) or not (extent.has(tile) or is_on(cleared, tile)))
-  }
-
-  claim never panics
-  claim terminates
-
-  if extent == all_tiles { return self }
-  Filter.load(layout.with_extent(@bytes, extent, cleared)) catch _ { never }
 }
 
 // Returns true for every hazard. Of the other tiles that weren't cleared, it does for all that are
