@@ -124,7 +124,7 @@ pub fn Filter.build_cleared(
 
   sorted = sorted_tiles.sorted_copy(hazards)
   (conflicts, false_alarms) = sorted_tiles.separate(flagged, sorted)
-  safe_outside = safe_ground.runs_for(outside, sorted)
+  saved_runs = safe_ground.runs_for(outside, sorted)
 
   // The format can count them, since a filter that flags anything has a hazard, which isn't one.
   prove false_alarms.size < 1 << 32 by {
@@ -134,14 +134,14 @@ pub fn Filter.build_cleared(
     }
   }
 
-  filter = uncleared.without(false_alarms).limited_to(extent, safe_outside)
+  filter = uncleared.without(false_alarms).limited_to(extent, saved_runs)
 
   // Anything that was saved changes the answer for its first tile.
   prove if false_alarms.first() is some(tile) {
     not filter.may_be_hazard(tile) and Filter.build(hazards, extent).may_be_hazard(tile)
   }
 
-  prove if safe_outside.first() is some(run) {
+  prove if saved_runs.first() is some(run) {
     not filter.may_be_hazard(run.first) and Filter.build(hazards, extent).may_be_hazard(run.first)
   }
 
@@ -170,7 +170,7 @@ simd fn Filter.flags_outside(self, seen: coverage.Index, tile: Tile) -> Bool {
   claim never panics
   claim terminates
 
-  not seen.is_cleared(@bytes, tile) or @flags_if_seen(tile)
+  not seen.runs_have(@bytes, tile) or @flags_if_seen(tile)
 }
 
 // What the slots and the exceptions say about a tile.

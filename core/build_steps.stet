@@ -82,20 +82,20 @@ fn Filter.without(take self, false_alarms: [Tile]) -> Filter {
   Filter.load(layout.with_exceptions(@bytes, false_alarms)) catch _ { never }
 }
 
-// Flags every tile that's neither in the extent nor cleared. If the extent holds them all, the
-// bytes stay as earlier releases can load them.
-fn Filter.limited_to(take self, extent: Run, cleared: [Run]) -> Filter {
-  proved require not @has_extent(), ground.are_in_order(cleared), cleared.size < 1 << 32
+// Flags every tile that's neither in the extent nor in one of the runs. If the extent holds them
+// all, the bytes stay as earlier releases can load them.
+fn Filter.limited_to(take self, extent: Run, runs: [Run]) -> Filter {
+  proved require not @has_extent(), ground.are_in_order(runs), runs.size < 1 << 32
   claim result.has_exceptions() == (old self).has_exceptions()
   claim result.has_extent() == (extent != all_tiles)
   claim every tile: Tile {
     result.may_be_hazard(tile)
-      == ((old self).may_be_hazard(tile) or not (extent.has(tile) or is_on(cleared, tile)))
+      == ((old self).may_be_hazard(tile) or not (extent.has(tile) or is_on(runs, tile)))
   }
 
   claim never panics
   claim terminates
 
   if extent == all_tiles { return self }
-  Filter.load(layout.with_extent(@bytes, extent, cleared)) catch _ { never }
+  Filter.load(layout.with_extent(@bytes, extent, runs)) catch _ { never }
 }

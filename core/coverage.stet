@@ -1,9 +1,14 @@
-// The ground that someone has looked at, as bytes that a query can search where they are. That's
-// the survey's extent, and any ground outside it that was cleared. Numbers are little-endian.
+// The ground where a filter's slots and exceptions give the answer, as bytes that a query can
+// search where they are. Every other tile is flagged, since it's unseen or a hazard. Numbers are
+// little-endian.
 //
 //   8 bytes           the extent's first and last tiles, which are 1 and 0 if it holds none
-//   4 bytes           the number of cleared runs outside it
+//   4 bytes           the number of runs outside it
 //   8 bytes per run   its first and last tiles. Each run ends before the next one starts
+//
+// The runs hold the safe tiles that were cleared outside the extent, but they aren't the cleared
+// ground itself. They skip some hazards that were cleared, and cross some that weren't
+// (safe_ground.stet). A hazard is flagged either way.
 
 import masks
 import ./ground { Run, no_tiles }
@@ -41,7 +46,7 @@ spec fn runs_in(bytes: [u8]) -> [Run] {
   range_list(0, run_count(bytes)).map(i => listed(bytes, i))
 }
 
-// Whether someone has looked at a tile.
+// Whether a tile is in the extent or in one of the runs.
 pub spec fn holds(bytes: [u8], tile: u32) -> Bool {
   opaque
 
@@ -50,12 +55,12 @@ pub spec fn holds(bytes: [u8], tile: u32) -> Bool {
   run_at(bytes, 0).has(tile) or ground.covers(runs_in(bytes), tile)
 }
 
-pub fn encode(extent: Run, cleared: [Run]) -> List<u8> {
-  require cleared.size < 1 << 32
-  proved require ground.are_in_order(cleared)
-  claim is_sound(result), result.size == header_size + run_size * cleared.size
+pub fn encode(extent: Run, runs: [Run]) -> List<u8> {
+  require runs.size < 1 << 32
+  proved require ground.are_in_order(runs)
+  claim is_sound(result), result.size == header_size + run_size * runs.size
   claim every tile: u32 {
-    holds(result, tile) == (extent.has(tile) or ground.covers(cleared, tile))
+    holds(result, tile) == (extent.has(tile) or ground.covers(runs, tile))
   }
 
   claim never panics
@@ -63,8 +68,8 @@ pub fn encode(extent: Run, cleared: [Run]) -> List<u8> {
 
   var bytes = List<u8>()
   bytes.put_le64(word_of(if extent.is_empty() { no_tiles } else { extent }))
-  bytes.put_le32(u32(cleared.size))
-  bytes.put_le64s(cleared, word_of)
+  bytes.put_le32(u32(runs.size))
+  bytes.put_le64s(runs, word_of)
   bytes
 }
 
@@ -92,7 +97,7 @@ pub fn is_in_order(bytes: [u8]) -> Bool {
   true
 }
 
-// The extent, and where the cleared runs are within a filter's bytes.
+// The extent, and where the runs are within a filter's bytes.
 pub data Index { extent: Run, runs: u32, runs_at: Offset, pages: Pages }
 
 // The coverage's own bytes start at byte `at` of the filter's.
@@ -211,10 +216,10 @@ pub inline fn Index.has(self, filter: [u8], tile: u32) -> Bool {
   claim never panics
   claim terminates
 
-  @extent.has(tile) or @is_cleared(filter, tile)
+  @extent.has(tile) or @runs_have(filter, tile)
 }
 
-pub inline fn Index.is_cleared(self, filter: [u8], tile: u32) -> Bool {
+pub inline fn Index.runs_have(self, filter: [u8], tile: u32) -> Bool {
   proved require @is_for(filter), not @extent.has(tile)
   claim result == holds(@bytes_in(filter), tile)
   claim never panics
@@ -257,7 +262,7 @@ inline fn any_has(runs: [u8], start: Size, count: Size, tile: u32) -> Bool {
   found
 }
 
-// Raises the flag of each tile that nobody has looked at.
+// Raises the flag of each tile that's neither in the extent nor in a run.
 pub simd fn Index.flag_unseen(self, filter: [u8], tiles: [u32], edit flags: [Bool]) {
   require flags.size == tiles.size
   proved require @is_for(filter)
@@ -311,7 +316,7 @@ inline fn Index.flag_group(self, filter: [u8], tiles: [u32], edit flags: [Bool])
     decreases 64 - from
 
     i = masks.first_set_bit(outside)
-    flags[i] |= not @is_cleared(filter, tiles[i])
+    flags[i] |= not @runs_have(filter, tiles[i])
     outside = masks.clear_first_set_bit(outside)
     spec from = i + 1
   }

@@ -7,7 +7,7 @@
 //   8 bytes per shard    its first block, and its seed. It ends where the next shard begins
 //   4 bytes              the number of blocks, which is where the last shard ends
 //   48 bytes per block   six words, one for each fingerprint bit of the block's 64 slots
-//   12 bytes or more     with an extent, the ground that someone has looked at (coverage.stet)
+//   12 bytes or more     any extent, with the runs that are saved for outside it (coverage.stet)
 //   the rest             any exceptions, which are tiles that aren't flagged (exceptions.stet)
 //   4 bytes              the CRC-32 of all the bytes before
 
@@ -110,21 +110,21 @@ pub fn with_exceptions(filter: [u8], tiles: [u32]) -> List<u8> {
   bytes
 }
 
-// Returns a filter that also flags every tile that's neither in the extent nor in a cleared run.
-pub fn with_extent(filter: [u8], extent: Run, cleared: [Run]) -> List<u8> {
-  require cleared.size < 1 << 32
-  proved require is_intact(filter), not has_extent(filter), ground.are_in_order(cleared)
+// Returns a filter that also flags every tile that's neither in the extent nor in one of the runs.
+pub fn with_extent(filter: [u8], extent: Run, runs: [Run]) -> List<u8> {
+  require runs.size < 1 << 32
+  proved require is_intact(filter), not has_extent(filter), ground.are_in_order(runs)
   claim is_intact(result), has_extent(result), has_exceptions(result) == has_exceptions(filter)
-  claim result.size == filter.size + 12 + 8 * cleared.size
+  claim result.size == filter.size + 12 + 8 * runs.size
   claim every tile: u32 {
     flags(result, tile)
-      == (flags(filter, tile) or not (extent.has(tile) or ground.covers(cleared, tile)))
+      == (flags(filter, tile) or not (extent.has(tile) or ground.covers(runs, tile)))
   }
 
   claim never panics
   claim terminates
 
-  seen = coverage.encode(extent, cleared)
+  seen = coverage.encode(extent, runs)
   version = Version.with_sections(has_extent: true, exceptions: exceptions_kind(filter))
   var bytes = List<u8>()
   bytes.reserve_exact(filter.size + seen.size)
@@ -192,7 +192,7 @@ pub spec fn flags(bytes: [u8], tile: u32) -> Bool {
   flags_if_seen(bytes, tile)
 }
 
-// Whether it would flag a tile that someone has looked at.
+// Whether it would flag a tile that's in its coverage.
 pub spec fn flags_if_seen(bytes: [u8], tile: u32) -> Bool {
   require is_intact(bytes)
 

@@ -29,7 +29,7 @@ fn cleared_sample(extent: Run) -> Filter {
   Filter.build_cleared([17, 40_017, 999_999_999], [run(15, 553)], extent).filter
 }
 
-// Its extent is at byte 120, and the cleared runs on either side of that are at bytes 132 and 140.
+// Its extent is at byte 120, and the saved runs on either side of that are at bytes 132 and 140.
 fn straddling_sample() -> Filter { cleared_sample(run(100, 199)) }
 
 // Gives edited bytes a correct checksum, as someone who tampered with them would.
@@ -166,7 +166,7 @@ test "an extent takes a version that earlier releases refuse, and can't pass for
   expect Filter.load(resealed(with_word(filter.saved(), 4, each(1, 2)))) fails :wrong_size
 }
 
-test "cleared runs that a query couldn't search are refused, even with a correct checksum" {
+test "saved runs that a query couldn't search are refused, even with a correct checksum" {
   saved = straddling_sample().saved().list()
   expect Filter.load(resealed(with_word(saved, 128, each(1, 3, 0xffff_ffff)))) fails :wrong_size
 
