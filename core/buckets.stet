@@ -1,12 +1,14 @@
 // Groups a long list of keys by their high bits, and drops the repeats. That's all the order that
 // the shards need, and it's much cheaper than sorting.
 //
-// The list is cut into batches, and each is grouped by itself. So a bucket has a run of keys
+// The list is cut into batches, and each is grouped by itself. So a bucket has a span of keys
 // in every batch.
 
 import parallel
 import ./equation { key_of }
-import ./grouping { Batch, LowBits, Run, bucket_count, bucket_of, key_in, key_size, max_batch_size }
+import ./grouping {
+  Batch, LowBits, Span, bucket_count, bucket_of, key_in, key_size, max_batch_size,
+}
 import ./repeats { Original }
 
 part proofs/buckets, proofs/reading
@@ -14,22 +16,22 @@ part proofs/buckets, proofs/reading
 // The buckets are searched for repeats in this many jobs.
 const region_count = 16
 
-// More batches would make the runs short, and fewer wouldn't fit in a core's cache.
+// More batches would make the spans short, and fewer wouldn't fit in a core's cache.
 const batch_count = 32
 
 // A batch should have many keys for each bucket.
 const min_batch_size = 1 << 14
 
-// Each batch has `batch_bytes` of the bytes, and a run for each bucket. There's a spare byte at the
-// end, so that any key can be read as a word.
+// Each batch has `batch_bytes` of the bytes, and a span for each bucket. There's a spare byte at
+// the end, so that any key can be read as a word.
 pub type Buckets {
   low_bits: LowBits,
   batches: Size,
   batch_bytes: Size,
   bytes: List<u8>,
-  runs: List<Run>,
+  spans: List<Span>,
 }
-  claim @runs.size == @batches * bucket_count(@low_bits), @bytes.size > 0, @batch_bytes > 0
+  claim @spans.size == @batches * bucket_count(@low_bits), @bytes.size > 0, @batch_bytes > 0
   claim every batch in 0..@batches {
     batch * @batch_bytes < @bytes.size and @batch(batch).is_sound()
   }
@@ -63,20 +65,20 @@ pub fn Buckets.of(tiles: [u32], keys_per_bucket: Size) -> Buckets {
 
   // With a list for each batch, every thread would hold on to its share of the memory afterward.
   var bytes = List.filled(tiles.size * key_size + 1, u8(0))
-  var runs = List.filled(batches * buckets, Run {})
+  var spans = List.filled(batches * buckets, Span {})
   edit key_bytes = bytes[..tiles.size * key_size]
   spec listing = Listing { keys: tiles.map(key_of), batch_size }
   parallel.each_index(batches, batch => {
     invariant every done in 0..batch {
-      batch_in(key_bytes, runs, low_bits, batch_bytes, done).is_grouping_of(listing.part(done))
+      batch_in(key_bytes, spans, low_bits, batch_bytes, done).is_grouping_of(listing.part(done))
     }
 
     edit own_bytes = key_bytes.chunk_up_to(batch, batch_bytes)
-    edit own_runs = runs.chunk(batch, buckets)
-    grouping.group(tiles.chunk_up_to(batch, batch_size), low_bits, edit own_bytes, edit own_runs)
+    edit own_spans = spans.chunk(batch, buckets)
+    grouping.group(tiles.chunk_up_to(batch, batch_size), low_bits, edit own_bytes, edit own_spans)
   })
 
-  var grouped = Buckets { low_bits, batches, batch_bytes, bytes, runs }
+  var grouped = Buckets { low_bits, batches, batch_bytes, bytes, spans }
   grouped.drop_repeats(proof_only(listing))
   prove every key: u32 { grouped.keys().count_of(key) == Int(listing.keys.has(key)) } by {
     counts_add_up(grouped, listing, batches, key)
@@ -98,13 +100,13 @@ fn Buckets.drop_repeats(edit self, listing: ProofOnly<Listing>) {
 
   (batches, batch_bytes, buckets) = (@batches, @batch_bytes, bucket_count(@low_bits))
   edit bytes = @bytes[..@bytes.size - 1]
-  edit runs = @runs[..]
-  purge_all(edit bytes, edit runs, batches, batch_bytes, buckets, found, grouped, listing)
+  edit spans = @spans[..]
+  purge_all(edit bytes, edit spans, batches, batch_bytes, buckets, found, grouped, listing)
 }
 
 fn purge_all(
   edit bytes: [u8],
-  edit runs: [Run],
+  edit spans: [Span],
   batches: Size,
   batch_bytes: Size,
   buckets: Size,
@@ -113,27 +115,27 @@ fn purge_all(
   listing: ProofOnly<Listing>,
 ) {
   proved require grouped.has_repeats(listing, found)
-  proved require bytes == grouped.bytes[..grouped.bytes.size - 1], runs == grouped.runs
+  proved require bytes == grouped.bytes[..grouped.bytes.size - 1], spans == grouped.spans
   proved require batches == grouped.batches,
     batch_bytes == grouped.batch_bytes,
     buckets == bucket_count(grouped.low_bits)
-  claim are_purged(bytes, runs, grouped.low_bits, batch_bytes, batches, listing)
+  claim are_purged(bytes, spans, grouped.low_bits, batch_bytes, batches, listing)
   claim never panics
   claim terminates
 
   parallel.each_index(batches, batch => {
-    invariant are_purged(bytes, runs, grouped.low_bits, batch_bytes, batch, listing)
+    invariant are_purged(bytes, spans, grouped.low_bits, batch_bytes, batch, listing)
 
     edit own_bytes = bytes.chunk_up_to(batch, batch_bytes)
-    edit own_runs = runs.chunk(batch, buckets)
-    purge(edit own_bytes, edit own_runs, buckets, found, batch, grouped, listing)
+    edit own_spans = spans.chunk(batch, buckets)
+    purge(edit own_bytes, edit own_spans, buckets, found, batch, grouped, listing)
   })
 }
 
 // Removes one batch's repeats, from the last to the first.
 fn purge(
   edit bytes: [u8],
-  edit runs: [Run],
+  edit spans: [Span],
   buckets: Size,
   found: [List<List<u32>>],
   batch: Size,
@@ -147,10 +149,10 @@ fn purge(
     bytes[i] == grouped.bytes[batch * grouped.batch_bytes + i]
   }
 
-  proved require runs.size == buckets == bucket_count(grouped.low_bits)
-  proved require every i in 0..buckets { runs[i] == grouped.runs[batch * buckets + i] }
+  proved require spans.size == buckets == bucket_count(grouped.low_bits)
+  proved require every i in 0..buckets { spans[i] == grouped.spans[batch * buckets + i] }
   claim repeats.has_new_keys_once(
-    Batch { bytes, runs, low_bits: grouped.low_bits },
+    Batch { bytes, spans, low_bits: grouped.low_bits },
     listing.before(batch),
     listing.part(batch),
   )
@@ -158,17 +160,17 @@ fn purge(
   claim terminates
 
   original: ProofOnly<Original> = proof_only(grouped.original(listing, batch))
-  prove bytes == original.batch.bytes, runs == original.batch.runs
+  prove bytes == original.batch.bytes, spans == original.batch.spans
   proof unfold grouped.has_repeats(listing, found)
   prove original.batch.is_grouping_of(listing.part(batch))
   width = buckets / region_count
   proof repeats.purging_starts(original)
   for region in reverse 0..region_count {
-    invariant original.is_purged_from(original.edge(region * width), bytes, runs)
+    invariant original.is_purged_from(original.edge(region * width), bytes, spans)
 
     repeats.remove(
       edit bytes,
-      edit runs,
+      edit spans,
       found[region][batch],
       (region + 1) * width,
       original,
@@ -176,7 +178,7 @@ fn purge(
     )
   }
 
-  proof repeats.purging_ends(original, listing.part(batch), bytes, runs)
+  proof repeats.purging_ends(original, listing.part(batch), bytes, spans)
 }
 
 // Returns each batch's positions, in order, of the keys that came earlier in their bucket too.
@@ -231,10 +233,10 @@ inline fn Buckets.mark(
   for batch in 0..@batches {
     invariant repeats.shows(seen, listing.before(batch), bucket, @low_bits)
 
-    (bytes, run) = @run(batch, bucket)
+    (bytes, span) = @span(batch, bucket)
     repeats.mark(
       bytes,
-      run,
+      span,
       @low_bits,
       edit seen,
       edit found[batch],
@@ -242,7 +244,7 @@ inline fn Buckets.mark(
       first_bucket,
       proof_only(bucket),
     )
-    proof run_has_its_keys(@batch(batch), listing.part(batch), bucket)
+    proof span_has_its_keys(@batch(batch), listing.part(batch), bucket)
     proof parts_add_up(listing, batch)
   }
 }
@@ -261,9 +263,9 @@ inline fn Buckets.unmark(self, bucket: Size, edit seen: [u64], listing: ProofOnl
       if listing.before(batch).has(key_in(bucket, u32(low), @low_bits)) { seen[low / 64] == 0 }
     }
 
-    (bytes, run) = @run(batch, bucket)
-    repeats.unmark(bytes, run, @low_bits, edit seen, proof_only(@batch(batch)), proof_only(bucket))
-    proof run_has_its_keys(@batch(batch), listing.part(batch), bucket)
+    (bytes, span) = @span(batch, bucket)
+    repeats.unmark(bytes, span, @low_bits, edit seen, proof_only(@batch(batch)), proof_only(bucket))
+    proof span_has_its_keys(@batch(batch), listing.part(batch), bucket)
   }
 }
 
@@ -282,8 +284,8 @@ pub fn Buckets.key_count(self) -> Size {
       invariant count == @keys_before(bucket, batch).size
 
       proof keys_are_few(self, bucket, batch + 1)
-      (_, run) = @run(batch, bucket)
-      count += run.size()
+      (_, span) = @span(batch, bucket)
+      count += span.size()
     }
   }
 
@@ -312,10 +314,10 @@ pub simd fn Buckets.keys_between(self, first: u32, last: u32) -> List<u32> {
         keys[..count] == between(@keys_before(bucket, batch), first, last)
 
       proof keys_are_few(self, bucket, batch + 1)
-      (bytes, run) = @run(batch, bucket)
-      keys.grow_to(count + run.size(), 0)
+      (bytes, span) = @span(batch, bucket)
+      keys.grow_to(count + span.size(), 0)
       prove keys[..count] == between(@keys_before(bucket, batch), first, last)
-      gather(bytes, run, bucket, @low_bits, first, last, edit keys, edit count)
+      gather(bytes, span, bucket, @low_bits, first, last, edit keys, edit count)
       prove @keys_before(bucket, batch + 1)
         == @keys_before(bucket, batch) + @batch(batch).keys(bucket)
     }
@@ -333,10 +335,10 @@ pub simd fn Buckets.keys_between(self, first: u32, last: u32) -> List<u32> {
   keys
 }
 
-// Adds a run's keys that are in range after the first `count` keys.
+// Adds a span's keys that are in range after the first `count` keys.
 inline fn gather(
   bytes: [u8],
-  run: Run,
+  span: Span,
   bucket: Size,
   low_bits: LowBits,
   first: u32,
@@ -344,33 +346,33 @@ inline fn gather(
   edit keys: [u32],
   edit count: Size,
 ) {
-  spec all = grouping.keys_at(bytes, run.start, run.end, bucket, low_bits)
+  spec all = grouping.keys_at(bytes, span.start, span.end, bucket, low_bits)
   proved require first <= last, bucket < bucket_count(low_bits)
-  proved require run.start <= run.end,
-    Int(run.end) * key_size < bytes.size,
-    count + run.size() <= keys.size
+  proved require span.start <= span.end,
+    Int(span.end) * key_size < bytes.size,
+    count + span.size() <= keys.size
   claim count <= keys.size, keys[..count] == (old keys)[..old count] + between(all, first, last)
   claim never panics
 
   high = u32(bucket) <<% low_bits
-  spec listed = grouping.keys_at(bytes, run.start, run.end, bucket, low_bits)
-  for at in Int(run.start)..Int(run.end) {
+  spec listed = grouping.keys_at(bytes, span.start, span.end, bucket, low_bits)
+  for at in Int(span.start)..Int(span.end) {
     // Every key is stored, and the next overwrites it if it's out of range.
     low = grouping.low_at(bytes, at, low_bits)
     key = high | low
-    prove key == listed[at - run.start] by { unfold key_in(bucket, low, low_bits) }
+    prove key == listed[at - span.start] by { unfold key_in(bucket, low, low_bits) }
     keys[count] = key
     count += Int(key -% first <= last - first)
   }
 }
 
-// Returns the bytes from where a batch starts, and one of its runs.
-inline fn Buckets.run(self, batch: Size, bucket: Size) -> ([u8], Run) {
+// Returns the bytes from where a batch starts, and one of its spans.
+inline fn Buckets.span(self, batch: Size, bucket: Size) -> ([u8], Span) {
   proved require batch < @batches, bucket < bucket_count(@low_bits)
   claim @batch(batch).can_be_read(result.0, result.1, bucket, @low_bits)
   claim never panics
 
   bytes = @bytes[batch * @batch_bytes..]
-  run = @runs[batch * bucket_count(@low_bits) + bucket]
-  (bytes, run)
+  span = @spans[batch * bucket_count(@low_bits) + bucket]
+  (bytes, span)
 }

@@ -1,4 +1,4 @@
-// One batch of keys, grouped by their high bits into a run for each bucket.
+// One batch of keys, grouped by their high bits into a span for each bucket.
 
 import ./equation { key_of }
 
@@ -13,10 +13,10 @@ pub const key_size = 3
 // How many of a key's bits its bucket doesn't tell. A bitmap of 22 still fits in a core's cache.
 pub type LowBits = Int where 12 <= it <= 22
 
-// One bucket's keys, as positions among a batch's keys.
-pub data Run { start: u32 = 0, end: u32 = 0 }
+// One bucket's keys, as positions among a batch's keys. It stops before `end`.
+pub data Span { start: u32 = 0, end: u32 = 0 }
 
-pub inline fn Run.size(self) -> Int { Int(@end) - Int(@start) }
+pub inline fn Span.size(self) -> Int { Int(@end) - Int(@start) }
 
 pub fn bucket_count(low_bits: LowBits) -> Size {
   claim 1 << 10 <= result <= 1 << 20, result % 16 == 0
@@ -66,30 +66,30 @@ pub spec fn keys_at(bytes: [u8], start: Int, end: Int, bucket: Int, low_bits: Lo
     .map(i => key_in(bucket, low_of(stored(bytes, start + i), low_bits), low_bits))
 }
 
-// A batch's share of the bytes and the runs, for claims to describe.
-pub spec data Batch { bytes: [u8], runs: [Run], low_bits: LowBits }
+// A batch's share of the bytes and the spans, for claims to describe.
+pub spec data Batch { bytes: [u8], spans: [Span], low_bits: LowBits }
 
-// Whether each bucket has a run that's inside the bytes.
+// Whether each bucket has a span that's inside the bytes.
 pub spec fn Batch.is_sound(self) -> Bool {
-  @runs.size == bucket_count(@low_bits)
+  @spans.size == bucket_count(@low_bits)
     and @bytes.size <= max_batch_size * key_size
-    and every run in @runs {
-      run.start <= run.end and Int(run.end) * key_size <= @bytes.size
+    and every span in @spans {
+      span.start <= span.end and Int(span.end) * key_size <= @bytes.size
     }
 }
 
-// Whether each run starts where the one before it ends, as they do until repeats are removed.
+// Whether each span starts where the one before it ends, as they do until repeats are removed.
 pub spec fn Batch.is_packed(self) -> Bool {
   @is_sound()
-    and (every bucket in 1..@runs.size { @runs[bucket - 1].end == @runs[bucket].start })
-    and every later in 0..@runs.size {
-      every earlier in 0..later { @runs[earlier].end <= @runs[later].start }
+    and (every bucket in 1..@spans.size { @spans[bucket - 1].end == @spans[bucket].start })
+    and every later in 0..@spans.size {
+      every earlier in 0..later { @spans[earlier].end <= @spans[later].start }
     }
 }
 
 pub spec fn Batch.keys(self, bucket: Int) -> [u32] {
-  if not 0 <= bucket < min(@runs.size, bucket_count(@low_bits)) { return [] }
-  keys_at(@bytes, @runs[bucket].start, @runs[bucket].end, bucket, @low_bits)
+  if not 0 <= bucket < min(@spans.size, bucket_count(@low_bits)) { return [] }
+  keys_at(@bytes, @spans[bucket].start, @spans[bucket].end, bucket, @low_bits)
 }
 
 // How many times a key is stored.
@@ -104,10 +104,10 @@ pub spec fn Batch.is_grouping_of(self, keys: [u32]) -> Bool {
 }
 
 // Groups one batch by a counting sort.
-pub simd fn group(tiles: [u32], low_bits: LowBits, edit bytes: [u8], edit runs: [Run]) {
+pub simd fn group(tiles: [u32], low_bits: LowBits, edit bytes: [u8], edit spans: [Span]) {
   proved require tiles.size <= max_batch_size, bytes.size == tiles.size * key_size
-  proved require runs.size == bucket_count(low_bits)
-  claim Batch { bytes, runs, low_bits }.is_grouping_of(tiles.map(key_of))
+  proved require spans.size == bucket_count(low_bits)
+  claim Batch { bytes, spans, low_bits }.is_grouping_of(tiles.map(key_of))
   claim never panics
   claim terminates
 
@@ -128,7 +128,7 @@ pub simd fn group(tiles: [u32], low_bits: LowBits, edit bytes: [u8], edit runs: 
   }
 
   prove keys[..tiles.size] == keys
-  proof runs_tile_the_batch(keys, low_bits)
+  proof spans_tile_the_batch(keys, low_bits)
   var total = u32(0)
   for bucket in 0..ends.size {
     invariant total == count_below(keys, bucket, low_bits)
@@ -137,27 +137,27 @@ pub simd fn group(tiles: [u32], low_bits: LowBits, edit bytes: [u8], edit runs: 
     }
 
     invariant every done in 0..bucket {
-      runs[done].start == count_below(keys, done, low_bits)
-        and runs[done].end == count_below(keys, done + 1, low_bits)
-        and ends[done] == runs[done].start
+      spans[done].start == count_below(keys, done, low_bits)
+        and spans[done].end == count_below(keys, done + 1, low_bits)
+        and ends[done] == spans[done].start
     }
 
-    runs[bucket] = Run { start: total, end: total + ends[bucket] }
+    spans[bucket] = Span { start: total, end: total + ends[bucket] }
     total += replace(edit ends[bucket], total)
   }
 
-  prove have_room_for(runs, keys, low_bits)
+  prove have_room_for(spans, keys, low_bits)
   for i, tile in tiles {
-    invariant are_filled(Batch { bytes, runs, low_bits }, ends, keys, i)
+    invariant are_filled(Batch { bytes, spans, low_bits }, ends, keys, i)
 
     spec (old_bytes, old_ends) = (bytes, ends)
-    proof next_key_has_room(Batch { bytes, runs, low_bits }, ends, keys, i)
+    proof next_key_has_room(Batch { bytes, spans, low_bits }, ends, keys, i)
     key = key_of(tile)
     at = Int(ends[bucket_of(key, low_bits)])
     ends[bucket_of(key, low_bits)] = u32(at + 1)
     store_key(edit bytes, at, key)
     proof storing_fills_one_more(
-      Batch { bytes: old_bytes, runs, low_bits },
+      Batch { bytes: old_bytes, spans, low_bits },
       bytes,
       old_ends,
       keys,
@@ -165,7 +165,7 @@ pub simd fn group(tiles: [u32], low_bits: LowBits, edit bytes: [u8], edit runs: 
     )
   }
 
-  proof filled_is_grouped(Batch { bytes, runs, low_bits }, ends, keys)
+  proof filled_is_grouped(Batch { bytes, spans, low_bits }, ends, keys)
 }
 
 inline fn store_key(edit bytes: [u8], at: Size, key: u32) {
@@ -192,14 +192,20 @@ pub inline fn low_at(bytes: [u8], at: Size, low_bits: LowBits) -> u32 {
   low_of(word, low_bits)
 }
 
-// Whether `low_at` finds one of the batch's runs in these bytes.
-pub spec fn Batch.can_be_read(self, bytes: [u8], run: Run, bucket: Int, low_bits: LowBits) -> Bool {
+// Whether `low_at` finds one of the batch's spans in these bytes.
+pub spec fn Batch.can_be_read(
+  self,
+  bytes: [u8],
+  span: Span,
+  bucket: Int,
+  low_bits: LowBits,
+) -> Bool {
   low_bits == @low_bits
-    and 0 <= bucket < @runs.size == bucket_count(low_bits)
-    and run == @runs[bucket]
-    and run.start <= run.end
-    and Int(run.end) * key_size < bytes.size
-    and keys_at(bytes, run.start, run.end, bucket, low_bits) == @keys(bucket)
+    and 0 <= bucket < @spans.size == bucket_count(low_bits)
+    and span == @spans[bucket]
+    and span.start <= span.end
+    and Int(span.end) * key_size < bytes.size
+    and keys_at(bytes, span.start, span.end, bucket, low_bits) == @keys(bucket)
 }
 
 // Whether one position has been given this value, and the others left alone.

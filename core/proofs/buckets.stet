@@ -10,20 +10,20 @@ spec fn part_of<T: Exact>(items: [T], number: Int, size: Int) -> [T] {
 
 spec fn batch_in(
   bytes: [u8],
-  runs: [Run],
+  spans: [Span],
   low_bits: LowBits,
   batch_bytes: Int,
   batch: Int,
 ) -> Batch {
   Batch {
     bytes: part_of(bytes, batch, batch_bytes),
-    runs: part_of(runs, batch, bucket_count(low_bits)),
+    spans: part_of(spans, batch, bucket_count(low_bits)),
     low_bits,
   }
 }
 
 spec fn Buckets.batch(self, batch: Int) -> Batch {
-  batch_in(@bytes[..max(@bytes.size - 1, 0)], @runs, @low_bits, @batch_bytes, batch)
+  batch_in(@bytes[..max(@bytes.size - 1, 0)], @spans, @low_bits, @batch_bytes, batch)
 }
 
 // The keys as they were given, and how they were cut into batches.
@@ -71,7 +71,7 @@ spec fn Buckets.has_repeats(self, listing: Listing, found: [List<List<u32>>]) ->
 
 spec fn are_purged(
   bytes: [u8],
-  runs: [Run],
+  spans: [Span],
   low_bits: LowBits,
   batch_bytes: Int,
   count: Int,
@@ -79,7 +79,7 @@ spec fn are_purged(
 ) -> Bool {
   every batch in 0..count {
     repeats.has_new_keys_once(
-      batch_in(bytes, runs, low_bits, batch_bytes, batch),
+      batch_in(bytes, spans, low_bits, batch_bytes, batch),
       listing.before(batch),
       listing.part(batch),
     )
@@ -90,7 +90,7 @@ spec fn Buckets.original(self, listing: Listing, batch: Int) -> Original {
   Original { batch: @batch(batch), earlier: listing.before(batch) }
 }
 
-proof fn run_has_its_keys(batch: Batch, keys: [u32], bucket: Int) {
+proof fn span_has_its_keys(batch: Batch, keys: [u32], bucket: Int) {
   spec low_bits = batch.low_bits
 
   require batch.is_grouping_of(keys), 0 <= bucket < bucket_count(low_bits)

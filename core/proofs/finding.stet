@@ -10,11 +10,11 @@ spec fn Original.is_listed_up_to(
   bucket: Int,
   end: Int,
 ) -> Bool {
-  0 <= first_bucket <= bucket < @batch.runs.size
+  0 <= first_bucket <= bucket < @batch.spans.size
     and is_rising(repeats)
     and (every at in repeats { @edge(first_bucket) <= at < end })
-    and (every done in first_bucket..bucket { @lists_run(repeats, done, @batch.runs[done].end) })
-    and @lists_run(repeats, bucket, end)
+    and (every done in first_bucket..bucket { @lists_span(repeats, done, @batch.spans[done].end) })
+    and @lists_span(repeats, bucket, end)
 }
 
 proof fn setting_a_bit(seen: [u64], keys: [u32], bucket: Int, low: u32, low_bits: LowBits) {

@@ -1,4 +1,4 @@
-// Why the counting sort puts each key in its bucket's run.
+// Why the counting sort puts each key in its bucket's span.
 
 part of grouping
 
@@ -36,7 +36,7 @@ proof fn one_more_member(keys: [u32], done: Int, low_bits: LowBits) {
   }
 }
 
-proof fn runs_tile_the_batch(keys: [u32], low_bits: LowBits) {
+proof fn spans_tile_the_batch(keys: [u32], low_bits: LowBits) {
   claim count_below(keys, 0, low_bits) == 0
   claim every bucket in 0..bucket_count(low_bits) {
     count_below(keys, bucket + 1, low_bits)
@@ -44,25 +44,26 @@ proof fn runs_tile_the_batch(keys: [u32], low_bits: LowBits) {
   }
 }
 
-// Whether the runs are in order, and each is just long enough for its bucket's keys.
-spec fn have_room_for(runs: [Run], keys: [u32], low_bits: LowBits) -> Bool {
-  runs.size == bucket_count(low_bits)
-    and (every bucket in 0..runs.size {
-      runs[bucket].size() == members(keys, bucket, low_bits).size and runs[bucket].end <= keys.size
+// Whether the spans are in order, and each is just long enough for its bucket's keys.
+spec fn have_room_for(spans: [Span], keys: [u32], low_bits: LowBits) -> Bool {
+  spans.size == bucket_count(low_bits)
+    and (every bucket in 0..spans.size {
+      spans[bucket].size() == members(keys, bucket, low_bits).size
+        and spans[bucket].end <= keys.size
     })
-    and (every bucket in 1..runs.size { runs[bucket - 1].end == runs[bucket].start })
-    and every later in 0..runs.size {
-      every earlier in 0..later { runs[earlier].end <= runs[later].start }
+    and (every bucket in 1..spans.size { spans[bucket - 1].end == spans[bucket].start })
+    and every later in 0..spans.size {
+      every earlier in 0..later { spans[earlier].end <= spans[later].start }
     }
 }
 
-// Whether each run, up to its place in `ends`, has its members among the first `done` keys.
+// Whether each span, up to its place in `ends`, has its members among the first `done` keys.
 spec fn are_filled(batch: Batch, ends: [u32], keys: [u32], done: Int) -> Bool {
   0 <= done <= keys.size
-    and ends.size == batch.runs.size == bucket_count(batch.low_bits)
+    and ends.size == batch.spans.size == bucket_count(batch.low_bits)
     and every bucket in 0..ends.size {
-      batch.runs[bucket].start <= ends[bucket] <= batch.runs[bucket].end
-        and keys_at(batch.bytes, batch.runs[bucket].start, ends[bucket], bucket, batch.low_bits)
+      batch.spans[bucket].start <= ends[bucket] <= batch.spans[bucket].end
+        and keys_at(batch.bytes, batch.spans[bucket].start, ends[bucket], bucket, batch.low_bits)
           == members(keys[..done], bucket, batch.low_bits)
     }
 }
@@ -71,17 +72,17 @@ proof fn next_key_has_room(batch: Batch, ends: [u32], keys: [u32], done: Int) {
   spec bucket = bucket_of(keys[done], batch.low_bits)
 
   require done < keys.size, are_filled(batch, ends, keys, done)
-  require have_room_for(batch.runs, keys, batch.low_bits)
+  require have_room_for(batch.spans, keys, batch.low_bits)
 
-  claim ends[bucket] < batch.runs[bucket].end
+  claim ends[bucket] < batch.spans[bucket].end
 }
 
 proof fn storing_fills_one_more(batch: Batch, bytes: [u8], ends: [u32], keys: [u32], done: Int) {
   spec bucket = bucket_of(keys[done], batch.low_bits)
 
   require done < keys.size, are_filled(batch, ends, keys, done)
-  require have_room_for(batch.runs, keys, batch.low_bits), bytes.size == keys.size * key_size
-  require ends[bucket] < batch.runs[bucket].end,
+  require have_room_for(batch.spans, keys, batch.low_bits), bytes.size == keys.size * key_size
+  require ends[bucket] < batch.spans[bucket].end,
     is_stored(batch.bytes, bytes, ends[bucket], keys[done] & 0xff_ffff)
 
   claim are_filled(
@@ -103,7 +104,7 @@ pub proof fn same_keys(a: [u8], b: [u8], start: Int, end: Int, bucket: Int, low_
 }
 
 proof fn filled_is_grouped(batch: Batch, ends: [u32], keys: [u32]) {
-  require are_filled(batch, ends, keys, keys.size), have_room_for(batch.runs, keys, batch.low_bits)
+  require are_filled(batch, ends, keys, keys.size), have_room_for(batch.spans, keys, batch.low_bits)
   require keys.size <= max_batch_size, batch.bytes.size == keys.size * key_size
   claim batch.is_grouping_of(keys)
 }

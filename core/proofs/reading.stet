@@ -1,4 +1,4 @@
-// Why reading the runs, a bucket at a time, finds each key once.
+// Why reading the spans, a bucket at a time, finds each key once.
 
 part of buckets
 

@@ -2,7 +2,7 @@
 
 part of repeats
 
-// A run's keys, once the repeats from index `from` on are gone.
+// A span's keys, once the repeats from index `from` on are gone.
 spec fn purged(earlier: [u32], keys: [u32], from: Int) -> [u32] {
   require 0 <= from <= keys.size
   decreases keys.size - from
@@ -37,27 +37,27 @@ proof fn purging_skips_new_keys(earlier: [u32], keys: [u32], from: Int, to: Int)
   if from < to { purging_skips_new_keys(earlier, keys, from + 1, to) }
 }
 
-// How many of a run's keys are before a position.
+// How many of a span's keys are before a position.
 spec fn Original.cut(self, bucket: Int, position: Int) -> Int {
-  require 0 <= bucket < @batch.runs.size
+  require 0 <= bucket < @batch.spans.size
 
-  min(max(position - @batch.runs[bucket].start, 0), @batch.keys(bucket).size)
+  min(max(position - @batch.spans[bucket].start, 0), @batch.keys(bucket).size)
 }
 
-spec fn Original.is_run_purged(self, bucket: Int, position: Int, bytes: [u8], run: Run) -> Bool {
-  require 0 <= bucket < @batch.runs.size
+spec fn Original.is_span_purged(self, bucket: Int, position: Int, bytes: [u8], span: Span) -> Bool {
+  require 0 <= bucket < @batch.spans.size
 
   bucket < bucket_count(@batch.low_bits)
-    and @batch.runs[bucket].start == run.start <= run.end <= @batch.runs[bucket].end
-    and keys_at(bytes, run.start, run.end, bucket, @batch.low_bits)
+    and @batch.spans[bucket].start == span.start <= span.end <= @batch.spans[bucket].end
+    and keys_at(bytes, span.start, span.end, bucket, @batch.low_bits)
       == purged(@earlier, @batch.keys(bucket), @cut(bucket, position))
 }
 
-// Whether these bytes and runs are the batch's, without its repeats from a position on.
-pub spec fn Original.is_purged_from(self, position: Int, bytes: [u8], runs: [Run]) -> Bool {
+// Whether these bytes and spans are the batch's, without its repeats from a position on.
+pub spec fn Original.is_purged_from(self, position: Int, bytes: [u8], spans: [Span]) -> Bool {
   bytes.size == @batch.bytes.size
-    and runs.size == @batch.runs.size
-    and every bucket in 0..runs.size { @is_run_purged(bucket, position, bytes, runs[bucket]) }
+    and spans.size == @batch.spans.size
+    and every bucket in 0..spans.size { @is_span_purged(bucket, position, bytes, spans[bucket]) }
 }
 
 // The position of repeat `i`, or the end of the buckets if there are no more.
@@ -70,7 +70,7 @@ pub proof fn purging_starts(original: Original) {
 
   require batch.is_packed()
 
-  claim original.is_purged_from(original.edge(batch.runs.size), batch.bytes, batch.runs)
+  claim original.is_purged_from(original.edge(batch.spans.size), batch.bytes, batch.spans)
 }
 
 // There's nothing to remove between one listed repeat and the next.
@@ -81,22 +81,22 @@ proof fn skipping_to_a_repeat(
   end_bucket: Int,
   i: Int,
   bytes: [u8],
-  runs: [Run],
+  spans: [Span],
 ) {
   require original.batch.is_packed(),
     original.has_repeats(repeats, first_bucket, end_bucket),
     0 <= i <= repeats.size
-  require original.is_purged_from(original.listed(repeats, i, end_bucket), bytes, runs)
+  require original.is_purged_from(original.listed(repeats, i, end_bucket), bytes, spans)
   claim original.is_purged_from(
     if i == 0 { original.edge(first_bucket) } else { Int(repeats[i - 1]) + 1 },
     bytes,
-    runs,
+    spans,
   )
 
   from = if i == 0 { original.edge(first_bucket) } else { Int(repeats[i - 1]) + 1 }
   to = original.listed(repeats, i, end_bucket)
-  prove every bucket in 0..runs.size {
-    original.is_run_purged(bucket, from, bytes, runs[bucket])
+  prove every bucket in 0..spans.size {
+    original.is_span_purged(bucket, from, bytes, spans[bucket])
   } by {
     if first_bucket <= bucket < end_bucket {
       purging_skips_new_keys(
@@ -109,12 +109,18 @@ proof fn skipping_to_a_repeat(
   }
 }
 
-proof fn repeat_is_still_there(original: Original, bucket: Int, at: Int, bytes: [u8], runs: [Run]) {
+proof fn repeat_is_still_there(
+  original: Original,
+  bucket: Int,
+  at: Int,
+  bytes: [u8],
+  spans: [Span],
+) {
   require original.batch.is_packed(),
-    original.is_purged_from(at + 1, bytes, runs),
-    0 <= bucket < runs.size
-  require original.batch.runs[bucket].start <= at < original.batch.runs[bucket].end
-  claim at < runs[bucket].end <= bytes.size / key_size
+    original.is_purged_from(at + 1, bytes, spans),
+    0 <= bucket < spans.size
+  require original.batch.spans[bucket].start <= at < original.batch.spans[bucket].end
+  claim at < spans[bucket].end <= bytes.size / key_size
 }
 
 proof fn removing_a_repeat(
@@ -122,30 +128,33 @@ proof fn removing_a_repeat(
   bucket: Int,
   at: Int,
   old_bytes: [u8],
-  old_runs: [Run],
+  old_spans: [Span],
   bytes: [u8],
-  runs: [Run],
+  spans: [Span],
 ) {
   require original.batch.is_packed(),
-    original.is_purged_from(at + 1, old_bytes, old_runs),
-    0 <= bucket < old_runs.size
-  require old_runs[bucket].start <= at < old_runs[bucket].end
-  require is_repeat(original.earlier, original.batch.keys(bucket), at - old_runs[bucket].start)
-  require runs
-    == old_runs.with_item_at(bucket, Run { ..old_runs[bucket], end: u32(old_runs[bucket].end - 1) })
-  require grouping.is_stored(old_bytes, bytes, at, stored(old_bytes, old_runs[bucket].end - 1))
-  claim original.is_purged_from(at, bytes, runs)
+    original.is_purged_from(at + 1, old_bytes, old_spans),
+    0 <= bucket < old_spans.size
+  require old_spans[bucket].start <= at < old_spans[bucket].end
+  require is_repeat(original.earlier, original.batch.keys(bucket), at - old_spans[bucket].start)
+  require spans == old_spans.with_item_at(bucket, Span {
+    ..old_spans[bucket],
+    end: u32(old_spans[bucket].end - 1),
+  })
+
+  require grouping.is_stored(old_bytes, bytes, at, stored(old_bytes, old_spans[bucket].end - 1))
+  claim original.is_purged_from(at, bytes, spans)
 
   low_bits = original.batch.low_bits
 
-  // The run's last key takes the repeat's place, and the other runs are left alone.
-  prove every each in 0..runs.size { original.is_run_purged(each, at, bytes, runs[each]) } by {
-    run = old_runs[each]
+  // The span's last key takes the repeat's place, and the other spans are left alone.
+  prove every each in 0..spans.size { original.is_span_purged(each, at, bytes, spans[each]) } by {
+    span = old_spans[each]
     if each == bucket {
-      prove keys_at(bytes, run.start, run.end - 1, each, low_bits)
-        == swapped_out(keys_at(old_bytes, run.start, run.end, each, low_bits), at - run.start)
+      prove keys_at(bytes, span.start, span.end - 1, each, low_bits)
+        == swapped_out(keys_at(old_bytes, span.start, span.end, each, low_bits), at - span.start)
     } else {
-      grouping.same_keys(old_bytes, bytes, run.start, run.end, each, low_bits)
+      grouping.same_keys(old_bytes, bytes, span.start, span.end, each, low_bits)
     }
   }
 }
@@ -161,12 +170,12 @@ pub spec fn has_new_keys_once(batch: Batch, earlier: [u32], keys: [u32]) -> Bool
   }
 }
 
-pub proof fn purging_ends(original: Original, keys: [u32], bytes: [u8], runs: [Run]) {
+pub proof fn purging_ends(original: Original, keys: [u32], bytes: [u8], spans: [Span]) {
   require original.batch.is_grouping_of(keys),
-    original.is_purged_from(original.edge(0), bytes, runs)
-  claim has_new_keys_once(Batch { ..original.batch, bytes, runs }, original.earlier, keys)
+    original.is_purged_from(original.edge(0), bytes, spans)
+  claim has_new_keys_once(Batch { ..original.batch, bytes, spans }, original.earlier, keys)
 
-  batch = Batch { ..original.batch, bytes, runs }
+  batch = Batch { ..original.batch, bytes, spans }
   prove every key: u32 {
     batch.count_of(key) == Int(keys.has(key) and not original.earlier.has(key))
   } by {
