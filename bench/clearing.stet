@@ -3,9 +3,9 @@
 //     stet build bench/clearing.stet -o tmp/clearing && tmp/clearing
 import random
 import ribbon { Filter, Run, Tile }
-import ../demo/terrain
-import ../test/support/terrains { usual }
-import ./timing { compare }
+import ../support/terrain
+import ../support/terrains { usual }
+import ../support/timing { compare }
 
 const query_count = 500_000
 

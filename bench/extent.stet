@@ -3,8 +3,8 @@
 //     stet build bench/extent.stet -o tmp/extent && tmp/extent
 import random
 import ribbon { Filter, Run, Tile }
-import ../demo/terrain
-import ./timing { compare }
+import ../support/terrain
+import ../support/timing { compare }
 
 const query_count = 500_000
 

@@ -8,7 +8,7 @@
 import crc
 import random { Rng }
 import ribbon { Filter, Tile }
-import ../demo/terrain
+import ../support/terrain
 
 const surveys = 20
 const craters_per_survey = 10_200

@@ -1,7 +1,7 @@
 // Mission control builds a filter from a survey and an inspected corridor, and a rover loads it and
 // looks around.
 import ribbon { Filter, Run, Tile }
-import ./terrain
+import ../support/terrain
 
 const map_columns = 72
 const map_rows = 20

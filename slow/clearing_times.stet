@@ -3,9 +3,9 @@
 //     stet build slow/clearing_times.stet -o tmp/clearing_times && tmp/clearing_times
 import random
 import ribbon { Filter, Run, Tile }
-import ../bench/timing { compare }
-import ../test/support/checks { check }
-import ../test/support/terrains { Terrain, usual }
+import ../support/timing { compare }
+import ../support/checks { check }
+import ../support/terrains { Terrain, usual }
 
 fn main() {
   time_repeats()

@@ -2,8 +2,8 @@
 //
 //     stet build slow/whole_terrain.stet -o tmp/whole_terrain && tmp/whole_terrain
 import ribbon { Filter, Run }
-import ../demo/terrain
-import ../test/support/checks { check, flagged, timed }
+import ../support/terrain
+import ../support/checks { check, flagged, timed }
 
 fn main() {
   hazards = List.filled_by(4_000_000, i => u32(250 * i))

@@ -1,9 +1,9 @@
 // Clears hazards that are outside the extent, and checks that an earlier release's filters for that
 // still give the same answers.
 import ribbon { Filter, Run, Tile }
-import ./support/checks { check, flagged }
-import ./support/earlier
-import ./support/terrains { usual }
+import ../support/checks { check, flagged }
+import ../support/earlier
+import ../support/terrains { usual }
 
 fn main() {
   few: List<Tile> = [17, 40_017, 40_018, 999_999_999]

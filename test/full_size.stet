@@ -4,9 +4,9 @@ import cores
 import crc
 import random
 import ribbon { Filter, Run, Tile }
-import ../demo/terrain
-import ./support/checks { check, flagged, timed }
-import ./support/terrains { usual }
+import ../support/terrain
+import ../support/checks { check, flagged, timed }
+import ../support/terrains { usual }
 
 const query_count = 10_000_000
 

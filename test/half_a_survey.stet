@@ -1,8 +1,8 @@
 // Clears the corridor when half of the terrain has been surveyed, and its tiles have higher
 // numbers.
 import ribbon { Filter, Run }
-import ./support/checks { check, flagged }
-import ./support/terrains { Terrain }
+import ../support/checks { check, flagged }
+import ../support/terrains { Terrain }
 
 fn main() {
   terrain = Terrain { stride: 100_000 }

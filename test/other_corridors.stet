@@ -1,8 +1,8 @@
 // Clears narrower corridors, one on a terrain of another shape, and one with a distant tile.
 import ribbon { Run, Tile }
-import ./support/checks { check }
-import ./support/corridors { clear }
-import ./support/terrains { Terrain, usual }
+import ../support/checks { check }
+import ../support/corridors { clear }
+import ../support/terrains { Terrain, usual }
 
 fn main() {
   for (width, flags, checksum) in [

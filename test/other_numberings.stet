@@ -1,6 +1,6 @@
 // Clears the corridor when the terrain's tiles have higher numbers.
-import ./support/corridors { clear }
-import ./support/terrains { Terrain }
+import ../support/corridors { clear }
+import ../support/terrains { Terrain }
 
 fn main() {
   for (terrain, checksum) in [
