@@ -3,20 +3,19 @@
 //     stet build bench/clearing.stet -o tmp/clearing && tmp/clearing
 import random
 import ribbon { Filter, Run, Tile }
-import ../support/terrain
 import ../support/terrains { usual }
 import ../support/timing { compare }
 
 const query_count = 500_000
 
 fn main() {
-  hazards = List.filled_by(4_000_000, i => u32(250 * i))
-  corridor = terrain.long_corridor()
+  hazards = usual.hazards()
+  corridor = usual.corridor(400)
   alone = time_build("nothing", hazards, [])
   cleared = time_build("the corridor", hazards, corridor)
   repeated = List.filled_by(1000 * corridor.size, i => corridor[i % corridor.size])
   _ = time_build("the corridor, a thousand times", hazards, repeated)
-  _ = time_build("the terrain", hazards, [Run { first: 0, last: terrain.tile_count - 1 }])
+  _ = time_build("the terrain", hazards, [usual.whole()])
 
   var rng = random.new(1)
   inside = List.filled_by(query_count, _ => {
@@ -24,8 +23,8 @@ fn main() {
     u32(rng.between(run.first, run.last))
   })
 
-  _ = compare("scattered tiles", terrain.scattered(query_count, edit rng), alone, cleared)
-  _ = compare("a route", terrain.route(query_count, edit rng), alone, cleared)
+  _ = compare("scattered tiles", usual.scattered(query_count, edit rng), alone, cleared)
+  _ = compare("a route", usual.route(query_count, edit rng), alone, cleared)
   _ = compare("the corridor", inside, alone, cleared)
   _ = compare("hazards in order", hazards[..query_count], alone, cleared)
   shuffled = List.filled_by(query_count, _ => hazards[rng.below(hazards.size)])

@@ -3,17 +3,17 @@
 //     stet build bench/extent.stet -o tmp/extent && tmp/extent
 import random
 import ribbon { Filter, Run, Tile }
-import ../support/terrain
+import ../support/terrains { usual }
 import ../support/timing { compare }
 
 const query_count = 500_000
 
 fn main() {
-  hazards = List.filled_by(4_000_000, i => u32(250 * i))
-  corridor = terrain.long_corridor()
+  hazards = usual.hazards()
+  corridor = usual.corridor(400)
   var rng = random.new(1)
-  scattered = terrain.scattered(query_count, edit rng)
-  route = terrain.route(query_count, edit rng)
+  scattered = usual.scattered(query_count, edit rng)
+  route = usual.route(query_count, edit rng)
   inside = List.filled_by(query_count, _ => {
     run = corridor[rng.below(corridor.size)]
     u32(rng.between(run.first, run.last))
@@ -22,8 +22,8 @@ fn main() {
   for cleared in [[], corridor] {
     Console.print("With {cleared.size.with_commas()} cleared runs")
     unlimited = time_build("every tile", hazards, cleared, Run { first: 0, last: 0xffff_ffff })
-    for rows in [terrain.rows, terrain.rows / 2] {
-      extent = Run { first: 0, last: u32(rows * terrain.columns - 1) }
+    for rows in [usual.rows, usual.rows / 2] {
+      extent = usual.first_rows(rows)
       limited = time_build("{rows.with_commas()} rows", hazards, cleared, extent)
       _ = compare("scattered tiles", scattered, unlimited, limited)
       _ = compare("a route", route, unlimited, limited)
@@ -33,7 +33,7 @@ fn main() {
 
   Console.print("Early in a survey, against the hazards alone")
   alone = Filter.build(hazards)
-  early = time_build("2,500 rows", hazards, corridor, Run { first: 0, last: 99_999_999 })
+  early = time_build("2,500 rows", hazards, corridor, usual.first_rows(2500))
   _ = compare("scattered tiles", scattered, alone, early)
   _ = compare("a route", route, alone, early)
   _ = compare("the corridor", inside, alone, early)

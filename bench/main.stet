@@ -8,7 +8,7 @@
 import crc
 import random { Rng }
 import ribbon { Filter, Tile }
-import ../support/terrain
+import ../support/terrains { usual }
 
 const surveys = 20
 const craters_per_survey = 10_200
@@ -28,7 +28,7 @@ fn Stopwatch.time<R: Owned, E>(edit self, stage: Stage, work: fn() -> R fails E)
 fn main() {
   var watch = Stopwatch {}
   for seed in 0..surveys {
-    hazards = terrain.survey(craters_per_survey, seed)
+    hazards = usual.survey(craters_per_survey, seed)
     built = watch.time(:build, () => Filter.build(hazards))
     filter = watch.time(:save_and_load, () => Filter.load(built.saved()))
     flagged = explore(filter, seed, edit watch)
@@ -50,9 +50,9 @@ fn explore(filter: Filter, seed: Int, edit watch: Stopwatch) -> Int {
     while asked < queries_per_survey / 4 {
       count = rng.between(2000, 5000)
       tiles = if stage is :ask_route | :screen_route {
-        terrain.route(count, edit rng)
+        usual.route(count, edit rng)
       } else {
-        terrain.scattered(count, edit rng)
+        usual.scattered(count, edit rng)
       }
 
       flagged += watch.time(stage, () => {

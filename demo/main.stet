@@ -1,7 +1,7 @@
 // Mission control builds a filter from a survey and an inspected corridor, and a rover loads it and
 // looks around.
 import ribbon { Filter, Run, Tile }
-import ../support/terrain
+import ../support/terrains { usual }
 
 const map_columns = 72
 const map_rows = 20
@@ -12,7 +12,7 @@ type View { left: Int, top: Int }
 fn main() { run_mission(10_000) }
 
 fn run_mission(craters: Size) {
-  hazards = terrain.survey(craters, seed: 1)
+  hazards = usual.survey(craters, seed: 1)
   view = View.near(hazards[0])
   corridor = view.corridor()
   built = Filter.build_cleared(hazards, corridor)
@@ -33,15 +33,15 @@ fn run_mission(craters: Size) {
 
 fn View.near(center: Tile) -> View {
   View {
-    left: (Int(center) % terrain.columns - map_columns / 2).clamp(0, terrain.columns - map_columns),
-    top: (Int(center) / terrain.columns - 2).clamp(0, terrain.rows - map_rows),
+    left: (Int(center) % usual.columns - map_columns / 2).clamp(0, usual.columns - map_columns),
+    top: (Int(center) / usual.columns - 2).clamp(0, usual.rows - map_rows),
   }
 }
 
 // Four rows, across the middle of the map.
 fn View.corridor(self) -> List<Run> {
   List.filled_by(4, i => {
-    first = terrain.tile_at(@left, @top + map_rows / 2 - 2 + i)
+    first = usual.tile_at(@left, @top + map_rows / 2 - 2 + i)
     Run { first, last: first + map_columns - 1 }
   })
 }
@@ -60,7 +60,7 @@ fn print_map(filter: Filter, hazards: [Tile], corridor: [Run], view: View) {
   for row in view.top..view.top + map_rows {
     var line = ""
     for column in view.left..view.left + map_columns {
-      tile = terrain.tile_at(column, row)
+      tile = usual.tile_at(column, row)
       is_cleared = corridor.any(run => run.first <= tile <= run.last)
       line.push(symbol(filter.may_be_hazard(tile), surveyed.has(tile), is_cleared))
     }

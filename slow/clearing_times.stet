@@ -42,13 +42,13 @@ fn time_queries() {
   corridor = usual.corridor(400)
   distant = Run { first: 4_000_000_048, last: 4_000_000_048 }
   sparse = Terrain { stride: 170_000 }
-  narrow = Terrain { rows: 250_000, columns: 4000, stride: 4000 }
+  narrow = Terrain { rows: 250_000, columns: 4000, stride: 4000, corridor_column: 0 }
   for (name, terrain, cleared) in [
     ("15 rows of the corridor", usual, corridor[12_500..12_515].list()),
     ("half of the corridor", usual, corridor[..12_500].list()),
     ("the corridor and a distant tile", usual, corridor + [distant]),
     ("a corridor of higher numbers", sparse, sparse.corridor(400)),
-    ("400 columns of narrow rows", narrow, narrow.corridor(400)[..25_000].list()),
+    ("400 columns of narrow rows", narrow, narrow.corridor(400)[5..25_005].list()),
   ] {
     worst = max(worst, slowdown(name, terrain, cleared))
   }

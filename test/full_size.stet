@@ -4,7 +4,6 @@ import cores
 import crc
 import random
 import ribbon { Filter, Run, Tile }
-import ../support/terrain
 import ../support/checks { check, flagged, timed }
 import ../support/terrains { usual }
 
@@ -14,17 +13,15 @@ const query_count = 10_000_000
 const first_release: u64 = 0x70b9_af9d_7ae2_9f2c
 
 fn main() {
-  spaced = List.filled_by(4_000_000, i => u32(250 * i))
+  spaced = usual.hazards()
   with_corridor = clear_corridor(spaced)
   flag_past_the_edge(spaced, with_corridor)
   survey_the_middle_rows(spaced, with_corridor)
 
-  hazards = terrain.survey(10_500, seed: 7)
+  hazards = usual.survey(10_500, seed: 7)
   surveyed = Set.of(hazards)
   var rng = random.new(8)
-  safe = List
-    .filled_by(query_count, _ => u32(rng.below(terrain.tile_count)))
-    .filter(tile => not surveyed.has(tile))
+  safe = usual.scattered(query_count, edit rng).filter(tile => not surveyed.has(tile))
 
   built = timed("build from {hazards.size.with_commas()} hazards", () => Filter.build(hazards))
   loaded = timed("load", () => Filter.load(built.saved()))
@@ -50,22 +47,22 @@ fn main() {
     check(Filter.build(repeated).saved() == built.saved(), "the bytes differ {on_cores}")
     check(loaded.screen(safe) == single_flags, "screening's answers differ {on_cores}")
     check(loaded.screen(hazards).all(flag => flag), "screening missed a hazard {on_cores}")
-    again = Filter.build_cleared(spaced, terrain.long_corridor()).filter
+    again = Filter.build_cleared(spaced, usual.corridor(400)).filter
     check(again.saved() == with_corridor.saved(), "the cleared bytes differ {on_cores}")
   }
 }
 
 // The hazards are the multiples of 250.
 fn clear_corridor(hazards: [Tile]) -> Filter {
-  runs = terrain.long_corridor()
+  runs = usual.corridor(400)
   alone = Filter.build(hazards)
   built = timed("clear a corridor", () => Filter.build_cleared(hazards, runs))
   check(alone.saved().size == 3_336_956, "the uncleared filter's size changed")
   check(built.filter.saved().size <= 3_750_000, "the corridor takes over 7.5 bits per hazard")
 
-  inside = tiles_in_columns(List.filled_by(400, i => 20_000 + i))
-  outside = tiles_in_columns([0, 19_998, 19_999, 20_400, 20_401, 39_999])
-  conflicts = tiles_in_columns([20_000, 20_250])
+  inside = usual.tiles_in(List.filled_by(400, i => 20_000 + i))
+  outside = usual.tiles_in([0, 19_998, 19_999, 20_400, 20_401, 39_999])
+  conflicts = usual.tiles_in([20_000, 20_250])
   check(flagged(alone, inside).size == 204_911, "the uncleared filter's answers changed")
   check(built.conflicts == conflicts, "the corridor's conflicts are wrong")
   for filter in [built.filter, Filter.load(built.filter.saved())] {
@@ -85,21 +82,21 @@ fn clear_corridor(hazards: [Tile]) -> Filter {
 
 // The extent is the terrain, and `unlimited` is the corridor's filter without one.
 fn flag_past_the_edge(hazards: [Tile], unlimited: Filter) {
-  extent = Run { first: 0, last: terrain.tile_count - 1 }
+  extent = usual.whole()
   built = timed("clear a corridor, with an extent", () => {
-    Filter.build_cleared(hazards, terrain.long_corridor(), extent)
+    Filter.build_cleared(hazards, usual.corridor(400), extent)
   })
 
-  past_edge = List.filled_by(40_000, i => u32(terrain.tile_count + i))
+  past_edge = List.filled_by(40_000, i => extent.last + 1 + u32(i))
   check(unlimited.saved().size == 3_707_890, "the size without an extent changed")
   check(flagged(unlimited, past_edge).size == 619, "the answers without an extent changed")
   check(built.filter.saved().size <= 3_707_954, "the extent takes over 64 bytes")
-  check(built.conflicts == tiles_in_columns([20_000, 20_250]), "the extent changed the conflicts")
+  check(built.conflicts == usual.tiles_in([20_000, 20_250]), "the extent changed the conflicts")
 
   var rng = random.new(9)
   inside = hazards
-    + tiles_in_columns([0, 19_999, 20_001, 20_399, 20_400, 39_999])
-    + terrain.scattered(2_000_000, edit rng)
+    + usual.tiles_in([0, 19_999, 20_001, 20_399, 20_400, 39_999])
+    + usual.scattered(2_000_000, edit rng)
   expected = flagged(unlimited, inside)
   for filter in [built.filter, Filter.load(built.filter.saved())] {
     check(flagged(filter, past_edge) == past_edge, "a tile past the edge was reported safe")
@@ -109,26 +106,20 @@ fn flag_past_the_edge(hazards: [Tile], unlimited: Filter) {
 
 // The extent starts and ends within the corridor, which goes on past it both ways.
 fn survey_the_middle_rows(hazards: [Tile], unlimited: Filter) {
-  extent = Run { first: terrain.tile_at(20_100, 5000), last: terrain.tile_at(20_100, 15_000) }
+  extent = Run { first: usual.tile_at(20_100, 5000), last: usual.tile_at(20_100, 15_000) }
   built = timed("clear a corridor that leaves the extent", () => {
-    Filter.build_cleared(hazards, terrain.long_corridor(), extent)
+    Filter.build_cleared(hazards, usual.corridor(400), extent)
   })
 
-  tiles = tiles_in_columns([0, 19_999, 20_000, 20_001, 20_099, 20_101, 20_250, 20_399, 20_400])
+  tiles = usual.tiles_in([0, 19_999, 20_000, 20_001, 20_099, 20_101, 20_250, 20_399, 20_400])
   expected = tiles.filter(tile => {
-    if 20_000 <= tile % terrain.columns <= 20_399 { return tile % 250 == 0 }
+    if 20_000 <= tile % usual.columns <= 20_399 { return tile % 250 == 0 }
     tile < extent.first or tile > extent.last or unlimited.may_be_hazard(tile)
   })
 
-  check(built.conflicts == tiles_in_columns([20_000, 20_250]), "the extent changed the conflicts")
+  check(built.conflicts == usual.tiles_in([20_000, 20_250]), "the extent changed the conflicts")
   for filter in [built.filter, Filter.load(built.filter.saved())] {
     check(flagged(filter, hazards) == hazards, "the extent hid a hazard")
     check(flagged(filter, tiles) == expected, "an answer is wrong in or beside the corridor")
   }
-}
-
-fn tiles_in_columns(columns: [Int]) -> List<Tile> {
-  List.filled_by(terrain.rows * columns.size, i => {
-    terrain.tile_at(columns[i % columns.size], i / columns.size)
-  })
 }
