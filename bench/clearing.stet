@@ -4,6 +4,7 @@
 import random
 import ribbon { Filter, Run, Tile }
 import ../support/terrains { usual }
+import ../support/tiles { drawn_from, drawn_from_runs, tiles_of }
 import ../support/timing { compare }
 
 const query_count = 500_000
@@ -18,16 +19,12 @@ fn main() {
   _ = time_build("the terrain", hazards, [usual.whole()])
 
   var rng = random.new(1)
-  inside = List.filled_by(query_count, _ => {
-    run = corridor[rng.below(corridor.size)]
-    u32(rng.between(run.first, run.last))
-  })
-
+  inside = drawn_from_runs(corridor, query_count, edit rng)
   _ = compare("scattered tiles", usual.scattered(query_count, edit rng), alone, cleared)
   _ = compare("a route", usual.route(query_count, edit rng), alone, cleared)
   _ = compare("the corridor", inside, alone, cleared)
   _ = compare("hazards in order", hazards[..query_count], alone, cleared)
-  shuffled = List.filled_by(query_count, _ => hazards[rng.below(hazards.size)])
+  shuffled = drawn_from(hazards, query_count, edit rng)
   _ = compare("hazards at random", shuffled, alone, cleared)
 
   for width in [70, 400, 1000, 4000] {
@@ -37,16 +34,14 @@ fn main() {
 
     // The last tile is a hazard, so that both filters flag something.
     removed = false_alarms(alone, filter, runs)
-    asked = List.filled_by(query_count, _ => removed[rng.below(removed.size)]) + [0]
+    asked = drawn_from(removed, query_count, edit rng) + [0]
     _ = compare("removed false alarms at random", asked, alone, filter)
   }
 }
 
 fn false_alarms(alone: Filter, cleared: Filter, runs: [Run]) -> List<Tile> {
   runs.flat_map(run => {
-    List
-      .filled_by(run.last - run.first + 1, i => run.first + u32(i))
-      .filter(tile => alone.may_be_hazard(tile) and not cleared.may_be_hazard(tile))
+    tiles_of(run).filter(tile => alone.may_be_hazard(tile) and not cleared.may_be_hazard(tile))
   })
 }
 

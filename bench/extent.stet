@@ -4,6 +4,7 @@
 import random
 import ribbon { Filter, Run, Tile }
 import ../support/terrains { usual }
+import ../support/tiles { drawn_from_runs }
 import ../support/timing { compare }
 
 const query_count = 500_000
@@ -14,10 +15,7 @@ fn main() {
   var rng = random.new(1)
   scattered = usual.scattered(query_count, edit rng)
   route = usual.route(query_count, edit rng)
-  inside = List.filled_by(query_count, _ => {
-    run = corridor[rng.below(corridor.size)]
-    u32(rng.between(run.first, run.last))
-  })
+  inside = drawn_from_runs(corridor, query_count, edit rng)
 
   for cleared in [[], corridor] {
     Console.print("With {cleared.size.with_commas()} cleared runs")

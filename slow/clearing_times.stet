@@ -2,10 +2,11 @@
 //
 //     stet build slow/clearing_times.stet -o tmp/clearing_times && tmp/clearing_times
 import random
-import ribbon { Filter, Run, Tile }
-import ../support/timing { compare }
+import ribbon { Filter, Run }
 import ../support/checks { check }
 import ../support/terrains { Terrain, usual }
+import ../support/tiles { drawn_from }
+import ../support/timing { compare }
 
 fn main() {
   time_repeats()
@@ -59,7 +60,7 @@ fn time_queries() {
 fn slowdown(name: Str, terrain: Terrain, cleared: [Run]) -> F64 {
   hazards = terrain.hazards()
   var rng = random.new(1)
-  shuffled: List<Tile> = List.filled_by(500_000, _ => hazards[rng.below(hazards.size)])
+  shuffled = drawn_from(hazards, 500_000, edit rng)
   filter = Filter.build_cleared(hazards, cleared).filter
   compare("hazards, with {name} cleared", shuffled, Filter.build(hazards), filter)
 }

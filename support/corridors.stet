@@ -5,6 +5,7 @@ import ribbon { Filter, Run, Tile }
 import ./checks { check, flagged }
 import ./earlier
 import ./terrains { Terrain }
+import ./tiles { tiles_of }
 
 // This is 7.5 bits per hazard.
 const budget = 3_750_000
@@ -17,7 +18,7 @@ pub fn clear(terrain: Terrain, runs: [Run], hazard_columns: [Int], checksum: u64
   check(size <= budget, "{size.with_commas()} bytes is over 7.5 bits per hazard")
 
   conflicts = terrain.tiles_in(hazard_columns)
-  tiles = runs.flat_map(run => List.filled_by(run.last - run.first + 1, i => run.first + u32(i)))
+  tiles = runs.flat_map(tiles_of)
   check(built.conflicts == conflicts, "the corridor's conflicts are wrong")
 
   alone = Filter.build(hazards)

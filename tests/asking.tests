@@ -1,12 +1,9 @@
 // What the tests of clearing and of extents share.
 
 import ribbon { Filter, Run, Tile }
+import ../support/tiles { tiles_of }
 
 pub fn run(first: Tile, last: Tile) -> Run { Run { first, last } }
-
-pub fn tiles_of(among: Run) -> List<Tile> {
-  List.filled_by(Int(among.last - among.first) + 1, i => among.first + u32(i))
-}
 
 // Returns the tiles of a run that are flagged, having asked in every way.
 pub fn flagged(filter: Filter, among: Run) -> List<Tile> {

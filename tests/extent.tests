@@ -1,6 +1,7 @@
 import random
 import ribbon { Filter, Run, Tile }
-import ./asking { flagged, run, tiles_of, version_of }
+import ../support/tiles { tiles_of }
+import ./asking { flagged, run, version_of }
 
 const hazards: List<Tile> = [17, 40_017, 999_999_999]
 const last_tile: Tile = 4_294_967_295

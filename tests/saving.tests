@@ -1,6 +1,7 @@
 import crc
 import ribbon { Filter, Refusal, Run, Tile }
-import ./asking { flagged, run, tiles_of }
+import ../support/tiles { tiles_of }
+import ./asking { flagged, run }
 
 fn sample(count: Size) -> Filter { Filter.build(List.filled_by(count, i => u32(i * i))) }
 
