@@ -5,6 +5,7 @@ import crc
 import random
 import ribbon { Filter, Run, Tile }
 import ../support/checks { check, flagged, timed }
+import ../support/corridors { Cleared }
 import ../support/terrains { usual }
 
 const query_count = 10_000_000
@@ -13,8 +14,10 @@ const query_count = 10_000_000
 const first_release: u64 = 0x70b9_af9d_7ae2_9f2c
 
 fn main() {
-  spaced = usual.hazards()
-  with_corridor = clear_corridor(spaced)
+  cleared = corridors.clear(usual, usual.corridor(400), [20_000, 20_250])
+  (spaced, with_corridor) = (cleared.hazards, cleared.filter)
+  compare_with_uncleared(cleared)
+  list_it_many_times(spaced, with_corridor)
   flag_past_the_edge(spaced, with_corridor)
   survey_the_middle_rows(spaced, with_corridor)
 
@@ -52,32 +55,26 @@ fn main() {
   }
 }
 
-// The hazards are the multiples of 250.
-fn clear_corridor(hazards: [Tile]) -> Filter {
-  runs = usual.corridor(400)
-  alone = Filter.build(hazards)
-  built = timed("clear a corridor", () => Filter.build_cleared(hazards, runs))
-  check(alone.saved().size == 3_336_956, "the uncleared filter's size changed")
-  check(built.filter.saved().size <= 3_750_000, "the corridor takes over 7.5 bits per hazard")
+fn compare_with_uncleared(cleared: Cleared) {
+  check(cleared.alone.saved().size == 3_336_956, "the uncleared filter's size changed")
+  check(cleared.was_flagged.size == 204_911, "the uncleared filter's answers changed")
 
-  inside = usual.tiles_in(List.filled_by(400, i => 20_000 + i))
   outside = usual.tiles_in([0, 19_998, 19_999, 20_400, 20_401, 39_999])
-  conflicts = usual.tiles_in([20_000, 20_250])
-  check(flagged(alone, inside).size == 204_911, "the uncleared filter's answers changed")
-  check(built.conflicts == conflicts, "the corridor's conflicts are wrong")
-  for filter in [built.filter, Filter.load(built.filter.saved())] {
-    check(flagged(filter, hazards) == hazards, "clearing hid a hazard")
-    check(flagged(filter, inside) == conflicts, "the corridor has a false alarm")
-    check(flagged(filter, outside) == flagged(alone, outside), "an answer changed outside it")
+  expected = flagged(cleared.alone, outside)
+  for filter in [cleared.filter, Filter.load(cleared.filter.saved())] {
+    check(flagged(filter, outside) == expected, "an answer changed outside the corridor")
   }
+}
 
+// `once` is the filter for the corridor when it's listed once.
+fn list_it_many_times(hazards: [Tile], once: Filter) {
+  runs = usual.corridor(400)
   repeated = List.filled_by(1000 * runs.size, i => runs[i * 7919 % runs.size])
   again = timed("clear it a thousand times over", () => Filter.build_cleared(hazards, repeated))
-  check(again.filter.saved() == built.filter.saved(), "repeated runs changed the filter")
+  check(again.filter.saved() == once.saved(), "repeated runs changed the filter")
   cut = usual.cut_corridor(1000)
   recut = timed("clear it cut differently each time", () => Filter.build_cleared(hazards, cut))
-  check(recut.filter.saved() == built.filter.saved(), "the cuts changed the filter")
-  built.filter
+  check(recut.filter.saved() == once.saved(), "the cuts changed the filter")
 }
 
 // The extent is the terrain, and `unlimited` is the corridor's filter without one.

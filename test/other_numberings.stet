@@ -8,6 +8,6 @@ fn main() {
     (Terrain { stride: 170_000 }, u64(0x8313_7e3d_6e7b_fa9c)),
     (Terrain { base: 3_000_000_000 }, u64(0xfac1_f4d6_c0f2_50f2)),
   ] {
-    _ = clear(terrain, terrain.corridor(400), [20_000, 20_250], checksum)
+    clear(terrain, terrain.corridor(400), [20_000, 20_250]).check_earlier_release(checksum)
   }
 }
