@@ -5,18 +5,18 @@ import random
 import ribbon { Filter, Run, Tile }
 import ../support/terrains { usual }
 import ../support/tiles { drawn_from, drawn_from_runs, tiles_of }
-import ../support/timing { compare }
+import ../support/timing { compare, time_build }
 
 const query_count = 500_000
 
 fn main() {
   hazards = usual.hazards()
   corridor = usual.corridor(400)
-  alone = time_build("nothing", hazards, [])
-  cleared = time_build("the corridor", hazards, corridor)
+  alone = time_build("clearing nothing", hazards, []).filter
+  cleared = time_build("clearing the corridor", hazards, corridor).filter
   repeated = List.filled_by(1000 * corridor.size, i => corridor[i % corridor.size])
-  _ = time_build("the corridor, a thousand times", hazards, repeated)
-  _ = time_build("the terrain", hazards, [usual.whole()])
+  _ = time_build("clearing the corridor, a thousand times", hazards, repeated)
+  _ = time_build("clearing the terrain", hazards, [usual.whole()])
 
   var rng = random.new(1)
   inside = drawn_from_runs(corridor, query_count, edit rng)
@@ -29,7 +29,7 @@ fn main() {
 
   for width in [70, 400, 1000, 4000] {
     runs = usual.corridor(width)
-    filter = time_build("{width} columns", hazards, runs)
+    filter = time_build("clearing {width} columns", hazards, runs).filter
     _ = compare("hazards at random", shuffled, alone, filter)
 
     // The last tile is a hazard, so that both filters flag something.
@@ -43,12 +43,4 @@ fn false_alarms(alone: Filter, cleared: Filter, runs: [Run]) -> List<Tile> {
   runs.flat_map(run => {
     tiles_of(run).filter(tile => alone.may_be_hazard(tile) and not cleared.may_be_hazard(tile))
   })
-}
-
-fn time_build(name: Str, hazards: [Tile], runs: [Run]) -> Filter {
-  start = Clock.monotonic()
-  filter = Filter.build_cleared(hazards, runs).filter
-  elapsed = Clock.monotonic() - start
-  Console.print("clearing {name}: {elapsed.ms()} ms, {filter.saved().size.with_commas()} bytes")
-  filter
 }

@@ -6,7 +6,7 @@ import ribbon { Filter, Run }
 import ../support/checks { check }
 import ../support/terrains { Terrain, usual }
 import ../support/tiles { drawn_from }
-import ../support/timing { compare }
+import ../support/timing { compare, time_build }
 
 fn main() {
   time_repeats()
@@ -20,17 +20,16 @@ fn time_repeats() {
   cut = usual.cut_corridor(1000)
 
   // The builds take turns and keep their best times, since the machine may be busy.
-  var best = [1h, 1h]
-  for round in 0..10 {
-    start = Clock.monotonic()
-    filter =
-      Filter.build_cleared(hazards, if round % 2 == 0 { repeated[..] } else { cut[..] }).filter
-    best[round % 2] = min(best[round % 2], Clock.monotonic() - start)
-    check(filter.saved() == once.saved(), "how the corridor was listed changed the bytes")
+  var best_repeated = 1h, best_cut = 1h
+  for _ in 0..5 {
+    of_repeated = time_build("exact repeats", hazards, repeated)
+    of_cut = time_build("cut differently", hazards, cut)
+    check(of_repeated.filter.saved() == once.saved(), "repeating the corridor changed the bytes")
+    check(of_cut.filter.saved() == once.saved(), "cutting the corridor changed the bytes")
+    (best_repeated, best_cut) = (min(best_repeated, of_repeated.best), min(best_cut, of_cut.best))
   }
 
-  Console.print("exact repeats: {best[0].ms()} ms, and cut differently: {best[1].ms()} ms")
-  check(best[1] <= best[0] * 2, "ground that's cut differently takes over twice as long")
+  check(best_cut <= best_repeated * 2, "ground that's cut differently takes over twice as long")
 }
 
 fn time_queries() {

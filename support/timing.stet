@@ -1,9 +1,32 @@
-// Compares how long two filters take to answer the same questions.
+// Times builds and queries, for the benchmarks and for slow/clearing_times.stet.
 
-import ribbon { Filter, Tile }
+import ribbon { Filter, Run, Tile }
 
-// Prints how many times as long the second takes, singly and by list, and returns the worse of
-// those. The two filters take turns and keep their best times, since the machine may be busy.
+pub data TimedBuild { filter: Filter, best: Duration }
+
+// Prints the filter's size, and the best time of some tries, since the machine may be busy.
+pub fn time_build(
+  name: Str,
+  hazards: [Tile],
+  cleared: [Run],
+  extent: Run = Run { first: 0, last: 0xffff_ffff },
+  tries: Size = 1,
+) -> TimedBuild {
+  require tries > 0
+
+  var best = 1h, filter = Filter.build([])
+  for _ in 0..tries {
+    start = Clock.monotonic()
+    filter = Filter.build_cleared(hazards, cleared, extent).filter
+    best = min(best, Clock.monotonic() - start)
+  }
+
+  Console.print("{name}: {best.ms()} ms, {filter.saved().size.with_commas()} bytes")
+  TimedBuild { filter, best }
+}
+
+// Prints how many times as long the second filter takes to answer, singly and by list, and returns
+// the worse of those. The two filters take turns, and keep their best times.
 pub fn compare(name: Str, tiles: [Tile], base: Filter, changed: Filter) -> F64 {
   var worst = 0.0
   for by_list in [false, true] {
