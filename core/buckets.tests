@@ -1,8 +1,9 @@
 import random
+import ./plain
 
 // Puts these very keys in buckets, by way of the tiles that have them.
 fn buckets_of(keys: [u32], keys_per_bucket: Size) -> Buckets {
-  Buckets.of(keys.map(key => key *% 0x0e8b_2f51), keys_per_bucket)
+  Buckets.of(keys.map(plain.tile_of), keys_per_bucket)
 }
 
 fn plain_between(keys: [u32], first: u32, last: u32) -> List<u32> {

@@ -1,4 +1,5 @@
 import random
+import ./plain
 
 fn expect_just(tiles: [u32], bytes: [u8], others: [u32]) {
   expect has_right_size(bytes) and is_in_order(bytes)
@@ -56,8 +57,8 @@ test "scrambled pages have just the tiles that were encoded" (first: u32, more: 
   expect_just(tiles, encode_scrambled(tiles, each(1, 3, 8, 13, 16)), [])
 }
 
-// Returns the tile that has this scrambled code.
-fn unscrambled(code: u32) -> u32 { (code *% 0x0e8b_2f51).rotate_left(16) *% 0x0e8b_2f51 }
+// Returns the tile that has this scrambled code, by undoing each step of `scrambled`.
+fn unscrambled(code: u32) -> u32 { plain.tile_of(plain.tile_of(code).rotate_left(16)) }
 
 test "tiles whose codes share a page and their low bits are told apart by their middle bits" {
   count = each(2, 32, 33, 500)

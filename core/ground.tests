@@ -11,13 +11,18 @@ fn walked(runs: [Run], count: u32) -> List<u32> {
   tiles
 }
 
+// Returns those of the 256 tiles from `base` on that the runs hold.
+fn covered_from(base: u32, runs: [Run]) -> List<u32> {
+  List
+    .filled_by(256, i => base + u32(i))
+    .filter(tile => runs.any(run => run.first <= tile <= run.last))
+}
+
 test "a walk gives each tile of its runs once, in order" (ends: List<(u8, u8)>, extra: u8) {
   // The runs are among the first 256 tiles, or the last.
   base: u32 = each(0, 0xffff_ff00)
   runs = ends.map(((first, last)) => Run { first: base + first, last: base + last })
-  covered = List
-    .filled_by(256, i => base + u32(i))
-    .filter(tile => runs.any(run => run.first <= tile <= run.last))
+  covered = covered_from(base, runs)
 
   expect walked(runs, u32(extra) + 1) == covered
   expect walked(runs.flat_map(run => [run, run]) + runs, u32(extra) + 1) == covered
@@ -46,9 +51,7 @@ test "a run that's listed once isn't lost among repeats" (
     Run { first: base + first, last: base + last }
   })
 
-  covered = List
-    .filled_by(256, i => base + u32(i))
-    .filter(tile => runs.any(run => run.first <= tile <= run.last))
+  covered = covered_from(base, runs)
   expect walked(runs, 100) == covered
 }
 
@@ -85,10 +88,7 @@ test "the ground outside an extent is given as the fewest runs" (
   base: u32 = each(0, 0xffff_ff00)
   runs = ends.map(((first, last)) => Run { first: base + first, last: base + last })
   extent = Run { first: base + extent_ends.0, last: base + extent_ends.1 }
-  tiles = List
-    .filled_by(256, i => base + u32(i))
-    .filter(tile => runs.any(run => run.first <= tile <= run.last))
-    .filter(tile => tile < extent.first or tile > extent.last)
+  tiles = covered_from(base, runs).filter(tile => tile < extent.first or tile > extent.last)
 
   outside = Walk.over(runs).outside(extent)
   expect outside.flat_map(run => walked([run], 256)) == tiles

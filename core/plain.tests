@@ -68,7 +68,7 @@ pub fn solution(equations: [Equation], blocks: Int) -> List<u64>? {
   words
 }
 
-// Returns the tile that has this key.
+// Returns the tile that has this key. The factor is the inverse of `key_of`'s, modulo 2^32.
 pub fn tile_of(key: u32) -> u32 { key *% 0x0e8b_2f51 }
 
 // Returns each shard's keys, in order and without repeats.

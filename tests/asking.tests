@@ -1,7 +1,9 @@
-// What the tests of clearing and of extents share.
+// What the tests in this folder share.
 
 import ribbon { Filter, Run, Tile }
 import ../support/tiles { tiles_of }
+
+pub const three_hazards: List<Tile> = [17, 40_017, 999_999_999]
 
 pub fn run(first: Tile, last: Tile) -> Run { Run { first, last } }
 

@@ -1,13 +1,13 @@
 import crc
 import ribbon { Filter, Refusal, Run, Tile }
 import ../support/tiles { tiles_of }
-import ./asking { flagged, run }
+import ./asking { flagged, run, three_hazards, version_of }
 
 fn sample(count: Size) -> Filter { Filter.build(List.filled_by(count, i => u32(i * i))) }
 
 // Its five exceptions are in a plain list, whose header is at byte 120.
 fn listed_sample() -> Filter {
-  Filter.build_cleared([17, 40_017, 999_999_999], [Run { first: 30, last: 553 }]).filter
+  Filter.build_cleared(three_hazards, [Run { first: 30, last: 553 }]).filter
 }
 
 const paged_runs: List<Run> = [Run { first: 0, last: 2999 }, Run { first: 140_000, last: 140_999 }]
@@ -21,13 +21,13 @@ const scrambled_runs: List<Run> = [run(0, 3999), run(4_000_000_000, 4_000_003_99
 
 // Its exceptions are in eight scrambled pages. With no extent, their header is at byte 120.
 fn scrambled_sample(extent: Run = run(0, 0xffff_ffff)) -> Filter {
-  Filter.build_cleared([17, 40_017, 999_999_999], scrambled_runs, extent).filter
+  Filter.build_cleared(three_hazards, scrambled_runs, extent).filter
 }
 
-fn extent_sample() -> Filter { Filter.build([17, 40_017, 999_999_999], run(10, 999)) }
+fn extent_sample() -> Filter { Filter.build(three_hazards, run(10, 999)) }
 
 fn cleared_sample(extent: Run) -> Filter {
-  Filter.build_cleared([17, 40_017, 999_999_999], [run(15, 553)], extent).filter
+  Filter.build_cleared(three_hazards, [run(15, 553)], extent).filter
 }
 
 // Its extent is at byte 120, and the saved runs on either side of that are at bytes 132 and 140.
@@ -134,7 +134,7 @@ test "exceptions that a query couldn't search are refused, even with a correct c
 
 test "scrambled exceptions take a version that earlier releases refuse, and can't pass for theirs" {
   (filter, version) = each((scrambled_sample(), 5), (scrambled_sample(run(10, 999)), 6))
-  expect filter.saved().load_le32(4) == version
+  expect version_of(filter) == version
   expect Filter.load(resealed(with_word(filter.saved(), 4, each(1, 2, 3, 4)))) fails :wrong_size
   expect Filter.load(resealed(with_word(paged_sample().saved(), 4, 5))) fails :wrong_size
 }
@@ -163,7 +163,7 @@ test "edited exceptions are refused, or else both kinds of query agree" (offset:
 
 test "an extent takes a version that earlier releases refuse, and can't pass for theirs" {
   (filter, version) = each((extent_sample(), 3), (cleared_sample(run(10, 999)), 4))
-  expect filter.saved().load_le32(4) == version
+  expect version_of(filter) == version
   expect Filter.load(resealed(with_word(filter.saved(), 4, each(1, 2)))) fails :wrong_size
 }
 
@@ -194,8 +194,12 @@ test "a refusal reads as a sentence" {
   expect "{refusal}" == words
 }
 
-// A change to the hashing would still pass every round trip, while filters that were saved before
-// it would report hazards as safe. Never regenerate this file. Add one for the new version.
+// The rest of this file pins a filter of each version, as the first release to have that version
+// saved it. A change to the hashing would still pass every round trip, while filters that were
+// saved before it would report hazards as safe. So never regenerate these files. Add one for a new
+// version.
+
+// This has hazards alone, in two shards. Never regenerate it.
 const first_release: [u8] = embed "version-1.filter"
 
 test "a filter that the first release saved still flags its hazards, and is built the same way" {
@@ -204,7 +208,7 @@ test "a filter that the first release saved still flags its hazards, and is buil
   expect sample(9000).saved() == first_release
 }
 
-// Never regenerate this one either.
+// This has exceptions in plain pages. Never regenerate it.
 const first_cleared: [u8] = embed "version-2.filter"
 
 test "the first cleared filter that was saved still answers the same, and is built the same way" {
@@ -218,7 +222,8 @@ test "the first cleared filter that was saved still answers the same, and is bui
   expect paged_sample().saved() == first_cleared
 }
 
-// Nor these.
+// Version 3 has just an extent. Version 4 has a saved run on each side of its extent, and a list of
+// exceptions. Never regenerate either.
 const first_with_extent: [u8] = embed "version-3.filter"
 const first_with_both: [u8] = embed "version-4.filter"
 
@@ -230,7 +235,8 @@ test "the first saved filters with an extent still answer the same, and are buil
   expect straddling_sample().saved() == first_with_both
 }
 
-// Nor these.
+// Both have exceptions in scrambled pages, and version 6 has an extent too. Never regenerate
+// either.
 const first_scrambled: [u8] = embed "version-5.filter"
 const first_scrambled_with_extent: [u8] = embed "version-6.filter"
 
@@ -240,7 +246,7 @@ test "the first saved filters with scrambled pages still answer the same, and ar
   }
 
   expect flagged(Filter.load(first_scrambled), run(4000, 4999))
-    == flagged(Filter.build([17, 40_017, 999_999_999]), run(4000, 4999))
+    == flagged(Filter.build(three_hazards), run(4000, 4999))
   expect flagged(Filter.load(first_scrambled_with_extent), run(3998, 4001)) == [4000, 4001]
   expect scrambled_sample().saved() == first_scrambled
   expect scrambled_sample(run(10, 999)).saved() == first_scrambled_with_extent

@@ -17,6 +17,7 @@ proof fn codes_split(a: u32, b: u32, bits: Width) {
     == (page_of(a, bits) == page_of(b, bits) and place_of(a, bits) == place_of(b, bits))
 }
 
+// The factor is the inverse of `key_of`'s, modulo 2^32.
 proof fn a_product_is_undone(number: u32) { claim equation.key_of(number) *% 0x0e8b_2f51 == number }
 
 proof fn codes_differ(a: u32, b: u32) {
