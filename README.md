@@ -216,7 +216,7 @@ were removed, in random order. This table says how many times as long that takes
 | 4,000 | 3.2 | 4.7 | 2.9 | 4.7 |
 
 The last row varies the most. On another day it came to about 6 singly and 8 by list, while the rows
-above it were up to a quarter higher.
+above it were up to about a quarter higher.
 
 ### What an extent costs
 An extent adds 12 bytes to a filter, and about a millisecond to a build of 4 million hazards. A single

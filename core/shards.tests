@@ -32,11 +32,10 @@ test "a shard has the plain version's keys, whether they were sorted or put in b
 }
 
 test "the keys on both sides of a shard's edge go to the right shards" {
-  inverse: u32 = 0x0e8b_2f51
-  expect key_of(inverse) == 1
+  expect key_of(plain.tile_of(1)) == 1
 
   edges: List<u32> = [0, 0x5555_5555, 0x5555_5556, 0xaaaa_aaaa, 0xaaaa_aaab, 0xffff_ffff]
-  tiles = edges.map(key => key *% inverse) + List.filled_by(each(17_000, 24_000), i => u32(i))
+  tiles = edges.map(plain.tile_of) + List.filled_by(each(17_000, 24_000), i => u32(i))
   shards = Shards.of(tiles)
   expect shards.count == 3 and shards.holds_just(tiles)
 }
